@@ -1,0 +1,81 @@
+// Runs of pages, and how neighboring ones are joined.
+
+pub type Number = Int where it >= 1
+
+pub data Issue { volume: Number, number: Number }
+
+// Consecutive pages of one issue. A range that crosses into another issue can't be written as one.
+pub data Run { issue: Issue, first: Number, last: Number } where first <= last
+
+pub spec fn holds(run: Run, issue: Issue, page: Int) -> Bool {
+  run.issue == issue and run.first <= page <= run.last
+}
+
+pub spec fn cites(runs: [Run], issue: Issue, page: Int) -> Bool {
+  any run in runs { holds(run, issue, page) }
+}
+
+// True if `earlier` is in an earlier issue, or if there's a page between the two.
+pub spec fn is_well_before(earlier: Run, later: Run) -> Bool {
+  if earlier.issue == later.issue { return earlier.last + 1 < later.first }
+  (earlier.issue.volume, earlier.issue.number) < (later.issue.volume, later.issue.number)
+}
+
+fn start_of(run: Run) -> (Int, Int, Int) { (run.issue.volume, run.issue.number, run.first) }
+
+// Extends the last run if the new one touches it, and otherwise adds the new one.
+fn add_last(edit joined: List<Run>, run: Run) {
+  proved require if joined.last() is some(open) { start_of(open) <= start_of(run) }
+  claim every issue: Issue, page: Int {
+    cites(joined, issue, page) == (cites(old joined, issue, page) or holds(run, issue, page))
+  }
+
+  if joined.last() is some(open) and open.issue == run.issue and run.first - 1 <= open.last {
+    joined[joined.size - 1] = Run { ..open, last: max(open.last, run.last) }
+  } else {
+    joined.push(run)
+  }
+}
+
+// Puts the runs in order, and joins those that overlap or touch within an issue.
+pub fn join(runs: [Run]) -> List<Run> {
+  // No page is lost, none is added, and none moves to another issue.
+  claim every issue: Issue, page: Int { cites(result, issue, page) == cites(runs, issue, page) }
+
+  // Nothing is left to join.
+  claim every at in 1..result.size { is_well_before(result[at - 1], result[at]) }
+
+  ordered = runs.sorted_by(run => start_of(run))
+  var joined = List<Run>()
+  for done, run in ordered {
+    invariant every issue: Issue, page: Int {
+      cites(joined, issue, page) == cites(ordered[..done], issue, page)
+    }
+
+    invariant every at in 1..joined.size { is_well_before(joined[at - 1], joined[at]) }
+    invariant if joined.last() is some(open) {
+      done > 0 and start_of(open) <= start_of(ordered[done - 1])
+    }
+
+    add_last(edit joined, run)
+  }
+
+  joined
+}
+
+// Writes runs as in "12.1:3, 12-14; 12.2:5", which is volume, issue and pages.
+pub fn describe(runs: [Run]) -> Text {
+  var text = ""
+  for at, run in runs {
+    if at > 0 and runs[at - 1].issue == run.issue {
+      text.add(", ")
+    } else {
+      if at > 0 { text.add("; ") }
+      text.add("{run.issue.volume}.{run.issue.number}:")
+    }
+
+    text.add(if run.first == run.last { "{run.first}" } else { "{run.first}-{run.last}" })
+  }
+
+  text
+}
