@@ -1,0 +1,63 @@
+// The lines of an input file, and what can be wrong with one.
+import unicode
+
+pub data Place { file: Text, line: Int }
+
+pub fn Place.describe(self) -> Text { "{@file}:{@line}" }
+
+// Why some text can't be read. The caller knows where it came from.
+pub data Unreadable { why: Text }
+
+pub data Mistake { place: Place, why: Text }
+
+pub fn Mistake.describe(self) -> Text { "{@place.describe()}: {@why}" }
+
+// `text` is never empty, has single spaces between its words and has its accents composed, so
+// that differences which nobody can see don't make two headings.
+pub data Line { place: Place, indent: Int, text: Text }
+
+const tab_width = 8
+
+// Returns the lines that aren't blank or comments. Old files may end their lines with CR alone,
+// start their pages with a form feed, or end with DOS's Ctrl-Z.
+pub fn lines(file: Str, contents: [u8], edit mistakes: List<Mistake>) -> List<Line> {
+  without_mark = contents.strip_prefix("\u{feff}") else contents
+  body = without_mark.strip_suffix("\u{1a}") else without_mark
+  unified = body.replace("\r\n", "\n").replace("\r", "\n")
+
+  var found = List<Line>(), number = 0
+  for bytes in unified.split('\n') {
+    number += 1
+    place = Place { file, line: number }
+    some(typed) = bytes.utf8() else {
+      mistakes.push(Mistake { place, why: "the line isn't UTF-8, so save the file as UTF-8" })
+      continue
+    }
+
+    text = unicode.nfc(unicode.words(typed).join(" "))
+    if text.has_controls() {
+      mistakes.push(Mistake { place, why: "the line has a control character" })
+    } else if not text.is_empty() and not is_comment(text) {
+      found.push(Line { place, indent: indent_of(typed), text })
+    }
+  }
+
+  found
+}
+
+// The space is needed, since "#1 Engine Company" is a heading.
+fn is_comment(text: Str) -> Bool { text == "#" or text.starts_with("# ") }
+
+fn indent_of(typed: Str) -> Int {
+  var columns = 0
+  for c in typed.chars {
+    if not c.is_space() { break }
+    if c == '\t' {
+      columns += tab_width - columns % tab_width
+    } else if c != '\u{c}' {
+      columns += 1
+    }
+  }
+
+  columns
+}
