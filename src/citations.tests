@@ -1,0 +1,53 @@
+fn paged_volume() -> Volume {
+  bounds: List<(Number, Number, Number)> = [(1, 1, 24), (2, 25, 48), (3, 49, 130), (5, 161, 200)]
+  issues =
+    bounds.map(((number, first, last)) => Run { issue: Issue { volume: 7, number }, first, last })
+  Volume { number: 7, issues }
+}
+
+fn read_as(text: Str, volume: Volume = Volume { number: 7 }) -> Text {
+  pages.describe(parse(text, volume)) catch e { e.why }
+}
+
+test "shortened ranges are written out" {
+  expect read_as("1:123-5, 128-31, 101-08, 98-102, 9-10")
+    == "7.1:123-125, 128-131, 101-108, 98-102, 9-10"
+  expect read_as("1:12–4, 22 - 4, 32--4, 40-40.") == "7.1:12-14, 22-24, 32-34, 40"
+}
+
+test "any way of shortening a range reads back" (start: u16, length: u8) {
+  first = Int(start) + 1
+  last = first + Int(length) + 1
+  full = "{last}"
+  shared = if "{first}".size == full.size { full.common_prefix("{first}").size } else { 0 }
+  for omitted in 0..=shared {
+    expect parse_range("{first}-{full[omitted..]}") == Range { first, last }
+  }
+}
+
+test "a range that doesn't run forward is refused" {
+  text = each("198-2", "198-02", "20-10", "12-2")
+  expect read_as("1:{text}") == "the range \"{text}\" doesn't run forward, so write it in full"
+}
+
+test "what isn't a page is refused" {
+  text = each("0", "14ff", "iv", "3-", "-3", "1-2-3", "12 14", "12-+", "9223372036854775808")
+  expect read_as("1:{text}") == "\"{text}\" isn't a page or a range of pages"
+}
+
+test "an issue goes for the pages after it" {
+  expect read_as("1:3, 5; 2: 4, 6,") == "7.1:3, 5; 7.2:4, 6"
+  expect read_as("3, 1:5") == "page 3 has no issue: write ISSUE:PAGE, or list the issues' pages"
+  expect read_as("x:5") == "\"x\" isn't an issue's number"
+  expect read_as("1:23-2:2") == "\"1:23-2:2\" names two issues, so cite each one's pages separately"
+}
+
+test "a volume's list of issues places each page, and cuts ranges" {
+  expect read_as("3, 23-6", paged_volume()) == "7.1:3, 23-24; 7.2:25-26"
+  expect read_as("1:24-50, 161", paged_volume()) == "7.1:24; 7.2:25-48; 7.3:49-50; 7.5:161"
+}
+
+test "a page that contradicts the list of issues is refused" {
+  expect read_as("129-62", paged_volume()) == "page 131 isn't in any of this volume's issues"
+  expect read_as("2:3", paged_volume()) == "page 3 isn't in issue 2"
+}
