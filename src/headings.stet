@@ -1,0 +1,110 @@
+// Headings, how they're written and the order in which they're filed.
+import text_search
+import unicode
+import ./source { Unreadable }
+
+// A main heading's name, followed by that of each subentry on the way down.
+pub type Heading = List<Text>
+
+pub fn describe(heading: Heading) -> Text { heading.join(" -- ") }
+
+// Text in braces is part of a name, whatever it looks like. This blanks it out and keeps its size,
+// so that a position that's found in the result holds for `text` too.
+pub fn hide_braced(text: Str) -> Text {
+  var hidden = "", is_inside = false
+  for c in text.chars {
+    if c == '{' { is_inside = true }
+    if is_inside { hidden.add("_".repeat(c.utf8_size())) } else { hidden.push_char(c) }
+    if c == '}' { is_inside = false }
+  }
+
+  hidden
+}
+
+// Splits `text` at each separator that isn't in braces.
+pub fn split_unbraced(text: Str, separator: Str) -> List<Text> {
+  var pieces = List<Text>(), start = 0
+  hidden = hide_braced(text)
+  for piece in hidden.split_text(separator) {
+    pieces.push(text[start..start + piece.size].trim())
+    start += piece.size + separator.size
+  }
+
+  pieces
+}
+
+pub fn check_braces(text: Str) {
+  braces = text.bytes.filter(byte => byte is '{' | '}')
+  if braces != "\{}".repeat(braces.size / 2).bytes {
+    fail Unreadable { why: "the braces don't come in pairs" }
+  }
+}
+
+pub const loose_punctuation = ascii_set(" ,;:")
+
+// Reads "Mills" or "Mills -- grist".
+pub fn parse(text: Str) -> Heading {
+  var heading = List<Text>()
+  for piece in split_unbraced(text.replace(" — ", " -- "), " -- ") {
+    unbraced = piece.trim_chars(loose_punctuation).replace("\{", "").replace("}", "")
+    if unbraced.is_blank() { fail Unreadable { why: "a heading is missing" } }
+    heading.push(unbraced.words().list().join(" "))
+  }
+
+  heading
+}
+
+// `follows_comma` is also true after an opening parenthesis.
+pub data Word { text: Text, follows_comma: Bool }
+
+// Returns a name's runs of letters and of digits, in lower case and without accents. An apostrophe
+// doesn't end a word.
+pub fn words(name: Str) -> List<Word> {
+  var found = List<Word>(), follows_comma = false, previous = ' '
+  folded = text_search.fold(name)
+  for c in folded.chars {
+    if c is '\'' | '’' { continue }
+    if not is_in_word(c) {
+      if c is ',' | '(' { follows_comma = true }
+    } else if is_in_word(previous) and previous.is_digit() == c.is_digit() {
+      found[found.size - 1].text.push_char(c)
+    } else {
+      found.push(Word { text: "{c}", follows_comma })
+      follows_comma = false
+    }
+
+    previous = c
+  }
+
+  found
+}
+
+fn is_in_word(c: Char) -> Bool { c.is_digit() or unicode.is_letter(c) }
+
+pub fn Word.is_number(self) -> Bool { @text[0].is_digit() }
+
+// Words are filed one by one. One that follows a comma comes first, which keeps "Smith, John" ahead
+// of "Smith Brothers". Numbers come before letters, and a shorter number is a smaller one.
+fn filing_key(name: Str) -> List<(Bool, Bool, Int, Text)> {
+  var key = List<(Bool, Bool, Int, Text)>()
+  for at, word in words(name) {
+    is_plain = at == 0 or not word.follows_comma
+    digits = word.text.trim_start_chars("0")
+    key.push(
+      if word.is_number() {
+        (is_plain, false, digits.size, digits)
+      } else {
+        (is_plain, true, 0, word.text)
+      }
+    )
+  }
+
+  key
+}
+
+// A heading comes just before its own subentries. Names that file alike go by their exact text.
+pub fn in_filing_order(all: [Heading]) -> List<Heading> {
+  var keyed = all.map(heading => (heading.map(name => (filing_key(name), name)), heading))
+  keyed.sort()
+  keyed.map(((_, heading)) => heading)
+}
