@@ -1,0 +1,171 @@
+// Takes one entry apart into its heading, its pages and its references.
+import unicode
+import ./citations { Volume }
+import ./headings { Heading, hide_braced, loose_punctuation }
+import ./pages { Run }
+import ./source { Place, Unreadable }
+
+pub type Kind = see | see_also
+
+pub data Reference { kind: Kind, target: Heading }
+
+pub data Entry { place: Place, heading: Heading, runs: List<Run>, references: List<Reference> }
+
+const braces_hint = "if it's part of a heading, put that in braces"
+
+// `parent` is empty for a main entry. A subentry with no name, such as "- see also Dams", belongs
+// to its parent.
+pub fn parse(text: Str, parent: Heading, volume: Volume, place: Place) -> Entry {
+  headings.check_braces(text)
+  see_at = find_see(text)?.start else text.size
+  is_in_parentheses = text[..see_at].ends_with("(")
+  cited = text[..see_at].trim_suffix("(").trim()
+  referred = text[see_at..]
+
+  pages_at = find_pages(cited, volume) else cited.size
+  name = cited[..pages_at].trim_chars(loose_punctuation)
+  check_no_stray_page(name, volume)
+
+  Entry {
+    place,
+    heading: if name.is_empty() and not parent.is_empty() {
+      parent
+    } else {
+      parent + headings.parse(name)
+    },
+    runs: citations.parse(cited[pages_at..], volume),
+    references: parse_references(
+      if is_in_parentheses { referred.trim_suffix(".").trim_suffix(")") } else { referred },
+      volume,
+    ),
+  }
+}
+
+// Where pages are cited by number alone, "Mills 14, 15" looks just like "Route 66, 15".
+fn check_no_stray_page(name: Str, volume: Volume) {
+  hidden = hide_braced(name)
+  (before, some(last_word)) = hidden.cut_last(' ') else return
+  if before.lower_ascii().ends_with("no.") { return }
+
+  start = last_word.trim_chars(ascii_set("()[]*.")).split_text("–")[0].cut('-').0
+  if citations.parse_number(start) is some(page) and page <= last_page(volume) {
+    fail Unreadable {
+      why: "\"{last_word}\" may be a page: put a comma before it, or {braces_hint}",
+    }
+  }
+}
+
+// Reads "see A; B" or "see A; see also B".
+fn parse_references(text: Str, volume: Volume) -> List<Reference> {
+  var references = List<Reference>(), kind = Kind.see
+  for piece in headings.split_unbraced(text, ";") {
+    if piece.is_empty() { continue }
+    var target_at = 0
+    if find_see(piece) is some(see) and see.start == 0 {
+      kind = see.kind
+      target_at = see.end
+    }
+
+    target = piece[target_at..].trim()
+    if find_pages(target, volume) is not none {
+      fail Unreadable {
+        why: "\"{target}\" has pages but follows \"see\": move them, or {braces_hint}",
+      }
+    }
+
+    references.push(Reference { kind, target: headings.parse(target) })
+  }
+
+  references
+}
+
+// Where "see", "see also" or "see under" is in an entry.
+pub data See { start: Size, end: Size, kind: Kind }
+
+const before_see = ascii_set(" ,;.(")
+const after_see = ascii_set(" ,:")
+
+// "See, Thomas" and "Holy See" are names.
+pub fn find_see(text: Str) -> See? {
+  hidden = hide_braced(text)
+  lower = hidden.lower_ascii()
+  for start in 0..lower.size {
+    if not lower.bytes[start..].starts_with("see") { continue }
+    if start > 0 and not before_see.has(lower[start - 1]) { continue }
+    is_word = match lower.get(start + 3) {
+      some(next) => next is ' ' | ':'
+      none => hidden[start] == 's' or not ends_in_word(hidden[..start])
+    }
+
+    if not is_word { continue }
+
+    after_also = skip_word(lower, start + 3, " also")
+    kind: Kind = if after_also > start + 3 { :see_also } else { :see }
+    return See { start, end: skip_word(lower, after_also, " under"), kind }
+  }
+
+  none
+}
+
+fn ends_in_word(text: Str) -> Bool {
+  text.trim_end().bytes.last() is some(last) and not before_see.has(last)
+}
+
+fn skip_word(text: Str, at: Size, word: Str) -> Size {
+  rest = text[at..].strip_prefix(word) else return at
+  if rest.get(0) is some(next) and not after_see.has(next) { at } else { at + word.size }
+}
+
+const piece_ends = ascii_set(",;")
+const word_ends = ascii_set(" ,;")
+
+// Returns where the pages begin. What's doubtful counts as a page, since that's refused if it can't
+// be read, while a page that was taken for part of a heading would be lost.
+pub fn find_pages(text: Str, volume: Volume) -> Size? {
+  hidden = hide_braced(text)
+  for at in 0..hidden.size {
+    if word_ends.has(hidden[at]) or (at > 0 and not word_ends.has(hidden[at - 1])) { continue }
+    rest = hidden[at..]
+    if has_issue_and_page(rest.cut_in(word_ends).0) { return at }
+
+    before = hidden[..at].trim_end().trim_suffix("\"").trim_suffix("”")
+    if at == 0 {
+      // A heading often begins with a number, as "100 years ago" does.
+      piece = rest.cut_in(piece_ends).0
+      if looks_like_page(piece, volume) and not piece.chars.any(unicode.is_letter) { return at }
+    } else if before.ends_with(",") or before.ends_with(";") {
+      if looks_like_page(rest.cut_in(piece_ends).0, volume) { return at }
+    }
+  }
+
+  none
+}
+
+fn has_issue_and_page(word: Str) -> Bool {
+  (before, some(after)) = word.cut_last(':') else return false
+  before.bytes.any(byte => byte.is_digit()) and after.bytes.any(byte => byte.is_digit())
+}
+
+const digits = ascii_set("0123456789")
+
+// The years that a heading such as "Flood, 1936" is taken to have.
+const first_year = 1400
+const last_year = 2099
+
+// True unless the text between two commas is plainly part of a heading, as "1820-1890",
+// "5th Regiment" and "12 Main Street" are.
+fn looks_like_page(piece: Str, volume: Volume) -> Bool {
+  if piece.trim_chars(ascii_set("ivx- ")).is_empty() { return true }
+  rest = piece.trim_start_chars(digits)
+  if rest.size == piece.size { return false }
+
+  is_year = citations.parse_number(piece[..piece.size - rest.size]) is some(number)
+    and first_year <= number <= last_year
+    and number > last_page(volume)
+  is_ordinal = ["st", "nd", "rd", "th", "d "].any(ending => rest.starts_with(ending))
+  has_name = rest.cut('(').0.words().any(word => word.size > 1 and word[0] is 'A'..='Z')
+  not (is_year or is_ordinal or has_name)
+}
+
+// This is 0 if the volume doesn't list its issues, since it then has no pages without an issue.
+fn last_page(volume: Volume) -> Int { volume.issues.map(run => run.last).max() else 0 }

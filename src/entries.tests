@@ -1,0 +1,77 @@
+pub fn summary(entry: Entry) -> Text {
+  references =
+    entry.references.map(each_one => "{each_one.kind.name} {headings.describe(each_one.target)}")
+  "{headings.describe(entry.heading)}|{pages.describe(entry.runs)}|{references.join("; ")}"
+}
+
+// If `page_count` is given, the volume has one issue of that many pages.
+fn read_as(text: Str, parent: Heading = [], page_count: pages.Number? = none) -> Text {
+  var volume = Volume { number: 7 }
+  if page_count is some(last) {
+    volume.issues.push(Run { issue: pages.Issue { volume: 7, number: 1 }, first: 1, last })
+  }
+
+  summary(parse(text, parent, volume, Place { file: "f", line: 1 })) catch e { e.why }
+}
+
+test "an entry has a heading, pages and references" {
+  expect read_as("Mills") == "Mills||"
+  expect read_as("Abbott, John, 1:3, 12-4; 2:5") == "Abbott, John|7.1:3, 12-14; 7.2:5|"
+  expect read_as("Mills 1:3. See also Dams; Flour -- prices")
+    == "Mills|7.1:3|see_also Dams; see_also Flour -- prices"
+  expect read_as("Mills, 1:3 (see also Dams).") == "Mills|7.1:3|see_also Dams"
+  expect read_as("Mills, SEE UNDER Trade; see also: Dams;") == "Mills||see Trade; see_also Dams"
+  expect read_as("\"Our Town,\" 14", page_count: 99) == "\"Our Town,\"|7.1:14|"
+}
+
+test "a subentry is under its parent, and one with no name is the parent's" {
+  expect read_as("grist, 1:3", ["Mills"]) == "Mills -- grist|7.1:3|"
+  expect read_as("see also Dams", ["Mills"]) == "Mills||see_also Dams"
+  expect read_as("14, 15", ["Mills"], 99) == "Mills|7.1:14, 15|"
+  expect read_as("1:3") == "a heading is missing"
+}
+
+test "numbers and the word See can be part of a heading" {
+  name = each(
+    "Flood, 1936",
+    "Smith, John, 1820-1890",
+    "1936",
+    "100 years ago",
+    "4-H Club",
+    "Infantry, 5th Regiment",
+    "Houses, 12 Main Street",
+    "School No. 5",
+    "Smith, John, III",
+    "Holy See",
+    "See, Thomas",
+    "Tennessee seeds",
+  )
+  expect read_as("{name}, 1:14") == "{name}|7.1:14|"
+  expect read_as("{name}, 14", page_count: 99) == "{name}|7.1:14|"
+  expect read_as("Other, see {name}") == "Other||see {name}"
+}
+
+test "a number that looks like a year is a page if the volume has that page" {
+  expect read_as("Flood, 1936", page_count: 2000) == "Flood|7.1:1936|"
+}
+
+test "braces keep anything in a heading" {
+  name = each("Route, 66", "John 3:16", "Things to see in town", "Léger; a life")
+  expect read_as("\{{name}}, 14; see also \{{name}}", page_count: 99)
+    == "{name}|7.1:14|see_also {name}"
+}
+
+test "a page is never taken for part of a heading or of a reference" {
+  expect read_as("Mills, 14, 1:15").starts_with("page 14 has no issue")
+  expect read_as("Mills, 14ff, 20", page_count: 99).starts_with("\"14ff\" isn't a page")
+  expect read_as("Mills, iv, 20", page_count: 99).starts_with("\"iv\" isn't a page")
+  expect read_as("Mills, 14 (Photo), 20", page_count: 99).starts_with("\"14 (Photo)\" isn't a page")
+  expect read_as("Mills, 414, 20", page_count: 99).starts_with("page 414 isn't in any")
+  expect read_as("Mills 14-6, 20", page_count: 99).starts_with("\"14-6\" may be a page")
+  expect read_as("Mills, p. 14, 20", page_count: 99).starts_with("\"14\" may be a page")
+  expect read_as("Mills (1:4), 1:5").starts_with("\"(1\" isn't an issue's number")
+  expect read_as("Mills, see Dams, 1:4").starts_with("\"Dams, 1:4\" has pages")
+  expect read_as("Mills, see Dams; 14", page_count: 99).starts_with("\"14\" has pages")
+}
+
+expect read_as("Mills, see") == "a heading is missing"
