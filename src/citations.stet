@@ -81,7 +81,7 @@ const separators = ascii_set(",;")
 // An issue that's named goes for the pages after it too, unless the volume lists its issues' pages.
 pub fn parse(text: Str, volume: Volume) -> List<Run> {
   var runs = List<Run>(), current: Number? = none
-  for piece in text.trim_suffix(".").split_in(separators) {
+  for piece in text.trim_end_chars(ascii_set(" .,;")).split_in(separators) {
     if piece.is_blank() { continue }
     (named, range) = parse_citation(piece.trim())
     current = named else current

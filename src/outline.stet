@@ -1,0 +1,137 @@
+// Reads a volume's entries from its lines: which lines wrap, and which entry each one is under.
+import ./citations { Volume }
+import ./entries { Entry, find_pages, find_see }
+import ./headings { Heading }
+import ./source { Line, Mistake }
+
+// An entry that later lines may be subentries of. A main entry has no depth.
+data Parent { depth: Int?, heading: Heading }
+
+// A dash counts as this many columns. A subentry has to be this much deeper than another to be
+// under it, so that one stray space doesn't move its pages.
+const level_width = 2
+
+pub fn read(lines: [Line], volume: Volume, edit mistakes: List<Mistake>) -> List<Entry> {
+  margin = lines.map(line => line.indent).min() else return []
+  var found = List<Entry>(), parents = List<Parent>()
+  for line in join_wrapped(lines, margin, volume, edit mistakes) {
+    (dashes, text) = strip_dashes(line.text)
+    is_main = dashes == 0 and line.indent == margin and not starts_with_see(text)
+    depth: Int? = if is_main { none } else { line.indent + level_width * max(dashes - 1, 0) }
+    while parents.last() is some(parent) and not is_under(depth, parent) { _ = parents.pop() }
+
+    if not is_main and parents.is_empty() {
+      mistakes.push(Mistake { place: line.place, why: "there's no main heading above this line" })
+      continue
+    }
+
+    above: Heading = parents.last()?.heading else []
+    entry = entries.parse(text, above, volume, line.place) catch e {
+      mistakes.push(Mistake { place: line.place, why: e.why })
+
+      // Its subentries are still read, for their own mistakes.
+      parents.push(Parent { depth, heading: [text] })
+      continue
+    }
+
+    parents.push(Parent { depth, heading: entry.heading })
+    found.push(entry)
+  }
+
+  found
+}
+
+fn is_under(depth: Int?, parent: Parent) -> Bool {
+  own = depth else return false
+  above = parent.depth else return true
+  own >= above + level_width
+}
+
+// Returns how many dashes the line begins with, and the rest of it.
+fn strip_dashes(text: Str) -> (Int, Str) {
+  var rest = text, dashes = 0
+  while (rest.strip_prefix("-") else rest.strip_prefix("–") else rest.strip_prefix("—"))
+      is some(after) {
+    rest = after.trim_start()
+    dashes += 1
+  }
+
+  (dashes, rest)
+}
+
+// Returns one line for each entry.
+fn join_wrapped(
+  lines: [Line],
+  margin: Int,
+  volume: Volume,
+  edit mistakes: List<Mistake>,
+) -> List<Line> {
+  var joined = List<Line>()
+  for at, line in lines {
+    if at == 0 or not continues(joined[joined.size - 1], line, margin, volume) {
+      joined.push(line)
+      continue
+    }
+
+    edit open = joined[joined.size - 1]
+    could_be_heading = line.indent == margin
+      and not starts_with_see(line.text)
+      and find_pages(line.text, volume) is none
+      and not ends_with_see(open.text)
+    if could_be_heading and lines.get(at + 1) is some(next) and is_subentry(next, margin) {
+      mistakes.push(Mistake {
+        place: line.place,
+        why: "indent this line if it continues the one above, or else end that without punctuation",
+      })
+    }
+
+    open.text = join_text(open.text, line.text, volume)
+  }
+
+  joined
+}
+
+fn is_subentry(line: Line, margin: Int) -> Bool {
+  line.indent > margin or strip_dashes(line.text).0 > 0
+}
+
+// Pages and references wrap, but headings don't. So any other indented line is a subentry.
+fn continues(open: Line, next: Line, margin: Int, volume: Volume) -> Bool {
+  if strip_dashes(next.text).0 > 0 { return false }
+  pages_at = find_pages(next.text, volume)
+  if pages_at == 0 or ends_with_see(open.text) { return true }
+  if starts_with_see(next.text) { return is_unfinished(open.text) or next.indent > open.indent }
+  if find_see(open.text) is none or pages_at is not none { return false }
+
+  is_indented = next.indent > margin
+  if find_see(next.text) is none {
+    is_indented or is_unfinished(open.text)
+  } else {
+    is_indented and is_unfinished(open.text)
+  }
+}
+
+fn is_unfinished(text: Str) -> Bool { [",", ";", ":", "-", "–"].any(mark => text.ends_with(mark)) }
+
+fn starts_with_see(text: Str) -> Bool { find_see(text.trim_prefix("("))?.start == 0 }
+
+fn ends_with_see(text: Str) -> Bool {
+  (before, after) = text.trim_suffix(":").cut_last(';')
+  last_piece = after else before
+  find_see(last_piece)?.end == last_piece.size
+}
+
+fn join_text(open: Str, next: Str, volume: Volume) -> Text {
+  if open.strip_suffix("-") is some(stem) and not stem.ends_with("-") {
+    is_broken_word = next[0] is 'a'..='z' and stem.bytes.last() is some('a'..='z')
+    return if is_broken_word { "{stem}{next}" } else { "{open}{next}" }
+  }
+
+  if is_unfinished(open) or ends_with_see(open) or next.starts_with("(") { return "{open} {next}" }
+  if starts_with_see(next) { return "{open}; {next}" }
+
+  // No comma is supplied between two numbers, since the second may be the typed sheet's own
+  // number. The entry is then refused.
+  begins_pages = find_pages(next, volume) == 0 and find_pages(open, volume) is none
+  if begins_pages { "{open}, {next}" } else { "{open} {next}" }
+}

@@ -1,0 +1,77 @@
+fn read_as(text: Str) -> Text {
+  var mistakes = List<Mistake>()
+  lines = source.lines("f", text, edit mistakes)
+  found = read(lines, Volume { number: 7 }, edit mistakes)
+  if not mistakes.is_empty() {
+    return mistakes.map(mistake => mistake.describe()).join("\n")
+  }
+
+  found.map(entry => entries.summary(entry)).join("\n")
+}
+
+test "subentries nest by their indents or their dashes" {
+  text = each(
+    "Mills\n  - grist\n    - owners, 1:2\n  - saw\nOaks",
+    "Mills\n-grist\n--owners, 1:2\n-saw\nOaks",
+    "Mills\n— grist\n— — owners, 1:2\n– saw\nOaks",
+    "Mills\n\tgrist\n\t\towners, 1:2\n\tsaw\nOaks",
+    "    Mills\n      - grist\n        - owners, 1:2\n      - saw\n    Oaks",
+  )
+  expect read_as(text)
+    == "Mills||\nMills -- grist||\nMills -- grist -- owners|7.1:2|\nMills -- saw||\nOaks||"
+}
+
+test "one stray space doesn't nest a subentry" {
+  expect read_as("Mills\n - grist\n  - saw") == "Mills||\nMills -- grist||\nMills -- saw||"
+}
+
+test "a reference can wrap anywhere" {
+  text = each(
+    "Mills\n  see also Great Dams; Flour",
+    "Mills,\nsee also Great Dams; Flour",
+    "Mills\n  (see also Great Dams; Flour)",
+    "Mills, see\n  also Great Dams; Flour",
+    "Mills, See also\nGreat Dams; Flour",
+    "Mills, see also Great\n  Dams;\n  Flour",
+    "Mills, see also Great Dams;\nFlour",
+    "Mills, see also Great Dams; Flo-\n  ur",
+    "Mills, see also Great Dams\n  see also Flour",
+    "Mills, see also Great Dams; see\n  also Flour",
+  )
+  expect read_as("{text}\nOaks") == "Mills||see_also Great Dams; see_also Flour\nOaks||"
+}
+
+expect read_as("Coal, see Wilkes-\n  Barre --\n  mines") == "Coal||see Wilkes-Barre -- mines"
+
+test "pages can wrap" {
+  text = each(
+    "Mills\n  1:2, 12-4",
+    "Mills, 1:2,\n12-4",
+    "Mills, 1:2, 12-\n  4",
+    "Mills, 1:\n 2, 12–\n 4",
+  )
+  expect read_as(text) == "Mills|7.1:2, 12-14|"
+}
+
+test "a reference below the subentries belongs to the heading that it's indented under" {
+  expect read_as("Mills\n  - saw\n    see Oaks") == "Mills||\nMills -- saw||see Oaks"
+  expect read_as("Mills\n  - saw\n{each("", "  ", "  - ")}see Oaks")
+    == "Mills||\nMills -- saw||\nMills||see Oaks"
+}
+
+test "an entry after a reference isn't taken for more of it" {
+  expect read_as("Mills, see Dams;\nOaks, 1:2") == "Mills||see Dams\nOaks|7.1:2|"
+  expect read_as("Mills, see Dams\n  saw, 1:2") == "Mills||see Dams\nMills -- saw|7.1:2|"
+  expect read_as("Pope, see Holy See\nQuakers") == "Pope||see Holy See\nQuakers||"
+}
+
+test "a line that could put pages under the wrong heading is refused" {
+  expect read_as("Mills, see Dams;\nOaks\n- white, 1:2").starts_with("f:2: indent this line")
+  expect read_as("Mills, 1:2\n      17") == "f:1: \"2 17\" isn't a page or a range of pages"
+  expect read_as("- saw, 1:2\nMills") == "f:1: there's no main heading above this line"
+}
+
+test "every bad entry is reported" {
+  expect read_as("Mills, 1:0\n- saw, 1:x\nOaks, 1:2").lines().map(line => line.first_bytes(4))
+    == ["f:1:", "f:2:"]
+}
