@@ -1,0 +1,93 @@
+// Reads the yearly files, each of which says which volume it indexes.
+import ./citations { Volume }
+import ./entries { Entry }
+import ./outline
+import ./pages { Issue, Number, Run }
+import ./source { Line, Mistake, Place, Unreadable }
+
+// All that's been read so far. `volumes` has the place where each one begins.
+pub data Shelf { volumes: Map<Number, Place> = Map(), entries: List<Entry> = [] }
+
+// A file may hold several volumes, one after another.
+pub fn Shelf.add_file(edit self, file: Str, contents: [u8], edit mistakes: List<Mistake>) {
+  lines = source.lines(file, contents, edit mistakes)
+  if lines.is_empty() or volume_number(lines[0].text) is none {
+    mistakes.push(Mistake {
+      place: lines.first()?.place else Place { file, line: 1 },
+      why: "the file has to begin with its volume, as in \"Volume 12\"",
+    })
+
+    return
+  }
+
+  var start = 0
+  while lines.get(start) is some(title) and volume_number(title.text) is some(number) {
+    rest = lines[start + 1..]
+    size = rest.find_where(line => volume_number(line.text) is not none) else rest.size
+    @add_volume(number, title.place, rest[..size], edit mistakes)
+    start += 1 + size
+  }
+}
+
+fn Shelf.add_volume(
+  edit self,
+  number: Number,
+  place: Place,
+  lines: [Line],
+  edit mistakes: List<Mistake>,
+) {
+  // A title that was copied from last year's file would send readers to the wrong volume.
+  if @volumes.get(number) is some(earlier) {
+    mistakes.push(Mistake { place, why: "volume {number} also begins at {earlier.describe()}" })
+  }
+
+  @volumes[number] = place
+  var volume = Volume { number }
+  issue_count = lines.find_where(line => not is_issue_line(line.text)) else lines.size
+  for line in lines[..issue_count] {
+    add_issue(edit volume, line.text) catch e {
+      // Without this issue, every entry that cites it would be reported too.
+      mistakes.push(Mistake { place: line.place, why: e.why })
+      return
+    }
+  }
+
+  @entries.append(outline.read(lines[issue_count..], volume, edit mistakes))
+}
+
+// Reads "Volume 12", "Vol. 12 (1985-86)" or "Volume 12, 1985".
+fn volume_number(text: Str) -> Number? {
+  lower = text.lower_ascii()
+  numbered = try (lower.strip_prefix("volume ") else lower.strip_prefix("vol."))
+  (number, after) = numbered.trim().cut_in(ascii_set(" ,"))
+  remark = (after else "").trim()
+  is_years =
+    remark.size >= 4 and remark.bytes[..4].all(byte => byte.is_digit()) and not remark.has(':')
+  is_title = remark.is_empty() or is_years or (remark.starts_with("(") and remark.ends_with(")"))
+  if is_title { citations.parse_number(number) } else { none }
+}
+
+fn is_issue_line(text: Str) -> Bool {
+  text.lower_ascii().strip_prefix("issue ") is some(rest) and rest.get(0) is some('0'..='9')
+}
+
+// Reads "Issue 2: pages 25-48".
+fn add_issue(edit volume: Volume, text: Str) {
+  malformed = Unreadable { why: "expected an issue's pages, as in \"Issue 2: pages 25-48\"" }
+  lower = text.lower_ascii()
+  (before, some(after)) = lower.trim_prefix("issue ").cut_text(": pages ") else fail malformed
+  number = citations.parse_number(before) else fail malformed
+  range = citations.parse_range(after)
+
+  for other in volume.issues {
+    if other.issue.number == number { fail Unreadable { why: "issue {number} is listed twice" } }
+    if other.first <= range.last and range.first <= other.last {
+      fail Unreadable {
+        why: "issue {other.issue.number} has some of these pages too, so list no issues and cite ISSUE:PAGE",
+      }
+    }
+  }
+
+  issue = Issue { volume: volume.number, number }
+  volume.issues.push(Run { issue, first: range.first, last: range.last })
+}

@@ -1,0 +1,35 @@
+fn read_as(text: Str) -> Text {
+  var shelf = Shelf {}, mistakes = List<Mistake>()
+  shelf.add_file("f", text, edit mistakes)
+  if not mistakes.is_empty() {
+    return mistakes.map(mistake => mistake.describe()).join("\n")
+  }
+
+  shelf.entries.map(entry => entries.summary(entry)).join("\n")
+}
+
+test "a file begins with its volume" {
+  title = each("Volume 12", "# By Ann\nVOLUME 12 (1985-86)", "  Vol. 12, 1985", "Vol.12")
+  expect read_as("{title}\nMills, 1:2") == "Mills|12.1:2|"
+  expect read_as(each("", "Mills, 1:2", "Volume XII", "Volume 0"))
+    == "f:1: the file has to begin with its volume, as in \"Volume 12\""
+}
+
+test "each volume in a file has its own issues" {
+  text = "Volume 1\nIssue 1: pages 1-8\nIssue 2: pages 9-16\nMills, 8-9\nVolume 2\nMills, 3:8-9"
+  expect read_as(text) == "Mills|1.1:8; 1.2:9|\nMills|2.3:8-9|"
+}
+
+test "an entry about a volume doesn't begin one" {
+  expect read_as("Volume 2\nVolume 1 reprinted, 1:2\nVolume 1, 1985, 1:3")
+    == "Volume 1 reprinted|2.1:2|\nVolume 1, 1985|2.1:3|"
+}
+
+expect read_as("Volume 1\nVolume 1") == "f:2: volume 1 also begins at f:1"
+
+test "a list of issues can't be ambiguous" {
+  start = "Volume 1\nIssue 1: pages 1-8\n"
+  expect read_as("{start}Issue 1: pages 9-16") == "f:3: issue 1 is listed twice"
+  expect read_as("{start}Issue 2: pages 8-16").starts_with("f:3: issue 1 has some of these pages")
+  expect read_as("{start}Issue 2, 9-16").starts_with("f:3: expected an issue's pages")
+}
