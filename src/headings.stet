@@ -8,6 +8,16 @@ pub type Heading = List<Text>
 
 pub fn describe(heading: Heading) -> Text { heading.join(" -- ") }
 
+// Returns the headings, and all those that they're under.
+pub fn with_parents(all: [Heading]) -> Set<Heading> {
+  var found = Set<Heading>()
+  for heading in all {
+    for size in 1..=heading.size { found.add(heading[..size]) }
+  }
+
+  found
+}
+
 // Text in braces is part of a name, whatever it looks like. This blanks it out and keeps its size,
 // so that a position that's found in the result holds for `text` too.
 pub fn hide_braced(text: Str) -> Text {

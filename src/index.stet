@@ -1,0 +1,69 @@
+// The combined index.
+import ./entries { Entry }
+import ./headings { Heading }
+import ./pages { Issue, Run, cites }
+
+pub data Index { runs: Map<Heading, List<Run>> }
+
+pub spec fn lists(
+  runs: Map<Heading, List<Run>>,
+  heading: Heading,
+  issue: Issue,
+  page: Int,
+) -> Bool {
+  runs.get(heading) is some(listed) and cites(listed, issue, page)
+}
+
+spec fn any_cites(all: [Entry], heading: Heading, issue: Issue, page: Int) -> Bool {
+  any entry in all { entry.heading == heading and cites(entry.runs, issue, page) }
+}
+
+pub fn merge(all: [Entry]) -> Index {
+  // A heading has exactly the pages that were cited for it.
+  claim every heading: Heading, issue: Issue, page: Int {
+    lists(result.runs, heading, issue, page) == any_cites(all, heading, issue, page)
+  }
+
+  Index { runs: join_each(gather(all)) }
+}
+
+fn gather(all: [Entry]) -> Map<Heading, List<Run>> {
+  claim every heading: Heading, issue: Issue, page: Int {
+    lists(result, heading, issue, page) == any_cites(all, heading, issue, page)
+  }
+
+  claim every _, runs in result { not runs.is_empty() }
+
+  var gathered = Map<Heading, List<Run>>()
+  for done, entry in all {
+    invariant every heading: Heading, issue: Issue, page: Int {
+      lists(gathered, heading, issue, page) == any_cites(all[..done], heading, issue, page)
+    }
+
+    invariant every _, runs in gathered { not runs.is_empty() }
+
+    if not entry.runs.is_empty() { add_runs(edit gathered, entry.heading, entry.runs) }
+  }
+
+  gathered
+}
+
+fn add_runs(edit gathered: Map<Heading, List<Run>>, under: Heading, runs: [Run]) {
+  claim every heading: Heading, issue: Issue, page: Int {
+    lists(gathered, heading, issue, page)
+      == (lists(old gathered, heading, issue, page)
+        or (heading == under and cites(runs, issue, page)))
+  }
+
+  gathered.get_or_insert(under, []).extend(runs)
+}
+
+fn join_each(gathered: Map<Heading, List<Run>>) -> Map<Heading, List<Run>> {
+  claim every heading: Heading, issue: Issue, page: Int {
+    lists(result, heading, issue, page) == lists(gathered, heading, issue, page)
+  }
+
+  var joined = Map<Heading, List<Run>>()
+  for heading, runs in gathered { joined[heading] = pages.join(runs) }
+  joined
+}
