@@ -2,6 +2,7 @@
 import ./entries { Entry }
 import ./headings { Heading }
 import ./pages { Issue, Run, cites }
+import ./preferred { Preferred }
 
 pub data Index { runs: Map<Heading, List<Run>> }
 
@@ -14,22 +15,30 @@ pub spec fn lists(
   runs.get(heading) is some(listed) and cites(listed, issue, page)
 }
 
-spec fn any_cites(all: [Entry], heading: Heading, issue: Issue, page: Int) -> Bool {
-  any entry in all { entry.heading == heading and cites(entry.runs, issue, page) }
+spec fn any_cites(
+  all: [Entry],
+  list: Preferred,
+  heading: Heading,
+  issue: Issue,
+  page: Int,
+) -> Bool {
+  any entry in all {
+    list.rename(entry.heading).heading == heading and cites(entry.runs, issue, page)
+  }
 }
 
-pub fn merge(all: [Entry]) -> Index {
-  // A heading has exactly the pages that were cited for it.
+pub fn merge(all: [Entry], list: Preferred) -> Index {
+  // A heading has exactly the pages that were cited for it and for its variants.
   claim every heading: Heading, issue: Issue, page: Int {
-    lists(result.runs, heading, issue, page) == any_cites(all, heading, issue, page)
+    lists(result.runs, heading, issue, page) == any_cites(all, list, heading, issue, page)
   }
 
-  Index { runs: join_each(gather(all)) }
+  Index { runs: join_each(gather(all, list)) }
 }
 
-fn gather(all: [Entry]) -> Map<Heading, List<Run>> {
+fn gather(all: [Entry], list: Preferred) -> Map<Heading, List<Run>> {
   claim every heading: Heading, issue: Issue, page: Int {
-    lists(result, heading, issue, page) == any_cites(all, heading, issue, page)
+    lists(result, heading, issue, page) == any_cites(all, list, heading, issue, page)
   }
 
   claim every _, runs in result { not runs.is_empty() }
@@ -37,12 +46,14 @@ fn gather(all: [Entry]) -> Map<Heading, List<Run>> {
   var gathered = Map<Heading, List<Run>>()
   for done, entry in all {
     invariant every heading: Heading, issue: Issue, page: Int {
-      lists(gathered, heading, issue, page) == any_cites(all[..done], heading, issue, page)
+      lists(gathered, heading, issue, page) == any_cites(all[..done], list, heading, issue, page)
     }
 
     invariant every _, runs in gathered { not runs.is_empty() }
 
-    if not entry.runs.is_empty() { add_runs(edit gathered, entry.heading, entry.runs) }
+    if not entry.runs.is_empty() {
+      add_runs(edit gathered, list.rename(entry.heading).heading, entry.runs)
+    }
   }
 
   gathered

@@ -4,24 +4,30 @@ import io
 import system
 import ./index
 import ./layout
+import ./preferred { Preferred }
 import ./source { Mistake }
 import ./volumes { Shelf }
 
 // Combines a newsletter's yearly indexes into one alphabetical index.
 data Options {
-  files: Files,    // the yearly indexes
-  out: cli.File?,  // where to save the index, in place of standard output
+  files: Files,          // the yearly indexes
+  preferred: cli.File?,  // the list of preferred headings
+  out: cli.File?,        // where to save the index, in place of standard output
 }
 
 type Files = List<cli.File> where it.size > 0
 
-Options is cli.Cli { files as "FILE", out as "-o --out FILE" }
+Options is cli.Cli {
+  files as "FILE", preferred as "-p --preferred FILE", out as "-o --out FILE"
+}
 
 type Failure = mistakes(List<Mistake>) | would_overwrite(Text) | unwritten(io.Error)
 
 fn check_outputs(options: Options) {
   some(out) = options.out else return
-  for file in options.files {
+  var inputs = options.files.map(file => file)
+  if options.preferred is some(file) { inputs.push(file) }
+  for file in inputs {
     if io.is_same_file(out.path(), file.path()) { fail Failure.would_overwrite(file.text()) }
   }
 }
@@ -30,13 +36,19 @@ fn run(options: Options) -> u8 {
   check_outputs(options)
 
   var shelf = Shelf {}, mistakes = List<Mistake>()
+  list = if options.preferred is some(file) {
+    preferred.read(file.text(), io.read(file.path()), edit mistakes)
+  } else {
+    Preferred.empty()
+  }
+
   for file in options.files {
     shelf.add_file(file.text(), io.read(file.path()), edit mistakes)
   }
 
   if not mistakes.is_empty() { fail Failure.mistakes(mistakes) }
 
-  write(options.out?.path(), layout.lay_out(index.merge(shelf.entries)))
+  write(options.out?.path(), layout.lay_out(index.merge(shelf.entries, list)))
   0
 }
 

@@ -48,6 +48,14 @@ test "volumes are combined, in whichever order they're given" with scenarios {
   })
 }
 
+test "the editor's list joins headings" with scenarios {
+  with_tool(() => {
+    write_file("v3", "Volume 3\nSmith, 1:2\nSmyth, 1:3\n- farm, 2:2\nSMITH, 1:4")
+    write_file("list", "Smith = Smyth")
+    expect run_command("v3 -p list").stdout == "SMITH, 3.1:4\nSmith, 3.1:2-3\n  - farm, 3.2:2\n"
+  })
+}
+
 test "every unreadable line is listed, and the old index is kept" with scenarios {
   with_tool(() => {
     write_file("bad", "Volume 3\nMills, 1:9-2\nOaks, 1:2\nPines, 1:\u{7}\n")
@@ -65,6 +73,7 @@ test "every unreadable line is listed, and the old index is kept" with scenarios
 test "an input is never overwritten" with scenarios {
   with_tool(() => {
     expect run_command("v1 v2 -o ./v2") == refusal(2, "won't overwrite v2")
+    expect run_command("v1 -p old -o old") == refusal(2, "won't overwrite old")
     expect read_file("v2") == second_volume
   })
 }

@@ -1,0 +1,107 @@
+// The editor's list of preferred headings, which is the only thing that joins two headings.
+import ./headings { Heading, describe }
+import ./source { Mistake, Place, Unreadable }
+
+pub data Replacement { by: Heading, place: Place }
+
+// `read` sees to it that no preferred heading is a variant, or is under one.
+pub type Preferred {
+  pub readonly chosen: Map<Heading, Place> = Map(),
+  pub readonly variants: Map<Heading, Replacement> = Map(),
+}
+
+pub fn Preferred.empty() -> Preferred { Preferred {} }
+
+// Each line is "Preferred = Variant = Variant", and one that begins with "=" adds more variants.
+pub fn read(file: Str, contents: [u8], edit mistakes: List<Mistake>) -> Preferred {
+  var list = Preferred {}, current: Heading? = none
+  for line in source.lines(file, contents, edit mistakes) {
+    list.add_line(line, edit current) catch e {
+      mistakes.push(Mistake { place: line.place, why: e.why })
+    }
+  }
+
+  for heading, place in list.chosen {
+    if list.find_variant(heading) is some(size) {
+      variant = heading[..size]
+      listed = list.variants[variant].place.line
+      why = "\"{describe(variant)}\" is a variant on line {listed}, so it can't be preferred too"
+      mistakes.push(Mistake { place, why })
+    }
+  }
+
+  if mistakes.is_empty() { list } else { Preferred {} }
+}
+
+fn Preferred.add_line(edit self, line: source.Line, edit current: Heading?) {
+  headings.check_braces(line.text)
+  pieces = headings.split_unbraced(line.text, "=")
+  if not pieces[0].is_empty() {
+    heading = headings.parse(pieces[0])
+    @chosen[heading] = line.place
+    current = heading
+  }
+
+  by = current else fail Unreadable { why: "there's no preferred heading above this line" }
+  for piece in pieces[1..] {
+    variant = headings.parse(piece)
+    if @variants.get(variant) is some(earlier) and earlier.by != by {
+      fail Unreadable {
+        why: "\"{describe(variant)}\" is already a variant of \"{describe(earlier.by)}\"",
+      }
+    }
+
+    @variants[variant] = Replacement { by, place: line.place }
+  }
+}
+
+// True if the editor listed this heading as a variant, or one that it's under.
+pub spec fn Preferred.affects(self, heading: Heading) -> Bool {
+  any size in 1..=heading.size { @variants.has(heading[..size]) }
+}
+
+// Returns the size of the longest start of `heading` that's a variant.
+fn Preferred.find_variant(self, heading: Heading) -> Size? {
+  claim (result is not none) == @affects(heading)
+  claim if result is some(size) { 1 <= size <= heading.size and @variants.has(heading[..size]) }
+  claim if heading.size > 0 and @variants.has(heading) { result == heading.size }
+
+  for size in reverse 1..heading.size + 1 {
+    if @variants.has(heading[..size]) { return size }
+  }
+
+  none
+}
+
+// `variants` are the listed ones that led to `heading`.
+pub data Renaming { heading: Heading, variants: List<Heading> }
+
+// Subentries move with their heading, and may then be variants themselves. That ends, because no
+// preferred heading is under a variant, so each later match uses up more of the original.
+pub fn Preferred.rename(self, heading: Heading) -> Renaming {
+  // A heading that the editor didn't list stays as it is.
+  claim if not @affects(heading) { result.heading == heading }
+
+  // One that's listed becomes its preferred heading.
+  claim if heading.size > 0 and @variants.get(heading) is some(listed) and not @affects(listed.by) {
+    result.heading == listed.by
+  }
+
+  // No variant is left.
+  claim not @affects(result.heading)
+
+  var current = heading, variants = List<Heading>()
+  while @find_variant(current) is some(size) {
+    invariant if not @affects(heading) { current == heading }
+    invariant if heading.size > 0
+        and @variants.get(heading) is some(listed)
+        and not @affects(listed.by) {
+      current == heading or current == listed.by
+    }
+
+    variants.push(current[..size])
+    current = @variants[current[..size]].by + current[size..]
+  }
+
+  Renaming { heading: current, variants }
+}
