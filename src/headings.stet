@@ -10,6 +10,8 @@ pub fn describe(heading: Heading) -> Text { heading.join(" -- ") }
 
 // Returns the headings, and all those that they're under.
 pub fn with_parents(all: [Heading]) -> Set<Heading> {
+  claim every heading in result { all.any(whole => heading.is_prefix_of(whole)) }
+
   var found = Set<Heading>()
   for heading in all {
     for size in 1..=heading.size { found.add(heading[..size]) }

@@ -3,8 +3,10 @@ import ./entries { Entry }
 import ./headings { Heading }
 import ./pages { Issue, Run, cites }
 import ./preferred { Preferred }
+import ./references { Outcome }
 
-pub data Index { runs: Map<Heading, List<Run>> }
+// `real` has the headings with pages of their own or in a subentry.
+pub data Index { runs: Map<Heading, List<Run>>, real: Set<Heading>, outcomes: List<Outcome> }
 
 pub spec fn lists(
   runs: Map<Heading, List<Run>>,
@@ -33,7 +35,16 @@ pub fn merge(all: [Entry], list: Preferred) -> Index {
     lists(result.runs, heading, issue, page) == any_cites(all, list, heading, issue, page)
   }
 
-  Index { runs: join_each(gather(all, list)) }
+  // Wherever a reference ends, that heading or one of its subentries has pages.
+  claim every outcome in result.outcomes {
+    every end in outcome.ends {
+      any heading, runs in result.runs { end.is_prefix_of(heading) and not runs.is_empty() }
+    }
+  }
+
+  runs = join_each(gather(all, list))
+  real = headings.with_parents(runs.keys())
+  Index { runs, real, outcomes: references.resolve(references.collect(all, list), real) }
 }
 
 fn gather(all: [Entry], list: Preferred) -> Map<Heading, List<Run>> {
@@ -72,6 +83,10 @@ fn add_runs(edit gathered: Map<Heading, List<Run>>, under: Heading, runs: [Run])
 fn join_each(gathered: Map<Heading, List<Run>>) -> Map<Heading, List<Run>> {
   claim every heading: Heading, issue: Issue, page: Int {
     lists(result, heading, issue, page) == lists(gathered, heading, issue, page)
+  }
+
+  claim every heading, runs in result {
+    gathered.get(heading) is some(before) and runs.is_empty() == before.is_empty()
   }
 
   var joined = Map<Heading, List<Run>>()

@@ -52,7 +52,16 @@ test "the editor's list joins headings" with scenarios {
   with_tool(() => {
     write_file("v3", "Volume 3\nSmith, 1:2\nSmyth, 1:3\n- farm, 2:2\nSMITH, 1:4")
     write_file("list", "Smith = Smyth")
-    expect run_command("v3 -p list").stdout == "SMITH, 3.1:4\nSmith, 3.1:2-3\n  - farm, 3.2:2\n"
+    expect run_command("v3 -p list").stdout
+      == "SMITH, 3.1:4\nSmith, 3.1:2-3\n  - farm, 3.2:2\nSmyth, see Smith\n"
+  })
+}
+
+test "only a heading without pages has a plain see" with scenarios {
+  with_tool(() => {
+    write_file("v3", "Volume 3\nA, 1:1; see C; A; B\nB, see C\n- x, 1:2\nC, 1:3\nD, see also C; A")
+    expect run_command("v3").stdout
+      == "A, 3.1:1; see also B; C\n\nB, see also C\n  - x, 3.1:2\n\nC, 3.1:3\n\nD, see A; C\n"
   })
 }
 

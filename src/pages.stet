@@ -42,6 +42,8 @@ pub fn join(runs: [Run]) -> List<Run> {
   // No page is lost, none is added, and none moves to another issue.
   claim every issue: Issue, page: Int { cites(result, issue, page) == cites(runs, issue, page) }
 
+  claim result.is_empty() == runs.is_empty()
+
   // Nothing is left to join.
   claim every at in 1..result.size { is_well_before(result[at - 1], result[at]) }
 
@@ -52,6 +54,7 @@ pub fn join(runs: [Run]) -> List<Run> {
       cites(joined, issue, page) == cites(ordered[..done], issue, page)
     }
 
+    invariant joined.is_empty() == (done == 0)
     invariant every at in 1..joined.size { is_well_before(joined[at - 1], joined[at]) }
     invariant if joined.last() is some(open) {
       done > 0 and start_of(open) <= start_of(ordered[done - 1])

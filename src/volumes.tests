@@ -1,3 +1,11 @@
+// Reads the lines of volume 1.
+pub fn entries_of(text: Str) -> List<Entry> {
+  var shelf = Shelf {}, mistakes = List<Mistake>()
+  shelf.add_file("f", "Volume 1\n{text}", edit mistakes)
+  expect mistakes == []
+  shelf.entries
+}
+
 fn read_as(text: Str) -> Text {
   var shelf = Shelf {}, mistakes = List<Mistake>()
   shelf.add_file("f", text, edit mistakes)
