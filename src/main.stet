@@ -5,6 +5,7 @@ import system
 import ./index
 import ./layout
 import ./preferred { Preferred }
+import ./report
 import ./source { Mistake }
 import ./volumes { Shelf }
 
@@ -13,22 +14,34 @@ data Options {
   files: Files,          // the yearly indexes
   preferred: cli.File?,  // the list of preferred headings
   out: cli.File?,        // where to save the index, in place of standard output
+  report: cli.File?,     // where to save the report, in place of standard error
 }
 
 type Files = List<cli.File> where it.size > 0
 
 Options is cli.Cli {
-  files as "FILE", preferred as "-p --preferred FILE", out as "-o --out FILE"
+  files as "FILE",
+  preferred as "-p --preferred FILE",
+  out as "-o --out FILE",
+  report as "-r --report FILE"
 }
 
 type Failure = mistakes(List<Mistake>) | would_overwrite(Text) | unwritten(io.Error)
 
 fn check_outputs(options: Options) {
-  some(out) = options.out else return
-  var inputs = options.files.map(file => file)
-  if options.preferred is some(file) { inputs.push(file) }
-  for file in inputs {
-    if io.is_same_file(out.path(), file.path()) { fail Failure.would_overwrite(file.text()) }
+  var kept = options.files.map(file => file)
+  if options.preferred is some(file) { kept.push(file) }
+  if options.report is some(file) {
+    check_is_none_of(file.path(), kept)
+    kept.push(file)
+  }
+
+  if options.out is some(file) { check_is_none_of(file.path(), kept) }
+}
+
+fn check_is_none_of(output: Path, kept: [cli.File]) {
+  for file in kept {
+    if io.is_same_file(output, file.path()) { fail Failure.would_overwrite(file.text()) }
   }
 }
 
@@ -48,8 +61,20 @@ fn run(options: Options) -> u8 {
 
   if not mistakes.is_empty() { fail Failure.mistakes(mistakes) }
 
-  write(options.out?.path(), layout.lay_out(index.merge(shelf.entries, list)))
-  0
+  combined = index.merge(shelf.entries, list)
+  findings = report.write(shelf.entries, list, combined)
+
+  // The report goes first, so that there's never an index that leaves something out unreported.
+  if options.report is some(file) {
+    write(file.path(), findings.text)
+    check_outputs(options)  // Two names for a new file can only be compared once it exists.
+  } else if not findings.text.is_empty() {
+    io.print_error(findings.text.trim_end())
+  }
+
+  write(options.out?.path(), layout.lay_out(combined))
+  if findings.left_out == 0 { return 0 }
+  stop(1, "the index leaves out {findings.left_out.with_noun("item", "items")}, as the report says")
 }
 
 fn write(path: Path?, text: Str) {

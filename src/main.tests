@@ -65,6 +65,23 @@ test "only a heading without pages has a plain see" with scenarios {
   })
 }
 
+test "a broken reference is reported, and the index is still written" with scenarios {
+  with_tool(() => {
+    write_file("v3", "Volume 3\nMills, 1:1; see also Dams")
+    stdout = "Mills, 3.1:1\n"
+    findings = """
+      Broken references, which were left out (1):
+        v3:2: Mills, see also Dams ("Dams" isn't a heading)
+
+      """
+    stderr = "cumindex: the index leaves out 1 item, as the report says\n"
+    expect run_command("v3") == CommandResult { exit_code: 1, stdout, stderr: findings + stderr }
+    expect run_command("v3 -r old") == CommandResult { exit_code: 1, stdout, stderr }
+    expect read_file("old") == findings
+    expect run_command("v3 -r no/report").stdout == ""
+  })
+}
+
 test "every unreadable line is listed, and the old index is kept" with scenarios {
   with_tool(() => {
     write_file("bad", "Volume 3\nMills, 1:9-2\nOaks, 1:2\nPines, 1:\u{7}\n")
@@ -83,6 +100,8 @@ test "an input is never overwritten" with scenarios {
   with_tool(() => {
     expect run_command("v1 v2 -o ./v2") == refusal(2, "won't overwrite v2")
     expect run_command("v1 -p old -o old") == refusal(2, "won't overwrite old")
+    expect run_command("v1 v2 -r v2") == refusal(2, "won't overwrite v2")
+    expect run_command("v1 -r new -o ./new") == refusal(2, "won't overwrite new")
     expect read_file("v2") == second_volume
   })
 }

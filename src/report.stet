@@ -1,0 +1,113 @@
+// What the editor should look at after a run.
+import ./entries { Entry }
+import ./headings { Heading, describe }
+import ./index { Index }
+import ./preferred { Preferred }
+import ./references { Link, Outcome }
+import ./source { Place }
+
+// `left_out` counts what's in the volumes but not in the index.
+pub data Report { text: Text, left_out: Int }
+
+pub fn write(all: [Entry], list: Preferred, combined: Index) -> Report {
+  broken = broken_references(all, list, combined.outcomes)
+  bare = bare_headings(all)
+  sections = [
+    section("Broken references, which were left out", broken),
+    section("Headings with nothing under them", bare),
+    section(
+      "References from headings that have pages, which became \"see also\"",
+      softened_references(combined),
+    ),
+    section("References that were repaired", repaired_references(combined.outcomes)),
+    section("Listed variants that no volume uses", unused_variants(all, list)),
+  ]
+
+  Report {
+    text: sections.filter(text => not text.is_empty()).join("\n"),
+    left_out: broken.size + bare.size,
+  }
+}
+
+fn section(title: Str, lines: [Text]) -> Text {
+  if lines.is_empty() { "" } else { "{title} ({lines.size}):\n  {lines.join("\n  ")}\n" }
+}
+
+fn at(place: Place, text: Str) -> Text { "{place.describe()}: {text}" }
+
+fn as_written(link: Link) -> Text {
+  words = if link.kind == :see { "see" } else { "see also" }
+  at(link.place, "{describe(link.from)}, {words} {describe(link.written)}")
+}
+
+fn broken_references(all: [Entry], list: Preferred, outcomes: [Outcome]) -> List<Text> {
+  // There's a line for each reference that ends nowhere.
+  claim result.size == outcomes.count(outcome => outcome.ends.is_empty())
+
+  known = headings.with_parents(all.map(entry => list.rename(entry.heading).heading))
+  outcomes.filter(outcome => outcome.ends.is_empty()).map(outcome => {
+    target = outcome.link.target
+    why = if known.has(target) { "leads to no pages" } else { "isn't a heading" }
+    "{as_written(outcome.link)} (\"{describe(target)}\" {why})"
+  })
+}
+
+// Such a line is often the rest of a reference, or has pages that weren't recognized. But a single
+// letter only marks its part of the alphabet.
+fn bare_headings(all: [Entry]) -> List<Text> {
+  var lines = List<Text>()
+  for position, entry in all {
+    heading = entry.heading
+    has_subentry = all.get(position + 1) is some(next)
+      and next.heading.size > heading.size
+      and next.heading[..heading.size] == heading
+    is_letter = heading.size == 1 and heading[0].char_count() == 1
+    if entry.runs.is_empty()
+        and entry.references.is_empty()
+        and not has_subentry
+        and not is_letter {
+      lines.push(at(entry.place, describe(heading)))
+    }
+  }
+
+  lines
+}
+
+// One volunteer thought that the two headings were the same, and another didn't.
+fn softened_references(combined: Index) -> List<Text> {
+  combined.outcomes
+    .filter(outcome => {
+      outcome.link.kind == :see
+        and combined.real.has(outcome.link.from)
+        and outcome.ends.any(end => end != outcome.link.from)
+    })
+    .map(outcome => as_written(outcome.link))
+}
+
+fn repaired_references(outcomes: [Outcome]) -> List<Text> {
+  var lines = List<Text>()
+  for outcome in outcomes {
+    link = outcome.link
+    others = headings.in_filing_order(outcome.ends.filter(end => end != link.from))
+    if outcome.ends == [link.from] {
+      lines.push("{as_written(link)} (dropped, since it leads back here)")
+    } else if not others.is_empty() and others != [link.written] {
+      lines.push("{as_written(link)} (now {others.map(end => describe(end)).join("; ")})")
+    }
+  }
+
+  lines
+}
+
+// A misspelled variant joins nothing, and the editor wouldn't otherwise know.
+fn unused_variants(all: [Entry], list: Preferred) -> List<Text> {
+  var used = Set<Heading>()
+  for entry in all {
+    used.extend(list.rename(entry.heading).variants)
+    for reference in entry.references { used.extend(list.rename(reference.target).variants) }
+  }
+
+  list.variants.filter_map((variant, replacement) => {
+    if used.has(variant) { none } else { at(replacement.place, describe(variant)) }
+  })
+}

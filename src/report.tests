@@ -1,0 +1,45 @@
+import ./volumes
+
+fn report_of(text: Str, listed: Str = "") -> Report {
+  all = volumes.entries_of(text)
+  list = preferred.list_of(listed)
+  write(all, list, index.merge(all, list))
+}
+
+expect report_of("M\nMills\n- saw, 1:1; see also Oaks\nOaks, 1:2")
+  == Report { text: "", left_out: 0 }
+
+test "broken references say why" {
+  text = """
+    Broken references, which were left out (3):
+      f:2: A, see B ("B" leads to no pages)
+      f:3: B, see A ("A" leads to no pages)
+      f:4: C, see also Old ("New" isn't a heading)
+
+    """
+  expect report_of("A, see B\nB, see A\nC, 1:1; see also Old", "New = Old")
+    == Report { text, left_out: 3 }
+}
+
+test "a bare heading is reported, even if it has pages elsewhere" {
+  text = "Headings with nothing under them (2):\n  f:3: Oaks\n  f:5: Oaks -- white\n"
+  expect report_of("Mills, 1:1\nOaks\nOaks, 1:2\n- white") == Report { text, left_out: 2 }
+}
+
+test "every change to a reference is listed" {
+  text = """
+    References from headings that have pages, which became "see also" (1):
+      f:5: E, see C
+
+    References that were repaired (3):
+      f:2: A, see B (now C)
+      f:3: B, see Old (now C)
+      f:4: C, see also Old (dropped, since it leads back here)
+
+    Listed variants that no volume uses (1):
+      p:1: Olde
+
+    """
+  expect report_of("A, see B\nB, see Old\nC, 1:1; see also Old\nE, see C\nE, 1:2", "C = Old = Olde")
+    == Report { text, left_out: 0 }
+}
