@@ -4,6 +4,7 @@ import io
 import system
 import ./index
 import ./layout
+import ./periods
 import ./preferred { Preferred }
 import ./report
 import ./source { Mistake }
@@ -61,6 +62,7 @@ fn run(options: Options) -> u8 {
 
   if not mistakes.is_empty() { fail Failure.mistakes(mistakes) }
 
+  periods.settle(edit shelf.entries, list)
   combined = index.merge(shelf.entries, list)
   findings = report.write(shelf.entries, list, combined)
 

@@ -1,0 +1,47 @@
+// Tells a period that ends a sentence, as in "Dams. See Mills.", from one that's part of a name, as
+// in "see Acme Co.". Only the other entries can say which it is.
+import ./entries { Entry }
+import ./headings { Heading }
+import ./preferred { Preferred }
+
+pub fn settle(edit all: List<Entry>, list: Preferred) {
+  // No entry is lost, and no page changes.
+  claim all.size == (old all).size
+    and every at in 0..all.size { all[at].runs == (old all)[at].runs }
+
+  certain = certain_names(all, list)
+  for edit entry in all {
+    entry.heading = settled(entry.heading, certain)
+    for edit reference in entry.references { reference.target = settled(reference.target, certain) }
+  }
+}
+
+// Returns the names that were written somewhere other than next to a "see".
+fn certain_names(all: [Entry], list: Preferred) -> Set<Text> {
+  var names = Set<Text>()
+  for entry in all {
+    if entry.references.is_empty() or not entry.runs.is_empty() {
+      names.add(entry.heading[entry.heading.size - 1])
+    }
+  }
+
+  for heading, _ in list.chosen { names.extend(heading) }
+  for heading, _ in list.variants { names.extend(heading) }
+  names
+}
+
+fn settled(heading: Heading, certain: Set<Text>) -> Heading {
+  heading.map(name => {
+    some(stem) = name.strip_suffix(".") else return name
+    is_part_of_name = certain.has(name) or (not certain.has(stem) and looks_abbreviated(stem))
+    if is_part_of_name { name } else { "{stem}" }
+  })
+}
+
+const abbreviations: List<Text> = ["ave", "bros", "capt", "col", "gen", "inc", "mrs", "rev"]
+
+// Initials and short forms such as "Jr" and "Co" have one or two letters.
+fn looks_abbreviated(stem: Str) -> Bool {
+  word = stem.cut_last(' ').1 else stem
+  word.char_count() <= 2 or word.has('.') or abbreviations.has(word.lower_ascii())
+}
