@@ -55,6 +55,17 @@ fn Preferred.add_line(edit self, line: source.Line, edit current: Heading?) {
   }
 }
 
+// Returns the line of the list that would join these two.
+pub fn line_joining(by: Heading, variant: Heading) -> Text {
+  [by, variant].map(heading => heading.map(name => protected(name)).join(" -- ")).join(" = ")
+}
+
+fn protected(name: Str) -> Text {
+  reads_back = (headings.parse(name) == [name]) catch _ { false }
+  is_plain = reads_back and not name.has('=') and not name.starts_with("#")
+  if is_plain { name } else { "\{{name}}" }
+}
+
 // True if the editor listed this heading as a variant, or one that it's under.
 pub spec fn Preferred.affects(self, heading: Heading) -> Bool {
   any size in 1..=heading.size { @variants.has(heading[..size]) }

@@ -56,3 +56,8 @@ test "renaming ends, whatever the list says" (pairs: [(Sample, Sample); 3], star
   heading = headings.parse("{start.text} -- A -- B")
   expect read("p", text, edit mistakes).rename(heading).variants.size <= heading.size
 }
+
+test "a suggested line reads back" {
+  by: Heading = [each("Mills", "E = mc2", "# 5", "a -- b", "Notes:", ";"), "saw"]
+  expect list_of(line_joining(by, ["Other"])).rename(["Other"]).heading == by
+}

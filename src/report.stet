@@ -5,6 +5,7 @@ import ./index { Index }
 import ./preferred { Preferred }
 import ./references { Link, Outcome }
 import ./source { Place }
+import ./variants { Likeness }
 
 // `left_out` counts what's in the volumes but not in the index.
 pub data Report { text: Text, left_out: Int }
@@ -12,7 +13,7 @@ pub data Report { text: Text, left_out: Int }
 pub fn write(all: [Entry], list: Preferred, combined: Index) -> Report {
   broken = broken_references(all, list, combined.outcomes)
   bare = bare_headings(all)
-  sections = [
+  var sections: List<Text> = [
     section("Broken references, which were left out", broken),
     section("Headings with nothing under them", bare),
     section(
@@ -22,6 +23,8 @@ pub fn write(all: [Entry], list: Preferred, combined: Index) -> Report {
     section("References that were repaired", repaired_references(combined.outcomes)),
     section("Listed variants that no volume uses", unused_variants(all, list)),
   ]
+
+  sections.append(possible_variants(list, combined))
 
   Report {
     text: sections.filter(text => not text.is_empty()).join("\n"),
@@ -97,6 +100,34 @@ fn repaired_references(outcomes: [Outcome]) -> List<Text> {
   }
 
   lines
+}
+
+// Returns a section for each kind of likeness, whose lines can be copied to the preferred list. The
+// targets of broken references are compared too, since a variant is what usually breaks one.
+fn possible_variants(list: Preferred, combined: Index) -> List<Text> {
+  missing =
+    combined.outcomes.filter(outcome => outcome.ends.is_empty()).map(outcome => outcome.link.target)
+  compared = headings.in_filing_order(combined.real.union(headings.with_parents(missing)).keys())
+
+  // By listing both as preferred, the editor has said that they're different.
+  pairs = variants.find(compared)
+    .filter(pair => not (list.chosen.has(pair.first) and list.chosen.has(pair.second)))
+  Likeness.all.map(likeness => {
+    lines = pairs.filter(pair => pair.likeness == likeness).map(pair => {
+      if standing(pair.second, list, combined) > standing(pair.first, list, combined) {
+        preferred.line_joining(pair.second, pair.first)
+      } else {
+        preferred.line_joining(pair.first, pair.second)
+      }
+    })
+
+    section("Possible variants, kept separate: {likeness.description}", lines)
+  })
+}
+
+// The heading with the higher standing is suggested as the preferred one.
+fn standing(heading: Heading, list: Preferred, combined: Index) -> (Bool, Bool, Int) {
+  (list.chosen.has(heading), combined.real.has(heading), combined.runs.get(heading)?.size else 0)
 }
 
 // A misspelled variant joins nothing, and the editor wouldn't otherwise know.

@@ -43,3 +43,21 @@ test "every change to a reference is listed" {
   expect report_of("A, see B\nB, see Old\nC, 1:1; see also Old\nE, see C\nE, 1:2", "C = Old = Olde")
     == Report { text, left_out: 0 }
 }
+
+test "a suggested line repairs a reference, and listing both headings settles a pair" {
+  volume = "Smith, 1:1\nSmyth, 1:2, 4\nDams, see mills\nMills, 1:3"
+  text = """
+    Broken references, which were left out (1):
+      f:4: Dams, see mills ("mills" isn't a heading)
+
+    Possible variants, kept separate: they differ in case, accents, spacing or punctuation (1):
+      Mills = mills
+
+    Possible variants, kept separate: they differ by one letter (1):
+      Smyth = Smith
+
+    """
+  expect report_of(volume).text == text
+  expect report_of(volume, "Mills = mills\nSmith\nSmyth").text
+    == "References that were repaired (1):\n  f:4: Dams, see mills (now Mills)\n"
+}
