@@ -55,10 +55,10 @@ fn check_no_stray_page(name: Str, volume: Volume) {
   }
 }
 
-// Reads "see A; B" or "see A; see also B".
+// Reads "see A; B", "see A; see also B" or "See A. See also B".
 fn parse_references(text: Str, volume: Volume) -> List<Reference> {
   var references = List<Reference>(), kind = Kind.see
-  for piece in headings.split_unbraced(text, ";") {
+  for piece in headings.split_unbraced(text, ";").flat_map(part => sentences(part)) {
     if piece.is_empty() { continue }
     var target_at = 0
     if find_see(piece) is some(see) and see.start == 0 {
@@ -77,6 +77,19 @@ fn parse_references(text: Str, volume: Volume) -> List<Reference> {
   }
 
   references
+}
+
+// Splits before each "see" that follows a period.
+fn sentences(text: Str) -> List<Text> {
+  var found = List<Text>(), start = 0
+  hidden = hide_braced(text).lower_ascii()
+  while hidden[start..].find_bytes(". see ") is some(size) {
+    found.push(text[start..start + size + 1])
+    start += size + 2
+  }
+
+  found.push(text[start..])
+  found
 }
 
 // Where "see", "see also" or "see under" is in an entry.

@@ -20,6 +20,7 @@ test "an entry has a heading, pages and references" {
   expect read_as("Mills 1:3. See also Dams; Flour -- prices")
     == "Mills|7.1:3|see_also Dams; see_also Flour -- prices"
   expect read_as("Mills, 1:3 (see also Dams).") == "Mills|7.1:3|see_also Dams"
+  expect read_as("Cows. See Dairy. See also Barns") == "Cows.||see Dairy.; see_also Barns"
   expect read_as("Mills, SEE UNDER Trade; see also: Dams;") == "Mills||see Trade; see_also Dams"
   expect read_as("\"Our Town,\" 14", page_count: 99) == "\"Our Town,\"|7.1:14|"
 }

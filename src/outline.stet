@@ -14,7 +14,10 @@ const level_width = 2
 pub fn read(lines: [Line], volume: Volume, edit mistakes: List<Mistake>) -> List<Entry> {
   margin = lines.map(line => line.indent).min() else return []
   var found = List<Entry>(), parents = List<Parent>()
-  for line in join_wrapped(lines, margin, volume, edit mistakes) {
+
+  // A line of dashes is only a ruled line.
+  written = lines.filter(line => not strip_dashes(line.text).1.is_empty())
+  for line in join_wrapped(written, margin, volume, edit mistakes) {
     (dashes, text) = strip_dashes(line.text)
     is_main = dashes == 0 and line.indent == margin and not starts_with_see(text)
     depth: Int? = if is_main { none } else { line.indent + level_width * max(dashes - 1, 0) }
@@ -74,14 +77,10 @@ fn join_wrapped(
     }
 
     edit open = joined[joined.size - 1]
-    could_be_heading = line.indent == margin
-      and not starts_with_see(line.text)
-      and find_pages(line.text, volume) is none
-      and not ends_with_see(open.text)
-    if could_be_heading and lines.get(at + 1) is some(next) and is_subentry(next, margin) {
+    if lines.get(at + 1) is some(next) and could_be_parent(open, line, next, margin, volume) {
       mistakes.push(Mistake {
         place: line.place,
-        why: "indent this line if it continues the one above, or else end that without punctuation",
+        why: "this could be a heading or the rest of the reference above, so retype the two",
       })
     }
 
@@ -91,8 +90,16 @@ fn join_wrapped(
   joined
 }
 
-fn is_subentry(line: Line, margin: Int) -> Bool {
-  line.indent > margin or strip_dashes(line.text).0 > 0
+// True if `line`, which seems to continue a reference, may be the heading that `next` is under.
+fn could_be_parent(open: Line, line: Line, next: Line, margin: Int, volume: Volume) -> Bool {
+  if starts_with_see(line.text) or ends_with_see(open.text) { return false }
+  if find_pages(line.text, volume) is not none { return false }
+
+  has_dash = strip_dashes(next.text).0 > 0
+  if line.indent == margin { return has_dash or next.indent > margin }
+  not is_unfinished(open.text)
+    and next.indent > line.indent
+    and (has_dash or find_pages(next.text, volume) is not none)
 }
 
 // Pages and references wrap, but headings don't. So any other indented line is a subentry.

@@ -43,6 +43,8 @@ test "a reference can wrap anywhere" {
 
 expect read_as("Coal, see Wilkes-\n  Barre --\n  mines") == "Coal||see Wilkes-Barre -- mines"
 
+expect read_as("-----\nMills, 1:2\n— — —") == "Mills|7.1:2|"
+
 test "pages can wrap" {
   text = each(
     "Mills\n  1:2, 12-4",
@@ -66,7 +68,9 @@ test "an entry after a reference isn't taken for more of it" {
 }
 
 test "a line that could put pages under the wrong heading is refused" {
-  expect read_as("Mills, see Dams;\nOaks\n- white, 1:2").starts_with("f:2: indent this line")
+  expect read_as("Mills, see Dams;\nOaks\n- white, 1:2").starts_with("f:2: this could be a heading")
+  expect read_as("Mills, see Dams\n  saw\n    owners, 1:2")
+    .starts_with("f:2: this could be a heading")
   expect read_as("Mills, 1:2\n      17") == "f:1: \"2 17\" isn't a page or a range of pages"
   expect read_as("- saw, 1:2\nMills") == "f:1: there's no main heading above this line"
 }
