@@ -1,0 +1,63 @@
+#!/bin/sh
+# Combines forty volumes of 5,000 headings each, and checks that every cited page comes out under
+# its heading. The last volume also has a chain of 20,000 references.
+set -eu
+
+python3 - <<'PYTHON'
+import os, random, subprocess
+
+random.seed(1)
+def word():
+    return "".join(random.choice("bcdfghlmnprstw") + random.choice("aeiou") for _ in range(3)).title()
+
+surnames, given_names = [word() for _ in range(3000)], [word() for _ in range(200)]
+names = sorted({f"{random.choice(surnames)}, {random.choice(given_names)}" for _ in range(50000)})
+preferred = dict(zip(names[0:4000:2], names[1:4000:2]))
+with open("preferred", "w") as file:
+    file.writelines(f"{by} = {variant}\n" for variant, by in preferred.items())
+
+cited = set()
+def cite(volume, heading):
+    first = random.randint(100, 390)
+    last = first + random.randint(1, 6)
+    cited.update((heading, volume, page // 100, page) for page in range(first, last + 1))
+    return f"{first}-{str(last)[1:] if first // 100 == last // 100 else last}"
+
+files = [f"volume{volume}" for volume in range(1, 41)]
+for volume, path in enumerate(files, 1):
+    with open(path, "w") as file:
+        file.write(f"Volume {volume}\n")
+        file.writelines(f"Issue {n}: pages {n}00-{n}99\n" for n in (1, 2, 3))
+        for name in random.sample(names, 5000):
+            main = preferred.get(name, name)
+            file.write(f"{name}, {cite(volume, (main,))}, {cite(volume, (main,))}\n")
+            if random.random() < 0.3:
+                file.write(f"  - farm, {cite(volume, (main, 'farm'))}; see also\n      {name}\n")
+        if volume == 40:
+            file.writelines(f"{{Link {n}}}, see Link {n + 1}\n" for n in range(20000))
+            file.write(f"Link 20000, {cite(volume, ('Link 20000',))}\n")
+
+subprocess.run([os.environ["PROGRAM"], *files, "-p", "preferred", "-o", "index", "-r", "report"], check=True)
+
+listed, links = set(), 0
+for line in open("index").read().splitlines():
+    links += line.endswith(", see Link 20000")
+    if ":" not in line:
+        main = line
+        continue
+    start = line.rindex(", ", 0, line.index(":"))
+    if line.startswith("  - "):
+        heading = (main, line[4:start])
+    else:
+        main = line[:start]
+        heading = (main,)
+    for group in line[start + 2:].split("; see also ")[0].split("; "):
+        issue, ranges = group.split(":")
+        volume, number = map(int, issue.split("."))
+        for bounds in (text.split("-") for text in ranges.split(", ")):
+            pages = range(int(bounds[0]), int(bounds[-1]) + 1)
+            listed.update((heading, volume, number, page) for page in pages)
+
+assert listed == cited, sorted(listed ^ cited)[:5]
+assert links == 20000, links
+PYTHON
