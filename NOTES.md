@@ -17,3 +17,35 @@
 5. Similar names stay separate unless the editor has joined them.
 6. A line that can't be read is never skipped: I'm told where it is, and no index is written.
 7. My input files are never overwritten.
+
+## Other rules
+Reading
+- Spacing, and whether an accent was typed as one character or two, never make two headings.
+- After a comma, a number is part of the heading if it's an ordinal, comes with a capitalized word,
+  or is from 1400 to 2099 and above the volume's last listed page. Otherwise it begins the pages.
+- In a volume that lists its issues, a heading can't end in a number up to the last page, since
+  `Mills 14, 15` looks like `Route 66, 15`. It needs braces, unless the number follows `No.`.
+- A range that would run backward, such as `198-2`, is refused and not guessed at.
+- An indented line without a dash continues a reference above it, unless it has pages or a `see` of
+  its own. It's refused if it could as well be the heading of the line below.
+- In a reference, or a heading that has only references, a final period is kept if the name has it
+  elsewhere, and dropped if the name is elsewhere without it. Otherwise only an abbreviation keeps it.
+- A file may hold several volumes, but no volume may be given twice.
+- Ruled lines of dashes, and single letters that mark the alphabet, are ignored.
+
+The preferred list
+- A variant has one preferred heading, which can't be a variant itself or be under one.
+- A variant that a volume used as a heading is left as a `see` reference, unless it differs from
+  its preferred heading only in case, accents or punctuation, or is a subentry of it.
+
+References
+- A chain stops at the first heading with pages of its own or in a subentry. It passes through any
+  other heading, by all of its references and those of its subentries.
+- A heading with pages gets `see also`, and one without gets `see`, whichever was typed.
+- A reference that leads back to its own heading is dropped, and the report says so.
+
+The index and the report
+- Filing is word by word, ignoring case, accents and punctuation. `Smith, John` comes before
+  `Smith Brothers`, numbers come first by value, and `The` counts as a word.
+- Only headings with the same parent are compared as possible variants.
+- The report is written before the index, and each file is replaced whole or not at all.

@@ -1,0 +1,3 @@
+# Preferred heading = variant = variant
+Mills = Water mills
+Smith, Anne = Smyth, Anne
