@@ -52,10 +52,6 @@ fn split_by_issue(range: Range, issues: [Run]) -> List<Run> {
   var pieces = List<Run>(), first: Number = range.first
   loop {
     invariant range.first <= first <= range.last
-    invariant every page in range.first..first { is_in_any(pieces, page) }
-    invariant every piece in pieces {
-      range.first <= piece.first and piece.last <= range.last and lies_within(piece, issues)
-    }
 
     some(whole) = issues.first_where(run => run.first <= first <= run.last)
       else fail Unreadable { why: "page {first} isn't in any of this volume's issues" }

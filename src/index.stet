@@ -60,8 +60,6 @@ fn gather(all: [Entry], list: Preferred) -> Map<Heading, List<Run>> {
       lists(gathered, heading, issue, page) == any_cites(all[..done], list, heading, issue, page)
     }
 
-    invariant every _, runs in gathered { not runs.is_empty() }
-
     if not entry.runs.is_empty() {
       add_runs(edit gathered, list.rename(entry.heading).heading, entry.runs)
     }

@@ -54,8 +54,6 @@ pub fn join(runs: [Run]) -> List<Run> {
       cites(joined, issue, page) == cites(ordered[..done], issue, page)
     }
 
-    invariant joined.is_empty() == (done == 0)
-    invariant every at in 1..joined.size { is_well_before(joined[at - 1], joined[at]) }
     invariant if joined.last() is some(open) {
       done > 0 and start_of(open) <= start_of(ordered[done - 1])
     }

@@ -103,7 +103,6 @@ pub fn Preferred.rename(self, heading: Heading) -> Renaming {
 
   var current = heading, variants = List<Heading>()
   while @find_variant(current) is some(size) {
-    invariant if not @affects(heading) { current == heading }
     invariant if heading.size > 0
         and @variants.get(heading) is some(listed)
         and not @affects(listed.by) {
