@@ -65,6 +65,63 @@ test "only a heading without pages has a plain see" with scenarios {
   })
 }
 
+// Expects this index of a single file, and no report.
+fn expect_index(file: Str, index: Str) {
+  with_tool(() => {
+    write_file("year", file)
+    expect run_command("year") == CommandResult { stdout: index }
+  })
+}
+
+test "a wrapped page before a see stays with its subentry" with scenarios {
+  see = each(". See also Dams", "; see also Dams", " (see also Dams)")
+  expect_index(
+    "Volume 1\nIssue 1: pages 1-40\nDams, 2\nMills, 3\n  - saw, 5,\n  8{see}\n  - grist, 9\n",
+    "Dams, 1.1:2\n\nMills, 1.1:3\n  - grist, 1.1:9\n  - saw, 1.1:5, 8; see also Dams\n",
+  )
+}
+
+test "a wrapped page before a see stays in its issue" with scenarios {
+  expect_index(
+    "Volume 1\nDams, 1:2\nMills, 1:3; 2:5,\n    8. See also Dams\n",
+    "Dams, 1.1:2\n\nMills, 1.1:3; 1.2:5, 8; see also Dams\n",
+  )
+}
+
+test "a range before a see can wrap after its dash" with scenarios {
+  issues = "Issue 1: pages 1-24\nIssue 2: pages 25-48"
+  expect_index(
+    "Volume 3\n{issues}\nDams, 2\nMills, 5, 23-\n    6. See also Dams\n",
+    "Dams, 3.1:2\n\nMills, 3.1:5, 23-24; 3.2:25-26; see also Dams\n",
+  )
+}
+
+test "a page can wrap to the margin, and a heading there can begin with a number" with scenarios {
+  file = """
+    Volume 1
+    Issue 1: pages 1-40
+    Dams, 2
+    Mills,
+        12-4. See also Dams;
+        Oaks
+    Oaks, 3, 5,
+    8. See also Dams
+    100 years ago. See also Mills
+
+    """
+  index = """
+    100 years ago, see Mills
+
+    Dams, 1.1:2
+
+    Mills, 1.1:12-14; see also Dams; Oaks
+
+    Oaks, 1.1:3, 5, 8; see also Dams
+
+    """
+  expect_index(file, index)
+}
+
 test "a broken reference is reported, and the index is still written" with scenarios {
   with_tool(() => {
     write_file("v3", "Volume 3\nMills, 1:1; see also Dams")

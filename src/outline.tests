@@ -1,7 +1,15 @@
-fn read_as(text: Str) -> Text {
+import ./pages
+
+// This volume's pages need no issue.
+fn paged_volume() -> Volume {
+  issue = pages.Issue { volume: 7, number: 1 }
+  Volume { number: 7, issues: [pages.Run { issue, first: 1, last: 999 }] }
+}
+
+fn read_as(text: Str, volume: Volume = Volume { number: 7 }) -> Text {
   var mistakes = List<Mistake>()
   lines = source.lines("f", text, edit mistakes)
-  found = read(lines, Volume { number: 7 }, edit mistakes)
+  found = read(lines, volume, edit mistakes)
   if not mistakes.is_empty() {
     return mistakes.map(mistake => mistake.describe()).join("\n")
   }
@@ -65,6 +73,22 @@ test "an entry after a reference isn't taken for more of it" {
   expect read_as("Mills, see Dams;\nOaks, 1:2") == "Mills||see Dams\nOaks|7.1:2|"
   expect read_as("Mills, see Dams\n  saw, 1:2") == "Mills||see Dams\nMills -- saw|7.1:2|"
   expect read_as("Pope, see Holy See\nQuakers") == "Pope||see Holy See\nQuakers||"
+}
+
+test "a line's only page is noticed, whatever comes before its see" {
+  page = "8{each(";", ".")} See also Oaks"
+  expect read_as("Mills, see Dams;\n  saw, {page}", paged_volume())
+    == "Mills||see Dams\nMills -- saw|7.1:8|see_also Oaks"
+  expect read_as("Mills, see Dams\n  saw\n    owners, {page}", paged_volume())
+    .starts_with("f:2: this could be a heading")
+  expect read_as("Mills, {page}, Route\n  66", paged_volume())
+    == "Mills|7.1:8|see_also Oaks, Route 66"
+}
+
+test "a heading that begins with a number isn't more of the pages above" {
+  name = each("100 years ago", "1936", "4-H", "20 seeds", "10 see-saws", "\{66}")
+  expect read_as("Mills, 3,\n{name}. See Oaks", paged_volume())
+    == "Mills|7.1:3|\n{name.trim_chars(ascii_set("\{}"))}.||see Oaks"
 }
 
 test "a line that could put pages under the wrong heading is refused" {
