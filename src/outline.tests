@@ -63,6 +63,86 @@ test "pages can wrap" {
   expect read_as(text) == "Mills|7.1:2, 12-14|"
 }
 
+// Whether a line ends at some point, and where the next one then begins.
+type Wrap = unbroken | at_margin | level | deeper
+
+fn Wrap.typed(self, unbroken: Str) -> Text {
+  match self {
+    :unbroken => unbroken
+    :at_margin => "\n"
+    :level => "\n  "
+    :deeper => "\n      "
+  }
+}
+
+type Small = Int where 1 <= it <= 120
+
+data Citation {
+  before: Wrap,
+  issue: (Small, Wrap)?,  // The wrap is after the colon.
+  first: Small,
+  more_pages: (Small, Wrap)?,  // The wrap is after the dash.
+  is_shortened: Bool,
+}
+
+type Citations = List<Citation> where 1 <= it.size <= 4
+
+// Returns the citations as they're typed after a heading, and the pages that they mean.
+fn typed(cited: Citations, is_paged: Bool) -> (Text, List<pages.Run>) {
+  var text = "", runs = List<pages.Run>(), number: Small = 1
+  for citation in cited {
+    if not is_paged and citation.issue is some((named, wrap)) {
+      number = named
+      mark = if runs.is_empty() { "," } else { ";" }
+      text.add("{mark}{citation.before.typed(" ")}{named}:{wrap.typed("")}")
+    } else {
+      text.add(",{citation.before.typed(" ")}")
+      if not is_paged and runs.is_empty() { text.add("1:") }
+    }
+
+    first = citation.first
+    last = first + (citation.more_pages?.0 else 0)
+    text.add("{first}")
+    if citation.more_pages is some((_, wrap)) {
+      is_short = citation.is_shortened and first / 10 == last / 10
+      text.add("-{wrap.typed("")}{if is_short { last % 10 } else { last }}")
+    }
+
+    runs.push(pages.Run { issue: pages.Issue { volume: 7, number }, first, last })
+  }
+
+  (text, runs)
+}
+
+test "however pages wrap, they keep their heading and their issue" (
+  cited: Citations,
+  is_paged: Bool,
+) {
+  (text, runs) = typed(cited, is_paged)
+  volume = if is_paged { paged_volume() } else { Volume { number: 7 } }
+  for (start, heading) in [
+    ("Oaks", "Oaks"),
+    ("  - saw", "Mills -- saw"),
+    ("  saw", "Mills -- saw"),
+  ] {
+    file = "Mills\n{start}{text}"
+    owned = "Mills||\n{heading}|{pages.describe(runs)}|"
+    for mark in ["", ".", ",", ";"] {
+      expect read_as("{file}{mark}\nPines", volume) == "{owned}\nPines||"
+      for see in [" See also Dams", " see also\nDams", " (see also Dams)"] {
+        expect read_as("{file}{mark}{see}\nPines", volume) == "{owned}see_also Dams\nPines||"
+      }
+    }
+
+    expect read_as("{file}.See\n also Dams", volume) == "{owned}see_also Dams"
+
+    // These can't be read on one line either, and wrapping mustn't turn the page into a heading.
+    for mark in [": ", ":", " — ", "—", " [", "! ", " / "] {
+      expect read_as("{file}{mark}see also Dams", volume).starts_with("f:2: ")
+    }
+  }
+}
+
 test "a reference below the subentries belongs to the heading that it's indented under" {
   expect read_as("Mills\n  - saw\n    see Oaks") == "Mills||\nMills -- saw||see Oaks"
   expect read_as("Mills\n  - saw\n{each("", "  ", "  - ")}see Oaks")
