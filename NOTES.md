@@ -1,6 +1,10 @@
 # Notes
 
 ## Open questions
+- **Is a wrapped line that begins with `1936` a page or a heading?** It's a heading or a subentry,
+  unless the volume lists an issue with that page. So a volume with pages from 1400 to 2099 has to
+  list its issues for rule 8 to hold. A wrapped line that begins with `14ff` or `iv` is a heading
+  too, since it looks like `1850s` or `4-H`, though on the line above it would be refused.
 - **How do the real files cite a page?** The spec gives no sample. Two ways are read: `2:14` for
   issue and page, and plain pages in a volume that says which pages each issue has. Anything else,
   such as `14ff`, `iv` or an issue called Spring, is refused with its line.
@@ -17,6 +21,8 @@
 5. Similar names stay separate unless the editor has joined them.
 6. A line that can't be read is never skipped: I'm told where it is, and no index is written.
 7. My input files are never overwritten.
+8. Wrapping an entry's pages onto further lines never changes which heading or issue a page is
+   under, whatever punctuation comes before its `see`.
 
 ## Other rules
 Reading
@@ -26,6 +32,8 @@ Reading
 - In a volume that lists its issues, a heading can't end in a number up to the last page, since
   `Mills 14, 15` looks like `Route 66, 15`. It needs braces, unless the number follows `No.`.
 - A range that would run backward, such as `198-2`, is refused and not guessed at.
+- A line that begins with a page continues the entry above, even at the margin. One that begins with
+  a dash never does, so a range can wrap after its dash but not before it.
 - An indented line without a dash continues a reference above it, unless it has pages or a `see` of
   its own. It's refused if it could as well be the heading of the line below.
 - In a reference, or a heading that has only references, a final period is kept if the name has it

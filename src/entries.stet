@@ -144,14 +144,25 @@ pub fn find_pages(text: Str, volume: Volume) -> Size? {
     before = hidden[..at].trim_end().trim_suffix("\"").trim_suffix("”")
     if at == 0 {
       // A heading often begins with a number, as "100 years ago" does.
-      piece = rest.cut_in(piece_ends).0
+      piece = first_piece(rest)
       if looks_like_page(piece, volume) and not piece.chars.any(unicode.is_letter) { return at }
     } else if before.ends_with(",") or before.ends_with(";") {
-      if looks_like_page(rest.cut_in(piece_ends).0, volume) { return at }
+      if looks_like_page(first_piece(rest), volume) { return at }
     }
   }
 
   none
+}
+
+const letters = ascii_set_where(c => c.is_letter())
+
+// Returns the text up to the next comma or semicolon. A number also ends at a "see" that follows
+// it, whatever punctuation is between them, as in "8. See also Dams".
+fn first_piece(text: Str) -> Str {
+  piece = text.cut_in(piece_ends).0
+  if piece.get(0) is not some('0'..='9') { return piece }
+  (number, _) = piece.cut_in(letters)
+  if find_see(piece[number.size..])?.start == 0 { number } else { piece }
 }
 
 fn has_issue_and_page(word: Str) -> Bool {
