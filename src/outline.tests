@@ -63,6 +63,16 @@ test "pages can wrap" {
   expect read_as(text) == "Mills|7.1:2, 12-14|"
 }
 
+test "pages can wrap before a comma" {
+  expect read_as("Mills\n  - saw, 5\n  , 8", paged_volume()) == "Mills||\nMills -- saw|7.1:5, 8|"
+}
+
+test "a first page can wrap after its issue, with no comma after the heading" {
+  expect read_as("Mills 1:\n  3; 2:5") == "Mills|7.1:3; 7.2:5|"
+  expect read_as("Route 66:\n  1:3") == "Route 66|7.1:3|"
+  expect read_as("School No. 1:\n  3", paged_volume()).starts_with("f:1: \"3\" may be a page")
+}
+
 // Whether a line ends at some point, and where the next one then begins.
 type Wrap = unbroken | at_margin | level | deeper
 
