@@ -88,7 +88,8 @@ fn Wrap.typed(self, unbroken: Str) -> Text {
 type Small = Int where 1 <= it <= 120
 
 data Citation {
-  before: Wrap,
+  before_mark: Wrap,  // The mark is the comma or semicolon that comes before the citation.
+  after_mark: Wrap,
   issue: (Small, Wrap)?,  // The wrap is after the colon.
   first: Small,
   more_pages: (Small, Wrap)?,  // The wrap is after the dash.
@@ -97,17 +98,19 @@ data Citation {
 
 type Citations = List<Citation> where 1 <= it.size <= 4
 
-// Returns the citations as they're typed after a heading, and the pages that they mean.
-fn typed(cited: Citations, is_paged: Bool) -> (Text, List<pages.Run>) {
+// Returns the citations as they're typed after a heading, and the pages that they mean. Only a
+// first page that names its issue can do without a comma.
+fn typed(cited: Citations, is_paged: Bool, has_comma: Bool) -> (Text, List<pages.Run>) {
   var text = "", runs = List<pages.Run>(), number: Small = 1
   for citation in cited {
-    if not is_paged and citation.issue is some((named, wrap)) {
-      number = named
-      mark = if runs.is_empty() { "," } else { ";" }
-      text.add("{mark}{citation.before.typed(" ")}{named}:{wrap.typed("")}")
+    named = if runs.is_empty() { citation.issue else (1, :unbroken) } else { citation.issue }
+    (before, after) = (citation.before_mark.typed(""), citation.after_mark.typed(" "))
+    if not is_paged and named is some((issue, wrap)) {
+      number = issue
+      mark = if not runs.is_empty() { "{before};" } else if has_comma { "{before}," } else { "" }
+      text.add("{mark}{after}{issue}:{wrap.typed("")}")
     } else {
-      text.add(",{citation.before.typed(" ")}")
-      if not is_paged and runs.is_empty() { text.add("1:") }
+      text.add("{before},{after}")
     }
 
     first = citation.first
@@ -127,8 +130,9 @@ fn typed(cited: Citations, is_paged: Bool) -> (Text, List<pages.Run>) {
 test "however pages wrap, they keep their heading and their issue" (
   cited: Citations,
   is_paged: Bool,
+  has_comma: Bool,
 ) {
-  (text, runs) = typed(cited, is_paged)
+  (text, runs) = typed(cited, is_paged, has_comma)
   volume = if is_paged { paged_volume() } else { Volume { number: 7 } }
   for (start, heading) in [
     ("Oaks", "Oaks"),
