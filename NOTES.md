@@ -32,8 +32,8 @@ Reading
 - In a volume that lists its issues, a heading can't end in a number up to the last page, since
   `Mills 14, 15` looks like `Route 66, 15`. It needs braces, unless the number follows `No.`.
 - A range that would run backward, such as `198-2`, is refused and not guessed at.
-- A line that begins with a page continues the entry above, even at the margin. One that begins with
-  a dash never does, so a range can wrap after its dash but not before it.
+- A line that begins with a page, or with a comma and a page, continues the entry above, even at the
+  margin. One that begins with a dash never does, so a range can wrap only after its dash.
 - An indented line without a dash continues a reference above it, unless it has pages or a `see` of
   its own. It's refused if it could as well be the heading of the line below.
 - In a reference, or a heading that has only references, a final period is kept if the name has it

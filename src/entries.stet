@@ -139,7 +139,7 @@ pub fn find_pages(text: Str, volume: Volume) -> Size? {
   for at in 0..hidden.size {
     if word_ends.has(hidden[at]) or (at > 0 and not word_ends.has(hidden[at - 1])) { continue }
     rest = hidden[at..]
-    if has_issue_and_page(rest.cut_in(word_ends).0) { return at }
+    if starts_with_issue_and_page(rest) { return at }
 
     before = hidden[..at].trim_end().trim_suffix("\"").trim_suffix("”")
     if at == 0 {
@@ -165,9 +165,11 @@ fn first_piece(text: Str) -> Str {
   if find_see(piece[number.size..])?.start == 0 { number } else { piece }
 }
 
-fn has_issue_and_page(word: Str) -> Bool {
-  (before, some(after)) = word.cut_last(':') else return false
-  before.bytes.any(byte => byte.is_digit()) and after.bytes.any(byte => byte.is_digit())
+pub fn starts_with_issue_and_page(text: Str) -> Bool {
+  (word, _) = text.cut_in(word_ends)
+  digit_at = word.bytes.find_in(digits) else return false
+  (_, some(after)) = word[digit_at..].cut(':') else return false
+  after.bytes.any(byte => byte.is_digit())
 }
 
 const digits = ascii_set("0123456789")

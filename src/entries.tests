@@ -71,6 +71,7 @@ test "a page is never taken for part of a heading or of a reference" {
   expect read_as("Mills 14-6, 20", page_count: 99).starts_with("\"14-6\" may be a page")
   expect read_as("Mills, p. 14, 20", page_count: 99).starts_with("\"14\" may be a page")
   expect read_as("Mills (1:4), 1:5").starts_with("\"(1\" isn't an issue's number")
+  expect read_as("Mills 1:4: see also Dams").starts_with("\"1:4:\" names two issues")
   expect read_as("Mills, see Dams, 1:4").starts_with("\"Dams, 1:4\" has pages")
   expect read_as("Mills, see Dams; 14", page_count: 99).starts_with("\"14\" has pages")
 }

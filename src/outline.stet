@@ -1,7 +1,7 @@
 // Reads a volume's entries from its lines: which lines wrap, and which entry each one is under.
 import ./citations { Volume }
 import ./entries { Entry, find_pages, find_see }
-import ./headings { Heading }
+import ./headings { Heading, loose_punctuation }
 import ./source { Line, Mistake }
 
 // An entry that later lines may be subentries of. A main entry has no depth.
@@ -93,7 +93,7 @@ fn join_wrapped(
 // True if `line`, which seems to continue a reference, may be the heading that `next` is under.
 fn could_be_parent(open: Line, line: Line, next: Line, margin: Int, volume: Volume) -> Bool {
   if starts_with_see(line.text) or ends_with_see(open.text) { return false }
-  if find_pages(line.text, volume) is not none { return false }
+  if is_more_pages(line.text, volume) or find_pages(line.text, volume) is not none { return false }
 
   has_dash = strip_dashes(next.text).0 > 0
   if line.indent == margin { return has_dash or next.indent > margin }
@@ -105,10 +105,9 @@ fn could_be_parent(open: Line, line: Line, next: Line, margin: Int, volume: Volu
 // Pages and references wrap, but headings don't. So any other indented line is a subentry.
 fn continues(open: Line, next: Line, margin: Int, volume: Volume) -> Bool {
   if strip_dashes(next.text).0 > 0 { return false }
-  pages_at = find_pages(next.text, volume)
-  if pages_at == 0 or ends_with_see(open.text) { return true }
+  if is_more_pages(next.text, volume) or ends_with_see(open.text) { return true }
   if starts_with_see(next.text) { return is_unfinished(open.text) or next.indent > open.indent }
-  if find_see(open.text) is none or pages_at is not none { return false }
+  if find_see(open.text) is none or find_pages(next.text, volume) is not none { return false }
 
   is_indented = next.indent > margin
   if find_see(next.text) is none {
@@ -116,6 +115,12 @@ fn continues(open: Line, next: Line, margin: Int, volume: Volume) -> Bool {
   } else {
     is_indented and is_unfinished(open.text)
   }
+}
+
+// A line can break before a comma as well as after one.
+fn is_more_pages(text: Str, volume: Volume) -> Bool {
+  rest = text.trim_start_chars(loose_punctuation)
+  rest.is_empty() or find_pages(rest, volume) == 0
 }
 
 fn is_unfinished(text: Str) -> Bool { [",", ";", ":", "-", "–"].any(mark => text.ends_with(mark)) }
@@ -134,6 +139,7 @@ fn join_text(open: Str, next: Str, volume: Volume) -> Text {
     return if is_broken_word { "{stem}{next}" } else { "{open}{next}" }
   }
 
+  if splits_citation(open, next, volume) { return "{open}{next}" }
   if is_unfinished(open) or ends_with_see(open) or next.starts_with("(") { return "{open} {next}" }
   if starts_with_see(next) { return "{open}; {next}" }
 
@@ -141,4 +147,14 @@ fn join_text(open: Str, next: Str, volume: Volume) -> Text {
   // number. The entry is then refused.
   begins_pages = find_pages(next, volume) == 0 and find_pages(open, volume) is none
   if begins_pages { "{open}, {next}" } else { "{open} {next}" }
+}
+
+// True if `open` ends with an issue, as "Mills 1:" does, and `next` begins with a page that needs
+// it.
+fn splits_citation(open: Str, next: Str, volume: Volume) -> Bool {
+  before_colon = open.strip_suffix(":") else return false
+  before_colon.bytes.last() is some('0'..='9')
+    and volume.issues.is_empty()
+    and find_pages(next, volume) == 0
+    and not entries.starts_with_issue_and_page(next)
 }
