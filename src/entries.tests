@@ -76,4 +76,11 @@ test "a page is never taken for part of a heading or of a reference" {
   expect read_as("Mills, see Dams; 14", page_count: 99).starts_with("\"14\" has pages")
 }
 
+test "a period before a see doesn't make a page part of the heading" {
+  mark = each(";", ".")
+  expect read_as("Mills, 14{mark} See Dams", page_count: 99) == "Mills|7.1:14|see Dams"
+  expect read_as("Mills 14{mark} See Dams", page_count: 99).contains("may be a page")
+  expect read_as("Mills, iv{mark} See Dams", page_count: 99).starts_with("\"iv\" isn't a page")
+}
+
 expect read_as("Mills, see") == "a heading is missing"

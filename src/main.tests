@@ -122,6 +122,63 @@ test "a page can wrap to the margin, and a heading there can begin with a number
   expect_index(file, index)
 }
 
+test "the period before a see doesn't stay on a short last word" with scenarios {
+  file = """
+    Volume 1
+    Mills, 1:3
+      - history of. See Dams
+    Dams, 1:2
+    Roads, 1:6
+    Route 66. See Roads
+    Wars, 2:4
+    World War II. See Wars
+
+    """
+  index = """
+    Dams, 1.1:2
+
+    Mills, 1.1:3
+      - history of, see Dams
+
+    Roads, 1.1:6
+    Route 66, see Roads
+
+    Wars, 1.2:4
+    World War II, see Wars
+
+    """
+  expect_index(file, index)
+}
+
+test "an abbreviation before a see keeps its period" with scenarios {
+  file = """
+    Volume 1
+    Acme Co. See Mills
+    Adams Bros. See Mills
+    Lancaster, Pa. See Mills
+    Mills, 1:3
+    Smith, John A. See Mills
+    Smith, Peter, Jr. See Mills
+    Washington, D.C. See Mills
+
+    """
+  index = """
+    Acme Co., see Mills
+    Adams Bros., see Mills
+
+    Lancaster, Pa., see Mills
+
+    Mills, 1.1:3
+
+    Smith, John A., see Mills
+    Smith, Peter, Jr., see Mills
+
+    Washington, D.C., see Mills
+
+    """
+  expect_index(file, index)
+}
+
 test "a broken reference is reported, and the index is still written" with scenarios {
   with_tool(() => {
     write_file("v3", "Volume 3\nMills, 1:1; see also Dams")
