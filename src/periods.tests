@@ -21,3 +21,63 @@ test "subentries stay with their heading" {
   settle(edit all, Preferred.empty())
   expect all.map(entry => headings.describe(entry.heading)) == ["Mills", "Mills -- saw"]
 }
+
+type Letter = Int where 0 <= it < 4
+
+// Each kind of last word.
+type LastWord =
+  | initial(Letter, is_capital: Bool)
+  | capital_and_small(Letter, Letter)
+  | dotted(Letter, Letter)
+  | short_form(Letter)
+  | two_small(Letter, Letter)
+  | two_capitals(Letter, Letter)
+  | small_and_capital(Letter, Letter)
+  | capital_and_digit(Letter)
+  | longer(Letter, Letter)
+  | number(u8)
+
+const capitals: List<Text> = ["A", "I", "Z", "É"]
+const smalls: List<Text> = ["a", "o", "z", "é"]
+const short_forms: List<Text> = ["Bros", "Inc", "Capt", "ave"]
+
+// Returns the word, and whether a period after it is its own.
+fn LastWord.typed(self) -> (Text, Bool) {
+  match self {
+    :initial(a, is_capital) => (if is_capital { capitals[a] } else { smalls[a] }, true)
+    :capital_and_small(a, b) => (capitals[a] + smalls[b], true)
+    :dotted(a, b) => ("{capitals[a]}.{capitals[b]}", true)
+    :short_form(a) => (short_forms[a], true)
+    :two_small(a, b) => (smalls[a] + smalls[b], false)
+    :two_capitals(a, b) => (capitals[a] + capitals[b], false)
+    :small_and_capital(a, b) => (smalls[a] + capitals[b], false)
+    :capital_and_digit(a) => ("{capitals[a]}1", false)
+    :longer(a, b) => ("{capitals[a]}{smalls[b]}k", false)
+    :number(value) => ("{value}", false)
+  }
+}
+
+test "only an abbreviation keeps its period, unless the name is elsewhere" (last: LastWord) {
+  (word, is_abbreviation) = last.typed()
+  name = "Old {word}"
+  alone = if is_abbreviation { "{name}." } else { name }
+  cases: List<(Text, Text, Text)> = [
+    ("", "", alone),
+    ("{name}, 1:9", "", name),
+    ("{name}., 1:9", "", "{name}."),
+    ("", name, name),
+    ("", "{name}.", "{name}."),
+  ]
+
+  for (other_entry, list, right) in cases {
+    text = "{name}. See also Dams\n- saw, 1:2\nDams, 1:3. See also {name}.\n- {name}. See Dams"
+    var all = volumes.entries_of("{text}\n{other_entry}")
+    settle(edit all, preferred.list_of(list))
+    expect all[..4].map(entry => entries.summary(entry)) == [
+      "{right}||see_also Dams",
+      "{right} -- saw|1.1:2|",
+      "Dams|1.1:3|see_also {right}",
+      "Dams -- {right}||see Dams",
+    ]
+  }
+}
