@@ -23,6 +23,7 @@
 7. My input files are never overwritten.
 8. Wrapping an entry's pages onto further lines never changes which heading or issue a page is
    under, whatever punctuation comes before its `see`.
+9. Dropping a period never loses a page.
 
 ## Other rules
 Reading
@@ -36,8 +37,7 @@ Reading
   margin. One that begins with a dash never does, so a range can wrap only after its dash.
 - An indented line without a dash continues a reference above it, unless it has pages or a `see` of
   its own. It's refused if it could as well be the heading of the line below.
-- In a reference, or a heading that has only references, a final period is kept if the name has it
-  elsewhere, and dropped if the name is elsewhere without it. Otherwise only an abbreviation keeps it.
+- A name that's elsewhere both with a final period and without one keeps the period that it has.
 - A file may hold several volumes, but no volume may be given twice.
 - Ruled lines of dashes, and single letters that mark the alphabet, are ignored.
 

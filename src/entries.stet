@@ -22,7 +22,7 @@ pub fn parse(text: Str, parent: Heading, volume: Volume, place: Place) -> Entry 
   cited = text[..see_at].trim_suffix("(").trim()
   referred = text[see_at..]
 
-  pages_at = find_pages(cited, volume) else cited.size
+  pages_at = find_pages(cited.trim_suffix("."), volume) else cited.size
   name = cited[..pages_at].trim_chars(loose_punctuation)
   check_no_stray_page(name, volume)
 

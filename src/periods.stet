@@ -1,5 +1,6 @@
 // Tells a period that ends a sentence, as in "Dams. See Mills.", from one that's part of a name, as
 // in "see Acme Co.". Only the other entries can say which it is.
+import unicode
 import ./entries { Entry }
 import ./headings { Heading }
 import ./preferred { Preferred }
@@ -32,7 +33,8 @@ fn certain_names(all: [Entry], list: Preferred) -> Set<Text> {
 
 fn settled(heading: Heading, certain: Set<Text>) -> Heading {
   heading.map(name => {
-    some(stem) = name.strip_suffix(".") else return name
+    some(stem) = name.strip_suffix(".")?.trim_end() else return name
+    if stem.is_empty() { return name }
     is_part_of_name = certain.has(name) or (not certain.has(stem) and looks_abbreviated(stem))
     if is_part_of_name { name } else { "{stem}" }
   })
@@ -40,8 +42,12 @@ fn settled(heading: Heading, certain: Set<Text>) -> Heading {
 
 const abbreviations: List<Text> = ["ave", "bros", "capt", "col", "gen", "inc", "mrs", "rev"]
 
-// Initials and short forms such as "Jr" and "Co" have one or two letters.
 fn looks_abbreviated(stem: Str) -> Bool {
   word = stem.cut_last(' ').1 else stem
-  word.char_count() <= 2 or word.has('.') or abbreviations.has(word.lower_ascii())
+  if word.has('.') or abbreviations.has(word.lower_ascii()) { return true }
+  match word.char_list() {
+    [initial] => unicode.is_letter(initial)
+    [first, second] => unicode.is_upper(first) and unicode.is_lower(second)  // "Co", but not "II"
+    else => false
+  }
 }

@@ -14,6 +14,9 @@ test "a period is part of a name if the name has it elsewhere" {
 }
 
 expect first_of("Smith, John A. See Acme, Inc.") == "Smith, John A.||see Acme, Inc."
+expect first_of("World War I. See Wars") == "World War I.||see Wars"
+expect first_of("Mills . See Dams") == "Mills||see Dams"
+expect first_of(". See Dams") == ".||see Dams"
 expect first_of("Mills., 1:1\nMills, 1:2") == "Mills.|1.1:1|"
 
 test "subentries stay with their heading" {
