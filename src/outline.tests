@@ -49,6 +49,13 @@ test "a reference can wrap anywhere" {
   expect read_as("{text}\nOaks") == "Mills||see_also Great Dams; see_also Flour\nOaks||"
 }
 
+test "a second see can end a line, after a period as after a semicolon" {
+  mark = each(";", ".")
+  rest = each("See also\nOaks", "See\nalso Oaks", "See also\n  Oaks")
+  expect read_as("Mills, 1:8. See also Dams{mark} {rest}")
+    == "Mills|7.1:8|see_also Dams{mark.trim_suffix(";")}; see_also Oaks"
+}
+
 expect read_as("Coal, see Wilkes-\n  Barre --\n  mines") == "Coal||see Wilkes-Barre -- mines"
 
 expect read_as("-----\nMills, 1:2\n— — —") == "Mills|7.1:2|"
