@@ -1,4 +1,5 @@
 // Reads a volume's entries from its lines: which lines wrap, and which entry each one is under.
+import unicode
 import ./citations { Volume }
 import ./entries { Entry, find_pages, find_see }
 import ./headings { Heading, loose_punctuation }
@@ -128,8 +129,7 @@ fn is_unfinished(text: Str) -> Bool { [",", ";", ":", "-", "–"].any(mark => te
 fn starts_with_see(text: Str) -> Bool { find_see(text.trim_prefix("("))?.start == 0 }
 
 fn ends_with_see(text: Str) -> Bool {
-  (before, after) = text.trim_suffix(":").cut_last(';')
-  last_piece = after else before
+  (_, last_piece) = unicode.split_suffix_where(text.trim_suffix(":"), c => c is not ';' | '.')
   find_see(last_piece)?.end == last_piece.size
 }
 
