@@ -8,9 +8,16 @@ pub type Heading = List<Text>
 
 pub fn describe(heading: Heading) -> Text { heading.join(" -- ") }
 
+// True if `inner` is `outer`, or a subentry of it at any depth.
+pub spec fn is_within(inner: [Text], outer: [Text]) -> Bool {
+  outer.size > 0 and outer.is_prefix_of(inner)
+}
+
 // Returns the headings, and all those that they're under.
 pub fn with_parents(all: [Heading]) -> Set<Heading> {
-  claim every heading in result { all.any(whole => heading.is_prefix_of(whole)) }
+  claim every heading: Heading {
+    result.has(heading) == all.any(whole => is_within(whole, heading))
+  }
 
   var found = Set<Heading>()
   for heading in all {

@@ -5,8 +5,23 @@ import ./pages { Issue, Run, cites }
 import ./preferred { Preferred }
 import ./references { Outcome }
 
-// `real` has the headings with pages of their own or in a subentry.
-pub data Index { runs: Map<Heading, List<Run>>, real: Set<Heading>, outcomes: List<Outcome> }
+pub type Index {
+  pub readonly runs: Map<Heading, List<Run>>,
+  pub readonly real: Set<Heading>,
+  pub readonly outcomes: List<Outcome>,
+}
+  // Each heading's runs are in order, and none are left to join.
+  claim every _, listed in @runs { not listed.is_empty() and pages.are_joined(listed) }
+
+  // The real headings are just those with pages of their own or in a subentry.
+  claim every heading: Heading { @real.has(heading) == has_pages_within(@runs, heading) }
+
+  // A reference only ends at a real heading.
+  claim every outcome in @outcomes { outcome.ends.all(end => @real.has(end)) }
+
+pub spec fn has_pages_within(runs: Map<Heading, List<Run>>, heading: Heading) -> Bool {
+  any inner, listed in runs { headings.is_within(inner, heading) and not listed.is_empty() }
+}
 
 pub spec fn lists(
   runs: Map<Heading, List<Run>>,
@@ -33,13 +48,6 @@ pub fn merge(all: [Entry], list: Preferred) -> Index {
   // A heading has exactly the pages that were cited for it and for its variants.
   claim every heading: Heading, issue: Issue, page: Int {
     lists(result.runs, heading, issue, page) == any_cites(all, list, heading, issue, page)
-  }
-
-  // Wherever a reference ends, that heading or one of its subentries has pages.
-  claim every outcome in result.outcomes {
-    every end in outcome.ends {
-      any heading, runs in result.runs { end.is_prefix_of(heading) and not runs.is_empty() }
-    }
   }
 
   runs = join_each(gather(all, list))
@@ -86,6 +94,8 @@ fn join_each(gathered: Map<Heading, List<Run>>) -> Map<Heading, List<Run>> {
   claim every heading, runs in result {
     gathered.get(heading) is some(before) and runs.is_empty() == before.is_empty()
   }
+
+  claim every _, runs in result { pages.are_joined(runs) }
 
   var joined = Map<Heading, List<Run>>()
   for heading, runs in gathered { joined[heading] = pages.join(runs) }

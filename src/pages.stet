@@ -21,6 +21,13 @@ pub spec fn is_well_before(earlier: Run, later: Run) -> Bool {
   (earlier.issue.volume, earlier.issue.number) < (later.issue.volume, later.issue.number)
 }
 
+// True if the runs are in order, and no two of them overlap or touch.
+pub spec fn are_joined(runs: [Run]) -> Bool {
+  every later in 0..runs.size {
+    every earlier in 0..later { is_well_before(runs[earlier], runs[later]) }
+  }
+}
+
 fn start_of(run: Run) -> (Int, Int, Int) { (run.issue.volume, run.issue.number, run.first) }
 
 // Extends the last run if the new one touches it, and otherwise adds the new one.
@@ -29,6 +36,8 @@ fn add_last(edit joined: List<Run>, run: Run) {
   claim every issue: Issue, page: Int {
     cites(joined, issue, page) == (cites(old joined, issue, page) or holds(run, issue, page))
   }
+
+  claim if are_joined(old joined) { are_joined(joined) }
 
   if joined.last() is some(open) and open.issue == run.issue and run.first - 1 <= open.last {
     joined[joined.size - 1] = Run { ..open, last: max(open.last, run.last) }
@@ -45,7 +54,7 @@ pub fn join(runs: [Run]) -> List<Run> {
   claim result.is_empty() == runs.is_empty()
 
   // Nothing is left to join.
-  claim every at in 1..result.size { is_well_before(result[at - 1], result[at]) }
+  claim are_joined(result)
 
   ordered = runs.sorted_by(run => start_of(run))
   var joined = List<Run>()
