@@ -19,6 +19,11 @@ pub type Index {
   // A reference only ends at a real heading.
   claim every outcome in @outcomes { outcome.ends.all(end => @real.has(end)) }
 
+  // One that names a real heading ends there.
+  claim every outcome in @outcomes {
+    if @real.has(outcome.link.target) { outcome.ends == [outcome.link.target] }
+  }
+
 pub spec fn has_pages_within(runs: Map<Heading, List<Run>>, heading: Heading) -> Bool {
   any inner, listed in runs { headings.is_within(inner, heading) and not listed.is_empty() }
 }
@@ -49,6 +54,15 @@ pub fn merge(all: [Entry], list: Preferred) -> Index {
   claim every heading: Heading, issue: Issue, page: Int {
     lists(result.runs, heading, issue, page) == any_cites(all, list, heading, issue, page)
   }
+
+  // Every reference has an outcome, and none is made up.
+  claim every entry in all {
+    every reference in entry.references {
+      any outcome in result.outcomes { references.stands_for(outcome.link, entry, reference, list) }
+    }
+  }
+
+  claim every outcome in result.outcomes { references.has_source(outcome.link, all, list) }
 
   runs = join_each(gather(all, list))
   real = headings.with_parents(runs.keys())

@@ -1,6 +1,6 @@
 // Follows each see reference to the entries where a reader will find pages.
 import graph
-import ./entries { Entry, Kind }
+import ./entries { Entry, Kind, Reference }
 import ./headings { Heading }
 import ./preferred { Preferred }
 import ./source { Place }
@@ -11,8 +11,33 @@ pub data Link { place: Place, kind: Kind, from: Heading, written: Heading, targe
 // The reference is broken if it has no `ends`.
 pub data Outcome { link: Link, ends: List<Heading> }
 
+// True if `link` is this reference of this entry, with the editor's headings at both ends.
+pub spec fn stands_for(link: Link, entry: Entry, reference: Reference, list: Preferred) -> Bool {
+  link.place == entry.place
+    and link.kind == reference.kind
+    and link.written == reference.target
+    and link.from == list.rename(entry.heading).heading
+    and link.target == list.rename(reference.target).heading
+}
+
+// True if a volunteer wrote `link`, or it leads from a variant to the editor's choice.
+pub spec fn has_source(link: Link, all: [Entry], list: Preferred) -> Bool {
+  if list.variants.get(link.from) is some(listed) and listed.by == link.target { return true }
+  any entry in all {
+    any reference in entry.references { stands_for(link, entry, reference, list) }
+  }
+}
+
 // Returns the volumes' references, and one from each heading that the editor has replaced.
 pub fn collect(all: [Entry], list: Preferred) -> List<Link> {
+  claim every entry in all {
+    every reference in entry.references {
+      any link in result { stands_for(link, entry, reference, list) }
+    }
+  }
+
+  claim every link in result { has_source(link, all, list) }
+
   var links = List<Link>(), replaced = Set<Heading>()
   for entry in all {
     renaming = list.rename(entry.heading)
