@@ -19,6 +19,14 @@ pub type Index {
   // A reference only ends at a real heading.
   claim every outcome in @outcomes { outcome.ends.all(end => @real.has(end)) }
 
+  // It has every end that its chains lead to, and no other.
+  claim every outcome in @outcomes {
+    every end: Heading {
+      outcome.ends.has(end)
+        == references.leads_to(@outcomes.map(other => other.link), @real, outcome.link.target, end)
+    }
+  }
+
   // One that names a real heading ends there.
   claim every outcome in @outcomes {
     if @real.has(outcome.link.target) { outcome.ends == [outcome.link.target] }
