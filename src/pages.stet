@@ -1,4 +1,5 @@
 // Runs of pages, and how neighboring ones are joined.
+part proofs/pages
 
 pub type Number = Int where it >= 1
 
@@ -73,10 +74,34 @@ pub fn join(runs: [Run]) -> List<Run> {
   joined
 }
 
-// Writes runs as in "12.1:3, 12-14; 12.2:5", which is volume, issue and pages.
+// Runs are written as in "12.1:3, 12-14; 12.2:5", which is volume, issue and pages.
+pub spec fn written(runs: [Run]) -> [u8] {
+  run = runs.last() else return []
+  earlier = runs[..runs.size - 1]
+  written(earlier) + written_before(run, earlier.last()) + written_range(run)
+}
+
+spec fn written_before(run: Run, previous: Run?) -> [u8] {
+  issue = decimal(run.issue.volume) + "." + decimal(run.issue.number) + ":"
+  other = previous else return issue
+  if other.issue == run.issue { ", ".bytes } else { "; " + issue }
+}
+
+spec fn written_range(run: Run) -> [u8] {
+  if run.first == run.last {
+    decimal(run.first)
+  } else {
+    decimal(run.first) + "-" + decimal(run.last)
+  }
+}
+
 pub fn describe(runs: [Run]) -> Text {
+  claim result == written(runs)
+
   var text = ""
   for at, run in runs {
+    invariant text == written(runs[..at])
+
     if at > 0 and runs[at - 1].issue == run.issue {
       text.add(", ")
     } else {
