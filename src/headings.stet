@@ -1,4 +1,6 @@
 // Headings, how they're written and the order in which they're filed.
+part proofs/headings
+
 import text_search
 import unicode
 import ./source { Unreadable }
@@ -102,10 +104,12 @@ fn is_in_word(c: Char) -> Bool { c.is_digit() or unicode.is_letter(c) }
 
 pub fn Word.is_number(self) -> Bool { @text[0].is_digit() }
 
+type FilingKey = List<(Bool, Bool, Int, Text)>
+
 // Words are filed one by one. One that follows a comma comes first, which keeps "Smith, John" ahead
 // of "Smith Brothers". Numbers come before letters, and a shorter number is a smaller one.
-fn filing_key(name: Str) -> List<(Bool, Bool, Int, Text)> {
-  var key = List<(Bool, Bool, Int, Text)>()
+fn filing_key(name: Str) -> FilingKey {
+  var key: FilingKey = []
   for at, word in words(name) {
     is_plain = at == 0 or not word.follows_comma
     digits = word.text.trim_start_chars("0")
@@ -123,7 +127,49 @@ fn filing_key(name: Str) -> List<(Bool, Bool, Int, Text)> {
 
 // A heading comes just before its own subentries. Names that file alike go by their exact text.
 pub fn in_filing_order(all: [Heading]) -> List<Heading> {
-  var keyed = all.map(heading => (heading.map(name => (filing_key(name), name)), heading))
-  keyed.sort()
-  keyed.map(((_, heading)) => heading)
+  claim is_permutation(result, all)
+  claim keeps_families_together(result)
+
+  var filed = all.map(heading => (keys_of(heading), heading))
+  spec unsorted = filed
+  prove unsorted.map(pair => pair.1) == all
+  sort_by_keys(edit filed)
+  prove every pair in filed { are_keys_of(pair.0, pair.1) }
+  proof sorting_keeps_families_together(filed)
+  filed.map(pair => pair.1)
+}
+
+// True if no heading comes after a subentry of its own, and nothing else comes between the two.
+pub spec fn keeps_families_together(order: [Heading]) -> Bool {
+  every outer in 0..order.size {
+    every inner in 0..order.size {
+      if order[outer].size < order[inner].size and order[outer].is_prefix_of(order[inner]) {
+        outer < inner
+          and every between in outer..inner { order[outer].is_prefix_of(order[between]) }
+      }
+    }
+  }
+}
+
+type Keys = List<(FilingKey, Text)>
+
+spec fn are_keys_of(keys: Keys, heading: Heading) -> Bool {
+  keys.size == heading.size and every at in 0..keys.size {
+    keys[at].1 == heading[at] and keys[at].0 == filing_key(heading[at])
+  }
+}
+
+fn keys_of(heading: Heading) -> Keys {
+  claim are_keys_of(result, heading)
+
+  heading.map(name => (filing_key(name), name))
+}
+
+fn sort_by_keys(edit filed: List<(Keys, Heading)>) {
+  claim is_permutation(filed, old filed)
+  claim every later in 0..filed.size {
+    every earlier in 0..later { not (filed[later].0 < filed[earlier].0) }
+  }
+
+  filed.sort()
 }
