@@ -10,6 +10,7 @@ pub type Kind = see | see_also
 pub data Reference { kind: Kind, target: Heading }
 
 pub data Entry { place: Place, heading: Heading, runs: List<Run>, references: List<Reference> }
+  where heading.size > 0
 
 const braces_hint = "if it's part of a heading, put that in braces"
 

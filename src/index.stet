@@ -11,7 +11,9 @@ pub type Index {
   pub readonly outcomes: List<Outcome>,
 }
   // Each heading's runs are in order, and none are left to join.
-  claim every _, listed in @runs { not listed.is_empty() and pages.are_joined(listed) }
+  claim every heading, listed in @runs {
+    heading.size > 0 and not listed.is_empty() and pages.are_joined(listed)
+  }
 
   // The real headings are just those with pages of their own or in a subentry.
   claim every heading: Heading { @real.has(heading) == has_pages_within(@runs, heading) }
@@ -82,7 +84,7 @@ fn gather(all: [Entry], list: Preferred) -> Map<Heading, List<Run>> {
     lists(result, heading, issue, page) == any_cites(all, list, heading, issue, page)
   }
 
-  claim every _, runs in result { not runs.is_empty() }
+  claim every heading, runs in result { heading.size > 0 and not runs.is_empty() }
 
   var gathered = Map<Heading, List<Run>>()
   for done, entry in all {

@@ -1,16 +1,8 @@
 // Lays out the combined index as text.
-import ./headings { Heading }
+import ./headings
 import ./index { Index }
-import ./pages { Run }
-
-// One line of the index, which may have a blank line above it.
-pub data Row {
-  starts_section: Bool,
-  heading: Heading,
-  runs: List<Run>,
-  is_real: Bool,
-  targets: List<Heading>,
-} where heading.size > 0
+import ./listing { Row }
+import ./pages
 
 pub spec fn printed(row: Row) -> [u8] {
   depth = row.heading.size - 1
@@ -28,7 +20,13 @@ spec fn printed_references(row: Row) -> [u8] {
 }
 
 // Each entry takes one line, and a blank line comes before each new letter.
-pub fn lay_out(combined: Index) -> Text { print(rows_of(combined)) }
+pub fn lay_out(combined: Index) -> Text {
+  claim any rows: List<Row> {
+    listing.shows(rows, combined) and result == rows.flat_map(row => printed(row))
+  }
+
+  print(listing.rows_of(combined))
+}
 
 fn print(rows: [Row]) -> Text {
   claim result == rows.flat_map(row => printed(row))
@@ -53,51 +51,4 @@ fn print_row(edit text: Text, row: Row) {
   }
 
   text.add("\n")
-}
-
-fn rows_of(combined: Index) -> List<Row> {
-  targets = targets_by_heading(combined)
-  shown = combined.real.union(headings.with_parents(targets.keys()))
-
-  var rows = List<Row>(), section: Text? = none
-  for heading in headings.in_filing_order(shown.keys()) {
-    var starts_section = false
-    if heading.size == 1 {
-      letter = initial(heading[0])
-      starts_section = section is some(previous) and previous != letter
-      section = letter
-    }
-
-    rows.push(Row {
-      starts_section,
-      heading,
-      runs: combined.runs.get(heading) else [],
-      is_real: combined.real.has(heading),
-      targets: if targets.get(heading) is some(ends) {
-        headings.in_filing_order(ends.keys())
-      } else {
-        []
-      },
-    })
-  }
-
-  rows
-}
-
-// Leaves out a reference from a heading to itself, which joining two headings often makes.
-fn targets_by_heading(combined: Index) -> Map<Heading, Set<Heading>> {
-  var targets = Map<Heading, Set<Heading>>()
-  for outcome in combined.outcomes {
-    for end in outcome.ends {
-      if end != outcome.link.from { targets.get_or_insert(outcome.link.from, Set()).add(end) }
-    }
-  }
-
-  targets
-}
-
-// Names that don't begin with a letter make one section.
-fn initial(name: Str) -> Text {
-  words = headings.words(name)
-  if words.first() is some(word) and not word.is_number() { word.text.first_chars(1) } else { "" }
 }

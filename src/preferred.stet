@@ -2,7 +2,7 @@
 import ./headings { Heading, describe }
 import ./source { Mistake, Place, Unreadable }
 
-pub data Replacement { by: Heading, place: Place }
+pub data Replacement { by: Heading, place: Place } where by.size > 0
 
 // `read` sees to it that no preferred heading is a variant, or is under one.
 pub type Preferred {
@@ -100,6 +100,8 @@ pub fn Preferred.rename(self, heading: Heading) -> Renaming {
 
   // No variant is left.
   claim not @affects(result.heading)
+
+  claim if heading.size > 0 { result.heading.size > 0 }
 
   var current = heading, variants = List<Heading>()
   while @find_variant(current) is some(size) {

@@ -9,6 +9,7 @@ import ./source { Place }
 
 // `from` and `target` are preferred headings, and `written` is the target as it was typed.
 pub data Link { place: Place, kind: Kind, from: Heading, written: Heading, target: Heading }
+  where from.size > 0
 
 // The reference is broken if it has no `ends`.
 pub data Outcome { link: Link, ends: List<Heading> }
