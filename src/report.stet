@@ -10,11 +10,41 @@ import ./variants { Likeness }
 // `left_out` counts what's in the volumes but not in the index.
 pub data Report { text: Text, left_out: Int }
 
+// A reference as its entry has it, after the file and the line where that begins.
+pub spec fn naming(link: Link) -> [u8] {
+  words = if link.kind == :see { ", see " } else { ", see also " }
+  place = link.place.file + ":" + signed_decimal(link.place.line)
+  place + ": " + link.from.join(" -- ") + words + link.written.join(" -- ")
+}
+
+// True if `text` begins with a list of the references that end nowhere, with a line that names
+// each.
+pub spec fn lists_broken(text: [u8], outcomes: [Outcome]) -> Bool {
+  broken = outcomes.filter(outcome => outcome.ends.is_empty())
+  broken.is_empty() or any lines: List<Text> {
+    names_each(lines, broken) and text.starts_with(titled(broken_title, lines))
+  }
+}
+
+spec fn names_each(lines: [Text], broken: [Outcome]) -> Bool {
+  lines.size == broken.size
+    and every at, line in lines { line.starts_with(naming(broken[at].link) + " (") }
+}
+
+spec fn titled(title: [u8], lines: [Text]) -> [u8] {
+  title + " (" + decimal(lines.size) + "):\n  " + lines.join("\n  ") + "\n"
+}
+
+const broken_title = "Broken references, which were left out"
+
 pub fn write(all: [Entry], list: Preferred, combined: Index) -> Report {
+  claim lists_broken(result.text, combined.outcomes)
+  claim result.left_out >= combined.outcomes.count(outcome => outcome.ends.is_empty())
+
   broken = broken_references(all, list, combined.outcomes)
   bare = bare_headings(all)
   var sections: List<Text> = [
-    section("Broken references, which were left out", broken),
+    section(broken_title, broken),
     section("Headings with nothing under them", bare),
     section(
       "References from headings that have pages, which became \"see also\"",
@@ -26,26 +56,41 @@ pub fn write(all: [Entry], list: Preferred, combined: Index) -> Report {
 
   sections.append(possible_variants(list, combined))
 
-  Report {
-    text: sections.filter(text => not text.is_empty()).join("\n"),
-    left_out: broken.size + bare.size,
+  Report { text: spaced_out(sections), left_out: broken.size + bare.size }
+}
+
+// Puts a blank line between the sections that aren't empty.
+fn spaced_out(sections: [Text]) -> Text {
+  claim if sections.first() is some(first) { result.starts_with(first) }
+
+  var text = ""
+  for done, part in sections {
+    invariant if done == 0 { text.is_empty() } else { text.starts_with(sections[0]) }
+
+    if not text.is_empty() and not part.is_empty() { text.add("\n") }
+    text.add(part)
   }
+
+  text
 }
 
 fn section(title: Str, lines: [Text]) -> Text {
+  claim lines.is_empty() or result == titled(title, lines)
+
   if lines.is_empty() { "" } else { "{title} ({lines.size}):\n  {lines.join("\n  ")}\n" }
 }
 
 fn at(place: Place, text: Str) -> Text { "{place.describe()}: {text}" }
 
 fn as_written(link: Link) -> Text {
+  claim result == naming(link)
+
   words = if link.kind == :see { "see" } else { "see also" }
   at(link.place, "{describe(link.from)}, {words} {describe(link.written)}")
 }
 
 fn broken_references(all: [Entry], list: Preferred, outcomes: [Outcome]) -> List<Text> {
-  // There's a line for each reference that ends nowhere.
-  claim result.size == outcomes.count(outcome => outcome.ends.is_empty())
+  claim names_each(result, outcomes.filter(outcome => outcome.ends.is_empty()))
 
   known = headings.with_parents(all.map(entry => list.rename(entry.heading).heading))
   outcomes.filter(outcome => outcome.ends.is_empty()).map(outcome => {
