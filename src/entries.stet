@@ -9,8 +9,13 @@ pub type Kind = see | see_also
 
 pub data Reference { kind: Kind, target: Heading }
 
-pub data Entry { place: Place, heading: Heading, runs: List<Run>, references: List<Reference> }
-  where heading.size > 0
+pub data Entry {
+  place: Place,
+  heading: Heading,
+  inherited: Size,  // This many of the heading's names come from the lines above.
+  runs: List<Run>,
+  references: List<Reference>,
+} where heading.size > 0 and inherited <= heading.size
 
 const braces_hint = "if it's part of a heading, put that in braces"
 
@@ -34,6 +39,7 @@ pub fn parse(text: Str, parent: Heading, volume: Volume, place: Place) -> Entry 
     } else {
       parent + headings.parse(name)
     },
+    inherited: parent.size,
     runs: citations.parse(cited[pages_at..], volume),
     references: parse_references(
       if is_in_parentheses { referred.trim_suffix(".").trim_suffix(")") } else { referred },

@@ -21,9 +21,9 @@ pub fn settle(edit all: List<Entry>, list: Preferred) {
 fn certain_names(all: [Entry], list: Preferred) -> Set<Text> {
   var names = Set<Text>()
   for entry in all {
-    if entry.references.is_empty() or not entry.runs.is_empty() {
-      names.add(entry.heading[entry.heading.size - 1])
-    }
+    last = entry.heading.size - 1
+    names.extend(entry.heading[min(entry.inherited, last)..last])
+    if entry.references.is_empty() or not entry.runs.is_empty() { names.add(entry.heading[last]) }
   }
 
   for heading, _ in list.chosen { names.extend(heading) }

@@ -25,6 +25,11 @@ test "subentries stay with their heading" {
   expect all.map(entry => headings.describe(entry.heading)) == ["Mills", "Mills -- saw"]
 }
 
+test "a name before a double dash is no sentence's end" {
+  expect first_of("Acme Ltd. -- mill, 1:1\nAcme Ltd, 1:2") == "Acme Ltd. -- mill|1.1:1|"
+  expect first_of("Wars, see World War I.\nWorld War I -- army, 1:1") == "Wars||see World War I"
+}
+
 type Letter = Int where 0 <= it < 4
 
 // Each kind of last word.
@@ -68,6 +73,8 @@ test "only an abbreviation keeps its period, unless the name is elsewhere" (last
     ("", "", alone),
     ("{name}, 1:9", "", name),
     ("{name}., 1:9", "", "{name}."),
+    ("{name} -- mill, 1:9", "", name),
+    ("{name}. -- mill, 1:9", "", "{name}."),
     ("", name, name),
     ("", "{name}.", "{name}."),
   ]
