@@ -4,25 +4,35 @@ import ./source { Mistake, Place, Unreadable }
 
 pub data Replacement { by: Heading, place: Place } where by.size > 0
 
-// `read` sees to it that no preferred heading is a variant, or is under one.
+pub type Variants = Map<Heading, Replacement>
+
 pub type Preferred {
   pub readonly chosen: Map<Heading, Place> = Map(),
-  pub readonly variants: Map<Heading, Replacement> = Map(),
+  pub readonly variants: Variants = Map(),
 }
+  // No preferred heading is a variant, or is under one.
+  claim every _, listed in @variants { not starts_with_variant(listed.by, @variants) }
+
+// The lines so far, which may yet contradict each other. `current` is the last preferred heading.
+type Draft {
+  chosen: Map<Heading, Place> = Map(),
+  variants: Variants = Map(),
+  current: Heading? = none,
+}
+  claim every _, listed in @variants { @chosen.has(listed.by) }
+  claim if @current is some(heading) { @chosen.has(heading) }
 
 pub fn Preferred.empty() -> Preferred { Preferred {} }
 
 // Each line is "Preferred = Variant = Variant", and one that begins with "=" adds more variants.
 pub fn read(file: Str, contents: [u8], edit mistakes: List<Mistake>) -> Preferred {
-  var list = Preferred {}, current: Heading? = none
+  var list = Draft {}
   for line in source.lines(file, contents, edit mistakes) {
-    list.add_line(line, edit current) catch e {
-      mistakes.push(Mistake { place: line.place, why: e.why })
-    }
+    list.add_line(line) catch e { mistakes.push(Mistake { place: line.place, why: e.why }) }
   }
 
   for heading, place in list.chosen {
-    if list.find_variant(heading) is some(size) {
+    if find_variant(heading, list.variants) is some(size) {
       variant = heading[..size]
       listed = list.variants[variant].place.line
       why = "\"{describe(variant)}\" is a variant on line {listed}, so it can't be preferred too"
@@ -30,19 +40,20 @@ pub fn read(file: Str, contents: [u8], edit mistakes: List<Mistake>) -> Preferre
     }
   }
 
-  if mistakes.is_empty() { list } else { Preferred {} }
+  if not mistakes.is_empty() { return Preferred {} }
+  Preferred { chosen: list.chosen, variants: list.variants }
 }
 
-fn Preferred.add_line(edit self, line: source.Line, edit current: Heading?) {
+fn Draft.add_line(edit self, line: source.Line) {
   headings.check_braces(line.text)
   pieces = headings.split_unbraced(line.text, "=")
   if not pieces[0].is_empty() {
     heading = headings.parse(pieces[0])
     @chosen[heading] = line.place
-    current = heading
+    @current = heading
   }
 
-  by = current else fail Unreadable { why: "there's no preferred heading above this line" }
+  by = @current else fail Unreadable { why: "there's no preferred heading above this line" }
   for piece in pieces[1..] {
     variant = headings.parse(piece)
     if @variants.get(variant) is some(earlier) and earlier.by != by {
@@ -67,18 +78,23 @@ fn protected(name: Str) -> Text {
 }
 
 // True if the editor listed this heading as a variant, or one that it's under.
-pub spec fn Preferred.affects(self, heading: Heading) -> Bool {
-  any size in 1..=heading.size { @variants.has(heading[..size]) }
+pub spec fn starts_with_variant(heading: [Text], variants: Variants) -> Bool {
+  any size in 1..=heading.size { variants.has(heading[..size]) }
 }
 
-// Returns the size of the longest start of `heading` that's a variant.
-fn Preferred.find_variant(self, heading: Heading) -> Size? {
-  claim (result is not none) == @affects(heading)
-  claim if result is some(size) { 1 <= size <= heading.size and @variants.has(heading[..size]) }
-  claim if heading.size > 0 and @variants.has(heading) { result == heading.size }
+// True if the longest start of `heading` that's a variant has this size.
+pub spec fn has_variant_at(heading: Heading, size: Int, variants: Variants) -> Bool {
+  1 <= size <= heading.size
+    and variants.has(heading[..size])
+    and every longer in size + 1..=heading.size { not variants.has(heading[..longer]) }
+}
+
+fn find_variant(heading: Heading, variants: Variants) -> Size? {
+  claim (result is not none) == starts_with_variant(heading, variants)
+  claim if result is some(size) { has_variant_at(heading, size, variants) }
 
   for size in reverse 1..heading.size + 1 {
-    if @variants.has(heading[..size]) { return size }
+    if variants.has(heading[..size]) { return size }
   }
 
   none
@@ -91,24 +107,34 @@ pub data Renaming { heading: Heading, variants: List<Heading> }
 // preferred heading is under a variant, so each later match uses up more of the original.
 pub fn Preferred.rename(self, heading: Heading) -> Renaming {
   // A heading that the editor didn't list stays as it is.
-  claim if not @affects(heading) { result.heading == heading }
+  claim if not starts_with_variant(heading, @variants) { result.heading == heading }
 
   // One that's listed becomes its preferred heading.
-  claim if heading.size > 0 and @variants.get(heading) is some(listed) and not @affects(listed.by) {
+  claim if heading.size > 0 and @variants.get(heading) is some(listed) {
     result.heading == listed.by
   }
 
+  // A subentry of one moves with it, unless the list renames it again there.
+  claim every size in 1..=heading.size {
+    if has_variant_at(heading, size, @variants) {
+      moved = @variants[heading[..size]].by + heading[size..]
+      starts_with_variant(moved, @variants) or result.heading == moved
+    }
+  }
+
   // No variant is left.
-  claim not @affects(result.heading)
+  claim not starts_with_variant(result.heading, @variants)
 
   claim if heading.size > 0 { result.heading.size > 0 }
 
   var current = heading, variants = List<Heading>()
-  while @find_variant(current) is some(size) {
-    invariant if heading.size > 0
-        and @variants.get(heading) is some(listed)
-        and not @affects(listed.by) {
-      current == heading or current == listed.by
+  while find_variant(current, @variants) is some(size) {
+    invariant if not starts_with_variant(heading, @variants) { current == heading }
+    invariant every first in 1..=heading.size {
+      if has_variant_at(heading, first, @variants) {
+        moved = @variants[heading[..first]].by + heading[first..]
+        starts_with_variant(moved, @variants) or current == heading or current == moved
+      }
     }
 
     variants.push(current[..size])
