@@ -47,7 +47,7 @@ pub spec fn lists(
   runs.get(heading) is some(listed) and cites(listed, issue, page)
 }
 
-spec fn any_cites(
+pub spec fn any_cites(
   all: [Entry],
   list: Preferred,
   heading: Heading,
@@ -59,20 +59,29 @@ spec fn any_cites(
   }
 }
 
-pub fn merge(all: [Entry], list: Preferred) -> Index {
-  // A heading has exactly the pages that were cited for it and for its variants.
-  claim every heading: Heading, issue: Issue, page: Int {
-    lists(result.runs, heading, issue, page) == any_cites(all, list, heading, issue, page)
+// True if each heading has exactly the pages that were cited for it and for its variants.
+pub spec fn has_pages_of(combined: Index, all: [Entry], list: Preferred) -> Bool {
+  every heading: Heading, issue: Issue, page: Int {
+    lists(combined.runs, heading, issue, page) == any_cites(all, list, heading, issue, page)
   }
+}
 
-  // Every reference has an outcome, and none is made up.
-  claim every entry in all {
+// True if every reference has an outcome, and none is made up.
+pub spec fn has_references_of(combined: Index, all: [Entry], list: Preferred) -> Bool {
+  has_each = every entry in all {
     every reference in entry.references {
-      any outcome in result.outcomes { references.stands_for(outcome.link, entry, reference, list) }
+      any outcome in combined.outcomes {
+        references.stands_for(outcome.link, entry, reference, list)
+      }
     }
   }
 
-  claim every outcome in result.outcomes { references.has_source(outcome.link, all, list) }
+  has_each and every outcome in combined.outcomes { references.has_source(outcome.link, all, list) }
+}
+
+pub fn merge(all: [Entry], list: Preferred) -> Index {
+  claim has_pages_of(result, all, list)
+  claim has_references_of(result, all, list)
 
   runs = join_each(gather(all, list))
   real = headings.with_parents(runs.keys())

@@ -2,11 +2,9 @@
 import cli
 import io
 import system
-import ./index
-import ./layout
+import ./edition
 import ./periods
 import ./preferred { Preferred }
-import ./report
 import ./source { Mistake }
 import ./volumes { Shelf }
 
@@ -63,8 +61,8 @@ fn run(options: Options) -> u8 {
   if not mistakes.is_empty() { fail Failure.mistakes(mistakes) }
 
   periods.settle(edit shelf.entries, list)
-  combined = index.merge(shelf.entries, list)
-  findings = report.write(shelf.entries, list, combined)
+  made = edition.make(shelf.entries, list)
+  findings = made.report
 
   // The report goes first, so that there's never an index that leaves something out unreported.
   if options.report is some(file) {
@@ -74,7 +72,7 @@ fn run(options: Options) -> u8 {
     io.print_error(findings.text.trim_end())
   }
 
-  write(options.out?.path(), layout.lay_out(combined))
+  write(options.out?.path(), made.index)
   if findings.left_out == 0 { return 0 }
   stop(1, "the index leaves out {findings.left_out.with_noun("item", "items")}, as the report says")
 }

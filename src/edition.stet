@@ -1,0 +1,111 @@
+// The two texts that a run writes, and what's proved of them from end to end.
+import ./entries { Entry }
+import ./headings { Heading }
+import ./index { Index }
+import ./layout
+import ./listing { Row }
+import ./pages { Issue }
+import ./preferred { Preferred }
+import ./report { Report }
+
+pub data Edition { index: Text, report: Report }
+
+pub fn make(all: [Entry], list: Preferred) -> Edition {
+  claim any rows: List<Row>, combined: Index {
+    result.index == rows.flat_map(row => layout.printed(row))
+      and listing.shows(rows, combined)
+      and index.has_pages_of(combined, all, list)
+      and index.has_references_of(combined, all, list)
+      and report.lists_broken(result.report.text, combined.outcomes)
+      and result.report.left_out >= combined.outcomes.count(outcome => outcome.ends.is_empty())
+  }
+
+  combined = index.merge(all, list)
+  Edition { index: layout.lay_out(combined), report: report.write(all, list, combined) }
+}
+
+// The rest says what that means to someone who has only the printed rows.
+
+// A page is on a heading's row just if it was cited for that heading, or for a variant of it.
+pub proof fn just_the_cited_pages_are_printed(
+  rows: [Row],
+  combined: Index,
+  all: [Entry],
+  list: Preferred,
+) {
+  require listing.shows(rows, combined), index.has_pages_of(combined, all, list)
+  claim every heading: Heading, issue: Issue, page: Int {
+    (any row in rows {
+      row.heading == heading and pages.cites(row.runs, issue, page)
+    }) == index.any_cites(all, list, heading, issue, page)
+  }
+
+  claim every row in rows { pages.are_joined(row.runs) }
+}
+
+// Whoever follows a printed reference finds that row, with pages on it or on one of its subentries.
+pub proof fn printed_references_lead_to_pages(rows: [Row], combined: Index) {
+  require listing.shows(rows, combined)
+  claim every row in rows {
+    every target in row.targets {
+      (any found in rows { found.heading == target }) and any inner in rows {
+        headings.is_within(inner.heading, target) and not inner.runs.is_empty()
+      }
+    }
+  }
+
+  prove every row in rows {
+    every target in row.targets {
+      (any found in rows { found.heading == target }) and any inner in rows {
+        headings.is_within(inner.heading, target) and not inner.runs.is_empty()
+      }
+    }
+  } by {
+    prove listing.refers(combined.outcomes, row.heading, target)
+    shown_heading_has_row(rows, combined, target)
+    real_heading_has_pages(rows, combined, target)
+  }
+}
+
+// Every end of a reference is on its heading's row, unless it leads back to that heading.
+pub proof fn every_end_is_printed(rows: [Row], combined: Index) {
+  require listing.shows(rows, combined)
+  claim every outcome in combined.outcomes {
+    every end in outcome.ends {
+      end == outcome.link.from
+        or any row in rows { row.heading == outcome.link.from and row.targets.has(end) }
+    }
+  }
+
+  prove every outcome in combined.outcomes {
+    every end in outcome.ends {
+      end == outcome.link.from
+        or any row in rows { row.heading == outcome.link.from and row.targets.has(end) }
+    }
+  } by {
+    prove end == outcome.link.from or listing.refers(combined.outcomes, outcome.link.from, end)
+    prove end == outcome.link.from or listing.is_shown(outcome.link.from, combined)
+    shown_heading_has_row(rows, combined, outcome.link.from)
+  }
+}
+
+proof fn shown_heading_has_row(rows: [Row], combined: Index, heading: Heading) {
+  require listing.shows(rows, combined)
+  claim if listing.is_shown(heading, combined) {
+    any row in rows { row.heading == heading and listing.is_true_to(row, combined) }
+  }
+}
+
+proof fn real_heading_has_pages(rows: [Row], combined: Index, heading: Heading) {
+  require listing.shows(rows, combined), combined.real.has(heading)
+  claim any row in rows {
+    headings.is_within(row.heading, heading) and not row.runs.is_empty()
+  }
+
+  prove every inner, _ in combined.runs {
+    any row in rows { row.heading == inner and not row.runs.is_empty() }
+  } by {
+    prove combined.real.has(inner)
+    shown_heading_has_row(rows, combined, inner)
+  }
+}
