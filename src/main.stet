@@ -3,6 +3,7 @@ import cli
 import io
 import system
 import ./edition
+import ./entries { Entry }
 import ./periods
 import ./preferred { Preferred }
 import ./source { Mistake }
@@ -27,7 +28,22 @@ Options is cli.Cli {
 
 type Failure = mistakes(List<Mistake>) | would_overwrite(Text) | unwritten(io.Error)
 
+// `run` has a claim about every call of the one function that can change a file.
+claim never uses files except [files.read, run]
+
+spec fn differs_from(output: Path, file: cli.File) -> Bool {
+  io.is_same_file(output, file.path()) returned false
+}
+
+spec fn is_no_input(output: Path, options: Options) -> Bool {
+  (every file in options.files { differs_from(output, file) })
+    and if options.preferred is some(file) { differs_from(output, file) }
+}
+
 fn check_outputs(options: Options) {
+  claim if succeeds and options.report is some(file) { is_no_input(file.path(), options) }
+  claim if succeeds and options.out is some(file) { is_no_input(file.path(), options) }
+
   var kept = options.files.map(file => file)
   if options.preferred is some(file) { kept.push(file) }
   if options.report is some(file) {
@@ -39,14 +55,17 @@ fn check_outputs(options: Options) {
 }
 
 fn check_is_none_of(output: Path, kept: [cli.File]) {
+  claim if succeeds {
+    every file in kept { differs_from(output, file) }
+  }
+
   for file in kept {
     if io.is_same_file(output, file.path()) { fail Failure.would_overwrite(file.text()) }
   }
 }
 
-fn run(options: Options) -> u8 {
-  check_outputs(options)
-
+// Returns every volume's entries and the preferred list, unless any line has a mistake.
+fn read_inputs(options: Options) -> (List<Entry>, Preferred) {
   var shelf = Shelf {}, mistakes = List<Mistake>()
   list = if options.preferred is some(file) {
     preferred.read(file.text(), io.read(file.path()), edit mistakes)
@@ -61,7 +80,48 @@ fn run(options: Options) -> u8 {
   if not mistakes.is_empty() { fail Failure.mistakes(mistakes) }
 
   periods.settle(edit shelf.entries, list)
-  made = edition.make(shelf.entries, list)
+  (shelf.entries, list)
+}
+
+spec fn was_written(to: cli.File?, text: Str) -> Bool { write(to?.path(), text) returned _ }
+
+spec fn was_shown(text: Str) -> Bool { text.is_empty() or io.print_error(text.trim_end()) called }
+
+fn run(options: Options) -> u8 {
+  claim never uses files except [files.read, io.save_or_print]
+
+  // Nothing is saved to a file until it's been found not to be any of the inputs.
+  claim before io.save_or_print(out, _) {
+    if out is some(path) { is_no_input(path, options) }
+  }
+
+  // Nothing is written but the index and the report, of inputs that had no mistake.
+  claim before write(_, text) {
+    any read_inputs(_) returned inputs {
+      any edition.make(all, list) returned made {
+        all == inputs.0
+          and identical(list, inputs.1)
+          and (text == made.index or text == made.report.text)
+      }
+    }
+  }
+
+  // Exit codes 0 and 1 mean that both were written, and 0 that the index leaves nothing out.
+  claim if succeeds {
+    any edition.make(_, _) returned made {
+      (result == 0) == (made.report.left_out == 0)
+        and was_written(options.out, made.index)
+        and if options.report is none {
+          was_shown(made.report.text)
+        } else {
+          was_written(options.report, made.report.text)
+        }
+    }
+  }
+
+  check_outputs(options)
+  (all, list) = read_inputs(options)
+  made = edition.make(all, list)
   findings = made.report
 
   // The report goes first, so that there's never an index that leaves something out unreported.
