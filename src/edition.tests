@@ -1,0 +1,318 @@
+// Compares the whole path from files to index with a slow model, which shares no code with it.
+import ./periods
+import ./source { Mistake }
+import ./volumes { Shelf }
+
+// Plain sorting puts these in filing order.
+table Main | text: Text {
+  upper    | "DAMS"
+  dams     | "Dams"
+  dems     | "Dems"
+  mills    | "Mills"
+}
+
+table Sub | text: Text {
+  former  | "old"
+  saw     | "saw"
+}
+
+type Subs = List<Sub> where it.size <= 3
+data Name { main: Main, subs: Subs }
+type Names = List<Text>
+
+fn Name.names(self) -> Names { [@main.text] + @subs.map(sub => sub.text) }
+
+fn full(names: [Text]) -> Text { names.join(" -- ") }
+
+fn starts(names: [Text], start: [Text]) -> Bool { names.first_items(start.size) == start }
+
+fn with_starts(names: Names) -> List<Names> {
+  List.filled_by(names.size, last => copy names[..last + 1])
+}
+
+// Volume 1 has issues 1 and 2, which both have pages 8 to 13. Volume 2 numbers its pages straight
+// through, with 8 to 10 in issue 1, and 11 to 13 in issue 2.
+type Page = Int where 8 <= it <= 13
+type OneOrTwo = Int where 1 <= it <= 2
+
+type Fact =
+  | cited(issue: OneOrTwo, from: Page, to: Page)
+  | referred(target: Name, is_also: Bool, wraps: Bool)
+
+data Statement { volume: OneOrTwo, name: Name, fact: Fact }
+type Statements = List<Statement> where it.size <= 24
+
+fn Statement.typed_fact(self) -> Text {
+  match @fact {
+    :cited(issue, from, to) => {
+      (first, last) = (min(from, to), max(from, to))
+      ending = if first == last { "" } else if first >= 10 { "-{last % 10}" } else { "-{last}" }
+      "{if @volume == 1 { "{issue}:" } else { "" }}{first}{ending}"
+    }
+    :referred(target, is_also, wraps) => "see{if is_also { " also" } else { "" }}{if wraps { "\n     " } else { "" }} {full(target.names())}"
+  }
+}
+
+// How a volunteer types a subentry.
+type Style = indents | dashes | one_line
+
+// Types the lines down to the heading's last name. It leaves out those that `above` has supplied.
+fn Style.typed(self, names: Names, above: Names) -> Text {
+  if self == :one_line { return full(names) }
+  var lines = List<Text>()
+  for depth, name in names {
+    if depth < names.size - 1 and starts(above, names[..depth + 1]) { continue }
+    lines.push(
+      if depth == 0 or self == :dashes {
+        "-".repeat(depth) + name
+      } else {
+        "{"  ".repeat(depth)}- {name}"
+      }
+    )
+  }
+
+  lines.join("\n")
+}
+
+// A line of the editor's list.
+data Joining { by: Name, variant: Name }
+type Joinings = List<Joining> where it.size <= 6
+
+fn typed_list(list: [Joining]) -> Text {
+  list.map(line => "{full(line.by.names())} = {full(line.variant.names())}\n").join("")
+}
+
+fn is_consistent(list: [Joining]) -> Bool {
+  list.all(line => list.all(other => {
+    not starts(line.by.names(), other.variant.names())
+      and (line.variant != other.variant or line.by == other.by)
+  }))
+}
+
+// A reference, with the start of the report's line about it.
+data Pointer { from: Names, target: Names, described: Text }
+
+data Model {
+  statements: List<Statement>,
+  list: List<Joining> = [],
+  files: List<Text> = ["Volume 1\n", "Volume 2\nIssue 1: pages 8-10\nIssue 2: pages 11-13\n"],
+  written: List<Names> = [],  // Each heading that a line gives.
+  pointers: List<Pointer> = [],
+}
+
+// Leaves out each joining that repeats or contradicts those before it.
+fn Model.new(statements: Statements, joinings: Joinings, styles: [Style; 2]) -> Model {
+  var model = Model { statements }
+  for line in joinings {
+    if not model.list.has(line) and is_consistent(model.list + [line]) { model.list.push(line) }
+  }
+
+  for at, style in styles {
+    var above: Names = []
+    for statement in statements.filter(other => other.volume == at + 1) {
+      model.type_in(statement, style, above)
+      above = statement.name.names()
+    }
+  }
+
+  model.add_editors_pointers()
+  model
+}
+
+fn Model.type_in(edit self, statement: Statement, style: Style, above: Names) {
+  names = statement.name.names()
+  @written.append(if style == :one_line { [names] } else { with_starts(names) })
+  at = statement.volume - 1
+  @files[at].add(style.typed(names, above))
+  place = "v{statement.volume}:{@files[at].lines().size}"
+  @files[at].add(", {statement.typed_fact()}\n")
+
+  :referred(target, is_also, _) = statement.fact else return
+  from = @renamed(names)
+  described =
+    "{place}: {full(from)}, see{if is_also { " also" } else { "" }} {full(target.names())}"
+  @pointers.push(Pointer { from, target: @renamed(target.names()), described })
+}
+
+fn Model.add_editors_pointers(edit self) {
+  used = @written.flat_map(names => @renaming(names).1)
+  for at, line in copy @list {
+    (from, target) = (line.variant.names(), line.by.names())
+    is_beside = starts(from.map(name => name.lower_ascii()), target.map(name => name.lower_ascii()))
+    if used.has(line) and not is_beside {
+      described = "list:{at + 1}: {full(from)}, see {full(target)}"
+      @pointers.push(Pointer { from, target, described })
+    }
+  }
+}
+
+// Returns the preferred heading, and the lines of the list that led to it.
+fn Model.renaming(self, names: Names) -> (Names, List<Joining>) {
+  matching = @list.filter(line => starts(names, line.variant.names()))
+  line = matching.max_by(other => other.variant.subs.size) else return (names, [])
+  (last, used) = @renaming(line.by.names() + names[line.variant.names().size..])
+  (last, used + [line])
+}
+
+fn Model.renamed(self, names: Names) -> Names { @renaming(names).0 }
+
+fn Statement.has_page(self, volume: Int, issue: Int, page: Int) -> Bool {
+  :cited(named_issue, from, to) = @fact else return false
+  real_issue = if @volume == 1 { named_issue } else if page <= 10 { 1 } else { 2 }
+  @volume == volume and real_issue == issue and min(from, to) <= page <= max(from, to)
+}
+
+fn Model.page_list(self, names: Names) -> Text {
+  own = @statements.filter(statement => @renamed(statement.name.names()) == names)
+  var issues = List<Text>()
+  for volume in 1..=2 {
+    for issue in 1..=2 {
+      var pages_text = ""
+      for page in 8..=13 {
+        if not own.any(other => other.has_page(volume, issue, page)) { continue }
+        if not own.any(other => other.has_page(volume, issue, page - 1)) {
+          pages_text.add(", {page}")
+        } else if not own.any(other => other.has_page(volume, issue, page + 1)) {
+          pages_text.add("-{page}")
+        }
+      }
+
+      if pages_text != "" { issues.push("{volume}.{issue}:{pages_text[2..]}") }
+    }
+  }
+
+  issues.join("; ")
+}
+
+fn Model.is_real(self, names: Names) -> Bool {
+  @statements.any(other => other.fact is :cited(..) and starts(@renamed(other.name.names()), names))
+}
+
+// Returns the real entries that a reader reaches from these.
+fn Model.ends(self, targets: List<Names>) -> List<Names> {
+  var reached = Set.of(targets).keys(), done = 0
+  while done < reached.size {
+    names = copy reached[done]
+    done += 1
+    if @is_real(names) { continue }
+    for pointer in @pointers {
+      if starts(pointer.from, names) { reached.push_unique(pointer.target) }
+    }
+  }
+
+  reached.filter(names => @is_real(names)).sorted()
+}
+
+fn Model.printed_targets(self, names: Names) -> Text {
+  targets = @pointers.filter(pointer => pointer.from == names).map(pointer => pointer.target)
+  @ends(targets).filter(end => end != names).map(end => full(end)).join("; ")
+}
+
+fn Model.index_text(self) -> Text {
+  filled = (@written.map(names => @renamed(names)) + @pointers.map(pointer => pointer.from)).filter(
+    names => @page_list(names) != "" or @printed_targets(names) != ""
+  )
+
+  var text = "", letter = ""
+  for names in Set.of(filled.flat_map(other => with_starts(other))).keys().sorted() {
+    if text != "" and names[0][..1] != letter { text.add("\n") }
+    letter = names[0][..1]
+    if names.size > 1 { text.add("  ".repeat(names.size - 1) + "- ") }
+    text.add(names[names.size - 1])
+
+    own = @page_list(names)
+    targets = @printed_targets(names)
+    if own != "" { text.add(", {own}") }
+    if targets != "" {
+      text.add(
+        if own != "" { "; see also " } else if @is_real(names) { ", see also " } else { ", see " }
+      )
+      text.add(targets)
+    }
+
+    text.add("\n")
+  }
+
+  text
+}
+
+fn Model.broken_lines(self) -> List<Text> {
+  @pointers.filter(pointer => @ends([pointer.target]) == []).map(pointer => {
+    is_known = @written.any(names => starts(@renamed(names), pointer.target))
+    why = if is_known { "leads to no pages" } else { "isn't a heading" }
+    "  {pointer.described} (\"{full(pointer.target)}\" {why})\n"
+  })
+}
+
+// Fails with the first mistake, if there's one.
+fn run_on(files: [List<u8>], listed: [u8]) -> Edition {
+  var shelf = Shelf {}, mistakes = List<Mistake>()
+  list = preferred.read("list", listed, edit mistakes)
+  for at, file in files { shelf.add_file("v{at + 1}", file, edit mistakes) }
+  if not mistakes.is_empty() { fail mistakes[0] }
+  periods.settle(edit shelf.entries, list)
+  make(shelf.entries, list)
+}
+
+test "the index is the model's, and each broken reference is reported" (
+  statements: Statements,
+  joinings: Joinings,
+  styles: [Style; 2],
+) {
+  model = Model.new(statements, joinings, styles)
+  made = run_on(model.files.map(file => copy file.bytes), typed_list(model.list))
+  expect made.index == model.index_text()
+
+  broken = model.broken_lines()
+  expect made.report.left_out == broken.size
+  listed = "Broken references, which were left out ({broken.size}):\n{broken.join("")}"
+  expect made.report.text.starts_with(listed) == (broken != [])
+}
+
+test "a list is refused just if it contradicts itself" (joinings: Joinings) {
+  is_read = (run_on([], typed_list(joinings)).index == "") catch Mistake { .. } { false }
+  expect is_read == is_consistent(joinings)
+}
+
+const scraps: List<Text> = [
+  "\n",
+  "\n",
+  "\n  ",
+  "\n- ",
+  "-",
+  "–",
+  " -- ",
+  " ",
+  ", ",
+  ";",
+  ":",
+  ".",
+  "(",
+  ")",
+  "\{",
+  "}",
+  "=",
+  "'",
+  "see",
+  " See ",
+  " also",
+  "Mills",
+  "é",
+  "ß",
+  "\u{301}",
+  "0",
+  "1",
+  "1:2",
+  "1936",
+  "iv",
+  "Volume 2",
+  "Issue 1: pages ",
+]
+
+test "jumbled input is read or refused, and never crashes" (picks: List<u8>, has_issues: Bool) {
+  jumble = picks.map(pick => scraps[Int(pick) % scraps.size]).join("")
+  start = if has_issues { "Volume 1\nIssue 1: pages 1-99\n" } else { "Volume 1\n" }
+  _ = run_on([concat([start, jumble])], "") catch Mistake { .. } {}
+  _ = run_on([concat([start, "Mills, 1:2\nOaks", jumble])], "") catch Mistake { .. } {}
+  _ = run_on([concat([start, "Mills, 1:2"])], jumble) catch Mistake { .. } {}
+}
