@@ -38,7 +38,8 @@ Reading
 - An indented line without a dash continues a reference above it, unless it has pages or a `see` of
   its own. It's refused if it could as well be the heading of the line below.
 - A name that's elsewhere both with a final period and without one keeps the period that it has.
-- A file may hold several volumes, but no volume may be given twice.
+- A file may hold several volumes, but no volume may be given twice. A line such as `Volume 2, 1986`
+  begins one wherever it stands, unless it has pages or a `see`, which make it an entry.
 - Ruled lines of dashes, and single letters that mark the alphabet, are ignored.
 
 The preferred list

@@ -316,3 +316,104 @@ test "jumbled input is read or refused, and never crashes" (picks: List<u8>, has
   _ = run_on([concat([start, "Mills, 1:2\nOaks", jumble])], "") catch Mistake { .. } {}
   _ = run_on([concat([start, "Mills, 1:2"])], jumble) catch Mistake { .. } {}
 }
+
+// A drawn line is a lead, a start and an ending. Each W in it becomes a word that's used nowhere
+// else, and each N a number, so that whatever goes missing is noticed.
+table Lead | text: Str {
+  margin   | ""
+  indent   | "  "
+  deeper   | "      "
+  dash     | "  - "
+  dashes   | "--"
+}
+
+table Start      | text: Str {
+  nothing        | ""
+  name           | "W"
+  two_names      | "W -- W"
+  sentence       | "W."
+  braced         | "\{W, N}"
+  page           | "N"
+  issue_and_page | "1:N"
+  see            | "see W"
+  year           | "W, 1936"
+  issue          | "Issue 2: pages N-N"
+  volume         | "Volume 2"
+  volume_year    | "Volume 3, 1987"
+  volume_remark  | "Vol. 4 (reprint)"
+}
+
+table Ending     | text: Str {
+  nothing        | ""
+  comma          | ","
+  page           | ", N"
+  issue_and_page | ", 1:N"
+  no_comma       | " 1:N"
+  range          | ", 1:N-N;"
+  see            | ", see W"
+  see_more       | "; see also W;"
+  see_sentence   | ", 1:N. See W."
+  see_aside      | " (see also W)"
+  page_and_aside | ", 1:N (see also W)"
+  page_and_note  | ", N (photo)"
+}
+
+type DrawnLines = List<(Lead, Start, Ending)> where it.size <= 16
+data MarkedLine { text: Text, marks: List<Text> }
+
+// Numbers go up in twos, so that no two pages are joined.
+fn marked(drawn: DrawnLines) -> List<MarkedLine> {
+  var lines = List<MarkedLine>(), number = 100
+  for (lead, start, ending) in drawn {
+    var line = MarkedLine { text: "", marks: [] }
+    for c in "{lead.text}{start.text}{ending.text}".chars {
+      if c is not 'W' | 'N' {
+        line.text.push_char(c)
+        continue
+      }
+
+      number += 2
+      mark = if c == 'W' { "Name{number}x" } else { "{number}" }
+      line.text.add(mark)
+      line.marks.push(mark)
+    }
+
+    lines.push(line)
+  }
+
+  lines
+}
+
+// An issue that's listed below a volume's title cites nothing, so its numbers aren't printed.
+fn owed_marks(lines: [MarkedLine]) -> List<Text> {
+  var owed = List<Text>(), is_below_title = true
+  for line in lines {
+    text = line.text.trim()
+    is_listed_issue = is_below_title and text == "Issue 2: pages {line.marks.join("-")}"
+    if text.is_empty() or is_listed_issue { continue }
+    is_below_title = text.starts_with("Vol") and line.marks.is_empty()
+    owed.append(line.marks)
+  }
+
+  owed
+}
+
+test "all that an accepted file says is in the index or the report" (
+  drawn: DrawnLines,
+  has_issues: Bool,
+) {
+  top = if has_issues { "Volume 1\nIssue 1: pages 1-999\n" } else { "Volume 1\n" }
+  var lines = marked(drawn)
+  loop {
+    file = top + lines.map(line => line.text).join("\n")
+    made = run_on([copy file.bytes], "") catch mistake {
+      // The editor takes out the line that's named, and tries again.
+      _ = lines.remove(mistake.place.line - top.lines().size - 1)
+      continue
+    }
+
+    shown = made.index + made.report.text
+    expect owed_marks(lines).filter(mark => not shown.contains(mark)) == []
+    return
+  }
+}

@@ -64,7 +64,18 @@ fn volume_number(text: Str) -> Number? {
   is_years =
     remark.size >= 4 and remark.bytes[..4].all(byte => byte.is_digit()) and not remark.has(':')
   is_title = remark.is_empty() or is_years or (remark.starts_with("(") and remark.ends_with(")"))
-  if is_title { citations.parse_number(number) } else { none }
+  if not is_title { return none }
+  volume = Volume { number: try citations.parse_number(number) }
+  if cites_anything(text, volume) { none } else { volume.number }
+}
+
+// True of an entry about a volume, such as "Volume 2, 1986, 14". A title's remark can have numbers,
+// as in "(nos. 1, 2)".
+fn cites_anything(text: Str, volume: Volume) -> Bool {
+  outside = text.split('(').map(part => part.cut(')').1 else part).join("")
+  entries.find_see(text) is not none
+    or text.words().any(word => entries.starts_with_issue_and_page(word))
+    or entries.find_pages(outside, volume) is not none
 }
 
 fn is_issue_line(text: Str) -> Bool {

@@ -17,7 +17,14 @@ fn read_as(text: Str) -> Text {
 }
 
 test "a file begins with its volume" {
-  title = each("Volume 12", "# By Ann\nVOLUME 12 (1985-86)", "  Vol. 12, 1985", "Vol.12")
+  title = each(
+    "Volume 12",
+    "# By Ann\nVOLUME 12 (1985-86)",
+    "  Vol. 12, 1985",
+    "Vol.12",
+    "Volume 12 (nos. 1, 2)",
+    "Volume 12, 1985-86, indexed by Ann",
+  )
   expect read_as("{title}\nMills, 1:2") == "Mills|12.1:2|"
   expect read_as(each("", "Mills, 1:2", "Volume XII", "Volume 0"))
     == "f:1: the file has to begin with its volume, as in \"Volume 12\""
@@ -31,6 +38,15 @@ test "each volume in a file has its own issues" {
 test "an entry about a volume doesn't begin one" {
   expect read_as("Volume 2\nVolume 1 reprinted, 1:2\nVolume 1, 1985, 1:3")
     == "Volume 1 reprinted|2.1:2|\nVolume 1, 1985|2.1:3|"
+}
+
+test "nor does one that ends in parentheses, or has a year and no issue" {
+  start = "Volume 3\nIssue 1: pages 1-40\n"
+  expect read_as("{start}Volume 2 (reprint), 1:4 (see also Mills)\nOaks, 5")
+    == "Volume 2 (reprint)|3.1:4|see_also Mills\nOaks|3.1:5|"
+  expect read_as("{start}Volume 2, 1986, 14") == "Volume 2, 1986|3.1:14|"
+  expect read_as("{start}Volume 2, 1986, see Mills") == "Volume 2, 1986||see Mills"
+  expect read_as("{start}Volume 2 {each("(reprint), 4 (photo)", "(1:4)")}").starts_with("f:3: ")
 }
 
 expect read_as("Volume 1\nVolume 1") == "f:2: volume 1 also begins at f:1"
