@@ -232,3 +232,80 @@ test "files that can't be read or written" with scenarios {
 test "whatever fails, the saved index is the old one or the new one" with scenarios {
   with_tool(() => check_all_or_nothing("v1 v2 -o old"))
 }
+
+// Each of these is read the same wherever it stands. `~` stands for a byte that isn't UTF-8.
+table EntryLine   | text: Str                      | is_bad: Bool {
+  heading         | "Oaks, 1:2"                    | false
+  subentry        | "  - saw, 1:4-6"               | false
+  wrapped         | "Dams, 1:5,\n  7"              | false
+  reference       | "Elms, 1:8. See also\n  Mills" | false
+  comment         | "# Typed by Ann"               | false
+  blank           | ""                             | false
+  ruled           | "-----"                        | false
+  not_utf8        | "L~ger, 1:2"                   | true
+  control         | "Pines, 1:\u{7}2"              | true
+  backward        | "Pines, 1:9-2"                 | true
+  in_subentry     | "  - white, 1:14ff"            | true
+  in_wrapped_part | "Pines, 1:5,\n  0"             | true
+  no_issue        | "Pines, 14"                    | true
+  open_brace      | "\{Pines, 1:3"                 | true
+  pages_after_see | "Pines, 1:2; see Mills, 1:4"   | true
+  no_name         | "Pines -- \{}, 1:2"            | true
+  volume_again    | "Volume 1\nPines, 1:2"         | true
+}
+
+table ListLine | text: Str        | is_bad: Bool {
+  joining      | "Mills = Milles" | false
+  more         | "  = Mils"       | false
+  comment      | "# Agreed"       | false
+  not_utf8     | "Mills = M~lls"  | true
+  no_variant   | "Mills ="        | true
+  open_brace   | "Mills = \{Mls"  | true
+}
+
+table LineEnd | text: Str {
+  unix        | "\n"
+  windows     | "\r\n"
+  old_mac     | "\r"
+}
+
+// Writes the file, and returns the place where each of its bad lines begins.
+fn plant(name: Str, top: Str, lines: [(Str, Bool)], end: LineEnd) -> List<Text> {
+  var text = "{top}\n", places = List<Text>()
+  for (line, is_bad) in lines {
+    if is_bad { places.push("{name}:{text.count("\n") + 1}") }
+    text.add("{line}\n")
+  }
+
+  write_file(name, text.replace("\n", end.text).bytes
+    .map(byte => if byte == '~' { u8(0xe9) } else { byte }))
+  places
+}
+
+type EntryLines = List<EntryLine> where it.size <= 8
+type ListLines = List<ListLine> where it.size <= 3
+
+test "just the bad lines are named, wherever they are, and nothing is written" (
+  files: [EntryLines; 2],
+  list: ListLines,
+  end: LineEnd,
+) with scenarios {
+  with_tool(() => {
+    var places = plant("list", "Mills", list.map(line => (line.text, line.is_bad)), end)
+    for at, lines in files {
+      top = "Volume {at + 1}\nMills, 1:1"
+      places.append(plant("v{at + 1}", top, lines.map(line => (line.text, line.is_bad)), end))
+    }
+
+    ran = run_command("v1 v2 -p list -o old -r findings")
+    if places.is_empty() {
+      expect ran == CommandResult {}
+      expect read_file("old") is some(index) and index.contains("Mills, 1.1:1; 2.1:1")
+      return
+    }
+
+    expect ran.exit_code == 2 and ran.stdout == ""
+    expect ran.stderr.lines().map(line => "{line.cut_text(": ").0}") == places + ["cumindex"]
+    expect read_file("old") == "last year's index" and read_file("findings") is none
+  })
+}

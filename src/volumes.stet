@@ -46,11 +46,12 @@ fn Shelf.add_volume(
   issue_count = lines.find_where(line => not is_issue_line(line.text)) else lines.size
   for line in lines[..issue_count] {
     add_issue(edit volume, line.text) catch e {
-      // Without this issue, every entry that cites it would be reported too.
       mistakes.push(Mistake { place: line.place, why: e.why })
-      return
     }
   }
+
+  // Without an issue, every entry that cites it would be reported too.
+  if volume.issues.size < issue_count { return }
 
   @entries.append(outline.read(lines[issue_count..], volume, edit mistakes))
 }

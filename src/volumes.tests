@@ -57,3 +57,19 @@ test "a list of issues can't be ambiguous" {
   expect read_as("{start}Issue 2: pages 8-16").starts_with("f:3: issue 1 has some of these pages")
   expect read_as("{start}Issue 2, 9-16").starts_with("f:3: expected an issue's pages")
 }
+
+test "every bad issue is named, and no entry is blamed for it" (are_bad: [Bool; 4]) {
+  var text = "Volume 1\n", cited = List<Text>(), places = List<Text>()
+  for at, is_bad in are_bad {
+    text.add("Issue {at + 1}: pages {at + 1}0-{if is_bad { "x" } else { "9" }}\n")
+    cited.push("{at + 1}5")
+    if is_bad { places.push("f:{at + 2}") }
+  }
+
+  found = read_as("{text}Mills, {cited.join(", ")}")
+  if places.is_empty() {
+    expect found == "Mills|1.1:15; 1.2:25; 1.3:35; 1.4:45|"
+  } else {
+    expect found.lines().map(line => "{line.cut_text(": ").0}") == places
+  }
+}
