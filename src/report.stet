@@ -1,4 +1,5 @@
 // What the editor should look at after a run.
+import unicode
 import ./entries { Entry }
 import ./headings { Heading, describe }
 import ./index { Index }
@@ -107,9 +108,10 @@ fn bare_headings(all: [Entry]) -> List<Text> {
   for position, entry in all {
     heading = entry.heading
     has_subentry = all.get(position + 1) is some(next)
-      and next.heading.size > heading.size
+      and (next.heading.size > heading.size or next.inherited == heading.size)
       and next.heading[..heading.size] == heading
-    is_letter = heading.size == 1 and heading[0].char_count() == 1
+    is_letter =
+      heading.size == 1 and heading[0].char_count() == 1 and heading[0].chars.all(unicode.is_letter)
     if entry.runs.is_empty()
         and entry.references.is_empty()
         and not has_subentry

@@ -26,6 +26,17 @@ test "a bare heading is reported, even if it has pages elsewhere" {
   expect report_of("Mills, 1:1\nOaks\nOaks, 1:2\n- white") == Report { text, left_out: 2 }
 }
 
+test "only a letter marks the alphabet, so any other lone character is reported" {
+  text = "Headings with nothing under them (2):\n  f:3: ?\n  f:4: 7\n"
+  expect report_of("É\n?\n\{7}\nMills, 1:1") == Report { text, left_out: 2 }
+}
+
+test "a heading isn't bare if a line below it, with no name, has its pages or references" {
+  below = each("- 1:4", "- see also Dams")
+  expect report_of("Dams, 1:2\nMills\n{below}") == Report { text: "", left_out: 0 }
+  expect report_of("Dams, 1:2\nMills\n- saw\n-{below}") == Report { text: "", left_out: 0 }
+}
+
 test "every change to a reference is listed" {
   text = """
     References from headings that have pages, which became "see also" (1):
