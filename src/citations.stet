@@ -72,10 +72,23 @@ spec fn lies_within(piece: Run, issues: [Run]) -> Bool {
   }
 }
 
+// True if each run is inside one of the volume's issues, or in that volume if it lists none.
+pub spec fn fit_in(runs: [Run], volume: Volume) -> Bool {
+  every run in runs {
+    if volume.issues.is_empty() {
+      run.issue.volume == volume.number
+    } else {
+      lies_within(run, volume.issues)
+    }
+  }
+}
+
 const separators = ascii_set(",;")
 
 // An issue that's named goes for the pages after it too, unless the volume lists its issues' pages.
 pub fn parse(text: Str, volume: Volume) -> List<Run> {
+  claim if succeeds { fit_in(result, volume) }
+
   var runs = List<Run>(), current: Number? = none
   for piece in text.trim_end_chars(ascii_set(" .,;")).split_in(separators) {
     if piece.is_blank() { continue }

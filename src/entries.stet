@@ -22,6 +22,8 @@ const braces_hint = "if it's part of a heading, put that in braces"
 // `parent` is empty for a main entry. A subentry with no name, such as "- see also Dams", belongs
 // to its parent.
 pub fn parse(text: Str, parent: Heading, volume: Volume, place: Place) -> Entry {
+  claim if succeeds { citations.fit_in(result.runs, volume) }
+
   headings.check_braces(text)
   see_at = find_see(text)?.start else text.size
   is_in_parentheses = text[..see_at].ends_with("(")

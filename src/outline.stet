@@ -13,6 +13,8 @@ data Parent { depth: Int?, heading: Heading }
 const level_width = 2
 
 pub fn read(lines: [Line], volume: Volume, edit mistakes: List<Mistake>) -> List<Entry> {
+  claim every entry in result { citations.fit_in(entry.runs, volume) }
+
   margin = lines.map(line => line.indent).min() else return []
   var found = List<Entry>(), parents = List<Parent>()
 
