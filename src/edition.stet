@@ -62,7 +62,6 @@ pub proof fn printed_references_lead_to_pages(rows: [Row], combined: Index) {
     }
   } by {
     prove listing.refers(combined.outcomes, row.heading, target)
-    shown_heading_has_row(rows, combined, target)
     real_heading_has_pages(rows, combined, target)
   }
 }
@@ -83,8 +82,6 @@ pub proof fn every_end_is_printed(rows: [Row], combined: Index) {
         or any row in rows { row.heading == outcome.link.from and row.targets.has(end) }
     }
   } by {
-    prove end == outcome.link.from or listing.refers(combined.outcomes, outcome.link.from, end)
-    prove end == outcome.link.from or listing.is_shown(outcome.link.from, combined)
     shown_heading_has_row(rows, combined, outcome.link.from)
   }
 }
@@ -106,6 +103,5 @@ proof fn real_heading_has_pages(rows: [Row], combined: Index, heading: Heading) 
     any row in rows { row.heading == inner and not row.runs.is_empty() }
   } by {
     prove combined.real.has(inner)
-    shown_heading_has_row(rows, combined, inner)
   }
 }

@@ -134,7 +134,6 @@ pub fn in_filing_order(all: [Heading]) -> List<Heading> {
   spec unsorted = filed
   prove unsorted.map(pair => pair.1) == all
   sort_by_keys(edit filed)
-  prove every pair in filed { are_keys_of(pair.0, pair.1) }
   proof sorting_keeps_families_together(filed)
   filed.map(pair => pair.1)
 }

@@ -96,11 +96,7 @@ fn gather(all: [Entry], list: Preferred) -> Map<Heading, List<Run>> {
   claim every heading, runs in result { heading.size > 0 and not runs.is_empty() }
 
   var gathered = Map<Heading, List<Run>>()
-  for done, entry in all {
-    invariant every heading: Heading, issue: Issue, page: Int {
-      lists(gathered, heading, issue, page) == any_cites(all[..done], list, heading, issue, page)
-    }
-
+  for entry in all {
     if not entry.runs.is_empty() {
       add_runs(edit gathered, list.rename(entry.heading).heading, entry.runs)
     }

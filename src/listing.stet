@@ -59,10 +59,7 @@ pub fn rows_of(combined: Index) -> List<Row> {
   targets = targets_by_heading(combined)
   order = shown_in_order(combined, targets)
   var rows = List<Row>(), section: Text? = none
-  for done, heading in order {
-    invariant rows.map(row => row.heading) == order[..done]
-    invariant every row in rows { is_true_to(row, combined) }
-
+  for heading in order {
     var starts_section = false
     if heading.size == 1 {
       letter = initial(heading[0])

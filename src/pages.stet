@@ -64,10 +64,6 @@ pub fn join(runs: [Run]) -> List<Run> {
       cites(joined, issue, page) == cites(ordered[..done], issue, page)
     }
 
-    invariant if joined.last() is some(open) {
-      done > 0 and start_of(open) <= start_of(ordered[done - 1])
-    }
-
     add_last(edit joined, run)
   }
 
@@ -100,8 +96,6 @@ pub fn describe(runs: [Run]) -> Text {
 
   var text = ""
   for at, run in runs {
-    invariant text == written(runs[..at])
-
     if at > 0 and runs[at - 1].issue == run.issue {
       text.add(", ")
     } else {

@@ -56,11 +56,7 @@ pub fn settle(edit all: List<Entry>, list: Preferred) {
   }
 
   certain = certain_names(all, list)
-  for done, edit entry in all {
-    invariant every at in 0..done { is_settled_from((old all)[at], all[at], certain) }
-
-    settle_entry(edit entry, certain)
-  }
+  for edit entry in all { settle_entry(edit entry, certain) }
 }
 
 spec fn is_settled_from(before: Entry, after: Entry, certain: Set<Text>) -> Bool {

@@ -129,7 +129,6 @@ pub fn Preferred.rename(self, heading: Heading) -> Renaming {
 
   var current = heading, variants = List<Heading>()
   while find_variant(current, @variants) is some(size) {
-    invariant if not starts_with_variant(heading, @variants) { current == heading }
     invariant every first in 1..=heading.size {
       if has_variant_at(heading, first, @variants) {
         moved = @variants[heading[..first]].by + heading[first..]

@@ -65,9 +65,7 @@ fn spaced_out(sections: [Text]) -> Text {
   claim if sections.first() is some(first) { result.starts_with(first) }
 
   var text = ""
-  for done, part in sections {
-    invariant if done == 0 { text.is_empty() } else { text.starts_with(sections[0]) }
-
+  for part in sections {
     if not text.is_empty() and not part.is_empty() { text.add("\n") }
     text.add(part)
   }

@@ -17,8 +17,13 @@ proof fn sorting_keeps_families_together(filed: [(Keys, Heading)]) {
       }
     }
   } by {
+    // A subentry's keys start with its heading's.
     keys_start_alike(filed[outer].0, filed[outer].1, filed[inner].0, filed[inner].1)
+
+    // So it sorts after the heading.
     start_sorts_first(filed[outer].0, filed[inner].0)
+
+    // And whatever sorts between the two starts with those keys too.
     prove every between in outer..inner { filed[outer].1.is_prefix_of(filed[between].1) } by {
       start_is_shared_between(filed[outer].0, filed[between].0, filed[inner].0)
       keys_start_alike(filed[outer].0, filed[outer].1, filed[between].0, filed[between].1)

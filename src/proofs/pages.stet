@@ -65,7 +65,6 @@ proof fn reading_stops_in_last_run(runs: [Run]) {
   reading_goes_on(Reading {}, written(earlier) + lead, written_range(run))
   lead_reads_back(before, run, earlier.last())
   range_reads_back(after_text(before, lead), run)
-  prove runs.map(other => span_of(other)) == earlier.map(other => span_of(other)) + [span_of(run)]
 }
 
 proof fn lead_reads_back(reading: Reading, run: Run, previous: Run?) {
@@ -83,13 +82,7 @@ proof fn lead_reads_back(reading: Reading, run: Run, previous: Run?) {
 
   issue = decimal(run.issue.volume) + "." + decimal(run.issue.number) + ":"
   if previous is some(other) {
-    prove after_text(reading, ", ") == after_byte(reading, ',') by {
-      unfold after_text(reading, ", ") 3
-    }
-
-    prove after_text(reading, "; ") == after_byte(reading, ';') by {
-      unfold after_text(reading, "; ") 3
-    }
+    prove after_text(reading, ", ") == after_byte(reading, ',')
 
     reading_goes_on(reading, "; ", issue)
     issue_reads_back(after_text(reading, "; "), run.issue)
@@ -104,7 +97,6 @@ proof fn issue_reads_back(reading: Reading, issue: Issue) {
     == Reading { ..reading, volume: issue.volume, issue: issue.number }
 
   number_reads_back(reading, issue.volume)
-  number_reads_back(Reading { ..reading, volume: issue.volume }, issue.number)
   reading_goes_on(reading, decimal(issue.volume) + ".", decimal(issue.number))
 }
 

@@ -49,7 +49,6 @@ proof fn no_chain_is_missed(
       }
     } by {
       no_chain_is_missed(links, real, sources, end, found, link.target, steps - 1)
-      prove pairs_with(sources, link.target, start)
     }
   }
 }
@@ -72,7 +71,6 @@ proof fn only_chains_are_found(
 
   start = found.keys()[at]
   if pairs_with(sources, end, start) {
-    prove leads_within(links, real, end, end, Steps { count: 0 }.count)
     one_more_step(links, real, sources, start, end, end)
   } else {
     prove every earlier in 0..at {
