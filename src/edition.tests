@@ -16,11 +16,12 @@ table Sub | text: Text {
   saw     | "saw"
 }
 
-type Subs = List<Sub> where it.size <= 3
-data Name { main: Main, subs: Subs }
+// The depth is drawn by itself, since a list this far inside another is seldom long.
+type Depth = Int where 0 <= it <= 3
+data Name { main: Main, subs: [Sub; 3], depth: Depth }
 type Names = List<Text>
 
-fn Name.names(self) -> Names { [@main.text] + @subs.map(sub => sub.text) }
+fn Name.names(self) -> Names { [@main.text] + @subs[..@depth].map(sub => sub.text) }
 
 fn full(names: [Text]) -> Text { names.join(" -- ") }
 
@@ -85,7 +86,7 @@ fn typed_list(list: [Joining]) -> Text {
 fn is_consistent(list: [Joining]) -> Bool {
   list.all(line => list.all(other => {
     not starts(line.by.names(), other.variant.names())
-      and (line.variant != other.variant or line.by == other.by)
+      and (line.variant.names() != other.variant.names() or line.by.names() == other.by.names())
   }))
 }
 
@@ -104,7 +105,8 @@ data Model {
 fn Model.new(statements: Statements, joinings: Joinings, styles: [Style; 2]) -> Model {
   var model = Model { statements }
   for line in joinings {
-    if not model.list.has(line) and is_consistent(model.list + [line]) { model.list.push(line) }
+    is_repeat = model.list.any(other => other.variant.names() == line.variant.names())
+    if not is_repeat and is_consistent(model.list + [line]) { model.list.push(line) }
   }
 
   for at, style in styles {
@@ -149,7 +151,7 @@ fn Model.add_editors_pointers(edit self) {
 // Returns the preferred heading, and the lines of the list that led to it.
 fn Model.renaming(self, names: Names) -> (Names, List<Joining>) {
   matching = @list.filter(line => starts(names, line.variant.names()))
-  line = matching.max_by(other => other.variant.subs.size) else return (names, [])
+  line = matching.max_by(other => other.variant.depth) else return (names, [])
   (last, used) = @renaming(line.by.names() + names[line.variant.names().size..])
   (last, used + [line])
 }

@@ -179,6 +179,15 @@ test "an abbreviation before a see keeps its period" with scenarios {
   expect_index(file, index)
 }
 
+test "the editor's list settles a period" with scenarios {
+  with_tool(() => {
+    write_file("v3", "Volume 3\nWars, 1:2\nWorld War I. See Wars")
+    write_file("list", "World War I")
+    expect run_command("v3 -p list")
+      == CommandResult { stdout: "Wars, 3.1:2\nWorld War I, see Wars\n" }
+  })
+}
+
 test "a broken reference is reported, and the index is still written" with scenarios {
   with_tool(() => {
     write_file("v3", "Volume 3\nMills, 1:1; see also Dams")
