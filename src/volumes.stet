@@ -53,7 +53,23 @@ fn Shelf.add_volume(
   // Without an issue, every entry that cites it would be reported too.
   if volume.issues.size < issue_count { return }
 
-  @entries.append(outline.read(lines[issue_count..], volume, edit mistakes))
+  found = outline.read(lines[issue_count..], volume, edit mistakes)
+  for at, entry in found {
+    if is_unread_title(entry, found.get(at + 1)?.inherited else 0) {
+      why = "if this begins a volume, write it as in \"Volume 12\""
+      mistakes.push(Mistake { place: entry.place, why })
+    }
+  }
+
+  @entries.append(found)
+}
+
+// Taking "Volume II" for an empty heading would put the pages below it in the wrong volume.
+fn is_unread_title(entry: Entry, inherited_by_next: Size) -> Bool {
+  is_bare = entry.runs.is_empty() and entry.references.is_empty() and inherited_by_next == 0
+  is_bare
+    and entry.inherited == 0
+    and ["volume ", "vol ", "vol."].any(start => entry.heading[0].lower_ascii().starts_with(start))
 }
 
 // Reads "Volume 12", "Vol. 12 (1985-86)" or "Volume 12, 1985".

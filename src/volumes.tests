@@ -49,6 +49,13 @@ test "nor does one that ends in parentheses, or has a year and no issue" {
   expect read_as("{start}Volume 2 {each("(reprint), 4 (photo)", "(1:4)")}").starts_with("f:3: ")
 }
 
+test "a later title that can't be read is refused, though a heading can look like one" {
+  title = each("Volume II", "Vol 2", "VOL. 2, 1986: Index", "Volume 2 -- 1986")
+  expect read_as("Volume 1\nMills, 1:4\n{title}\nOaks, 1:4")
+    == "f:3: if this begins a volume, write it as in \"Volume 12\""
+  expect read_as("Volume 3\nVolume II\n- errata, 1:4") == "Volume II||\nVolume II -- errata|3.1:4|"
+}
+
 expect read_as("Volume 1\nVolume 1") == "f:2: volume 1 also begins at f:1"
 
 test "a list of issues can't be ambiguous" {
