@@ -39,10 +39,10 @@ Reading
   its own. It's refused if it could as well be the heading of the line below.
 - A name that's elsewhere both with a final period and without one keeps the period that it has.
 - A file may hold several volumes, but no volume may be given twice. A line such as `Volume 2, 1986`
-  begins one wherever it stands, unless it has pages or a `see`, which make it an entry. A title that
-  can't be read, such as `Volume II`, is refused unless it has pages, references or subentries.
-- A file that doesn't begin with its volume, or a volume with a bad line among its issues, is refused
-  for that. Mistakes in its entries are listed once that's mended.
+  begins one wherever it stands, unless it has pages or a `see`, which make it an entry. A title
+  that can't be read, such as `Volume II`, is refused unless it has pages, references or subentries.
+- A file that doesn't begin with its volume, or a volume with a bad line among its issues, is
+  refused for that. Mistakes in its entries are listed once that's mended.
 - A mistake in a wrapped entry is listed at the entry's first line.
 - Ruled lines of dashes, and single letters that mark the alphabet, are ignored.
 
