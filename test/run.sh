@@ -21,3 +21,10 @@ test "$code" = 1
 sed -n '/^That prints/,/^The report/s/^    //p' "$project/README.md" > shown
 grep . out | diff shown -
 grep -qF 'Mills, see also Dams ("Dams" isn'"'"'t a heading)' err
+
+# A report that can't be written stops the run, wherever it was going.
+printf 'Volume 2\nSmith, 1:2\nSmyth, 1:3\n' > v2
+code=0
+"$PROGRAM" v2 -o index 2> /dev/full || code=$?
+test "$code" = 3
+echo 'Mills, 1.1:3-4' | diff - index
