@@ -1,6 +1,7 @@
 // The command line and the files. No other module reaches outside the program.
 import cli
 import io
+import printf
 import system
 import ./edition
 import ./entries { Entry }
@@ -85,7 +86,9 @@ fn read_inputs(options: Options) -> (List<Entry>, Preferred) {
 
 spec fn was_written(to: cli.File?, text: Str) -> Bool { write(to?.path(), text) returned _ }
 
-spec fn was_shown(text: Str) -> Bool { text.is_empty() or io.print_error(text.trim_end()) called }
+spec fn was_shown(text: Str) -> Bool {
+  text.is_empty() or Stderr.write(safe_to_show(text)) returned :done
+}
 
 fn run(options: Options) -> u8 {
   claim never uses files except [files.read, io.save_or_print]
@@ -137,7 +140,14 @@ fn run(options: Options) -> u8 {
   stop(1, "the index leaves out {findings.left_out.with_noun("item", "items")}, as the report says")
 }
 
+// The report has the names of files, which may hold anything.
+fn safe_to_show(text: Str) -> Text {
+  text.split('\n').map(line => printf.replace_control_chars(line)).join("\n")
+}
+
 fn write(path: Path?, text: Str) {
+  claim if succeeds { io.save_or_print(path, _) returned _ }
+
   io.save_or_print(path, add => add(text)) catch e { fail Failure.unwritten(e) }
 }
 
@@ -146,6 +156,9 @@ fn stop(exit_code: u8, message: Str) -> u8 {
 }
 
 fn main() -> u8 {
+  // Once it has begun, a run that fails never gets exit code 0 or 1.
+  claim if run called and result <= 1 { run returned result }
+
   options = cli.read<Options>("cumindex") catch e { return cli.report(e) }
   run(options) catch e {
     match e {
