@@ -27,7 +27,7 @@ Options is cli.Cli {
   report as "-r --report FILE"
 }
 
-type Failure = mistakes(List<Mistake>) | would_overwrite(Text) | unwritten(io.Error)
+type Failure = mistakes(List<Mistake>) | would_overwrite(Text) | unwritten(io.Error) | unshown
 
 // `run` has a claim about every call of the one function that can change a file.
 claim never uses files except [files.read, run]
@@ -98,7 +98,7 @@ fn run(options: Options) -> u8 {
     if out is some(path) { is_no_input(path, options) }
   }
 
-  // Nothing is written but the index and the report, of inputs that had no mistake.
+  // Nothing is written but the index and the report of the inputs that were read.
   claim before write(_, text) {
     any read_inputs(_) returned inputs {
       any edition.make(all, list) returned made {
@@ -132,7 +132,7 @@ fn run(options: Options) -> u8 {
     write(file.path(), findings.text)
     check_outputs(options)  // Two names for a new file can only be compared once it exists.
   } else if not findings.text.is_empty() {
-    io.print_error(findings.text.trim_end())
+    if Stderr.write(safe_to_show(findings.text)) is not :done { fail Failure.unshown }
   }
 
   write(options.out?.path(), made.index)
@@ -165,6 +165,7 @@ fn main() -> u8 {
       io.Error(reason) => stop(2, "{reason}")
       Failure(:would_overwrite(file)) => stop(2, "won't overwrite {file}")
       Failure(:unwritten(reason)) => stop(3, "couldn't write the output: {reason}")
+      Failure(:unshown) => stop(3, "couldn't write the report")
       Failure(:mistakes(mistakes)) => {
         for mistake in mistakes.sorted_by(found => (found.place.file, found.place.line)) {
           io.print_error(mistake.describe())
