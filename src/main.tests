@@ -318,3 +318,15 @@ test "just the bad lines are named, wherever they are, and nothing is written" (
     expect read_file("old") == "last year's index" and read_file("findings") is none
   })
 }
+
+test "files that were joined end to end keep their volumes" with scenarios {
+  expect_index(
+    "\u{feff}Volume 1\nMills, 1:3\n\u{feff}Volume 2\nOaks, 1:4\n",
+    "Mills, 1.1:3\n\nOaks, 2.1:4\n",
+  )
+}
+
+test "a word processor's hyphen or line break still begins a subentry" with scenarios {
+  start = each("\n\u{2010}", "\n\u{200b}-", "\u{b}-", "\u{c}-")
+  expect_index("Volume 1\nMills, 1:3{start} saw, 1:4", "Mills, 1.1:3\n  - saw, 1.1:4\n")
+}
