@@ -24,3 +24,38 @@ test "a line that isn't text is a mistake" {
     "f:3: the line has a control character",
   ]
 }
+
+const sample = "Volume 2\n# By Ann\nLéger, 1:3–5\n  - Anti-slavery—mill\n"
+
+// Returns the characters that look the same as `c` on a page.
+fn look_alikes(c: Char) -> List<Char> {
+  match c {
+    '\n' => ['\r', '\u{b}', '\u{c}', '\u{85}', '\u{2028}', '\u{2029}']
+    ' ' => ['\u{a0}', '\u{2009}']
+    '-' => ['\u{2010}', '\u{2011}', '\u{2212}']
+    '–' => ['\u{2012}']
+    '—' => ['\u{2015}']
+    else => [c]
+  }
+}
+
+const invisible = ['\u{feff}', '\u{ad}', '\u{200b}', '\u{200e}', '\u{2060}']
+
+test "a file reads as it looks" (changes: List<(u8, u8, Bool)>) {
+  plain = sample.char_list()
+  var typed = plain.map(c => "{c}")
+  for (position, pick, is_added) in changes {
+    at = Int(position) % plain.size
+    others = look_alikes(plain[at])
+    typed[at] = if is_added {
+      "{invisible[Int(pick) % invisible.size]}{typed[at]}"
+    } else {
+      "{others[Int(pick) % others.size]}"
+    }
+  }
+
+  var mistakes = List<Mistake>()
+  expect lines("f", typed.join(""), edit mistakes).map(line => "{line.indent} {line.text}")
+    == ["0 Volume 2", "0 Léger, 1:3–5", "2 - Anti-slavery—mill"]
+  expect mistakes == []
+}
