@@ -27,7 +27,8 @@
 
 ## Other rules
 Reading
-- Spacing, and whether an accent was typed as one character or two, never make two headings.
+- Spacing, invisible characters, dashes that look alike, and whether an accent was typed as one
+  character or two never make two headings. A form feed or a manual line break ends a line.
 - After a comma, a number is part of the heading if it's an ordinal, comes with a capitalized word,
   or is from 1400 to 2099 and above the volume's last listed page. Otherwise it begins the pages.
 - In a volume that lists its issues, a heading can't end in a number up to the last page, since

@@ -12,8 +12,8 @@ pub data Mistake { place: Place, why: Text }
 
 pub fn Mistake.describe(self) -> Text { "{@place.describe()}: {@why}" }
 
-// `text` is never empty, has single spaces between its words and has its accents composed, so
-// that differences which nobody can see don't make two headings.
+// `text` is never empty. It has single spaces between its words, composed accents, one form of each
+// dash and nothing invisible, so that differences which nobody can see don't change its meaning.
 pub data Line { place: Place, indent: Int, text: Text }
 
 const tab_width = 8
@@ -21,8 +21,7 @@ const tab_width = 8
 // Returns the lines that aren't blank or comments. Old files may end their lines with CR alone,
 // start their pages with a form feed, or end with DOS's Ctrl-Z.
 pub fn lines(file: Str, contents: [u8], edit mistakes: List<Mistake>) -> List<Line> {
-  without_mark = contents.strip_prefix("\u{feff}") else contents
-  body = without_mark.strip_suffix("\u{1a}") else without_mark
+  body = contents.strip_suffix("\u{1a}") else contents
   unified = body.replace("\r\n", "\n").replace("\r", "\n")
 
   var found = List<Line>(), number = 0
@@ -34,15 +33,35 @@ pub fn lines(file: Str, contents: [u8], edit mistakes: List<Mistake>) -> List<Li
       continue
     }
 
-    text = unicode.nfc(unicode.words(typed).join(" "))
-    if text.has_controls() {
-      mistakes.push(Mistake { place, why: "the line has a control character" })
-    } else if not text.is_empty() and not is_comment(text) {
-      found.push(Line { place, indent: indent_of(typed), text })
+    // A text editor doesn't count these breaks, so the parts keep the line's number.
+    for part in as_seen(typed).split('\n') {
+      text = unicode.nfc(unicode.words(part).join(" "))
+      if text.has_controls() {
+        mistakes.push(Mistake { place, why: "the line has a control character" })
+      } else if not text.is_empty() and not is_comment(text) {
+        found.push(Line { place, indent: indent_of(part), text })
+      }
     }
   }
 
   found
+}
+
+// Gives each dash and line break its usual form, and drops what's invisible, such as a byte-order
+// mark.
+fn as_seen(typed: Str) -> Text {
+  var seen = ""
+  for c in typed.chars {
+    match c {
+      '\u{b}' | '\u{c}' | '\u{85}' | '\u{2028}' | '\u{2029}' => seen.add("\n")
+      '\u{2010}' | '\u{2011}' | '\u{2212}' => seen.add("-")
+      '\u{2012}' => seen.add("–")
+      '\u{2015}' => seen.add("—")
+      else => if not unicode.is_default_ignorable(c) { seen.push_char(c) }
+    }
+  }
+
+  seen
 }
 
 // The space is needed, since "#1 Engine Company" is a heading.
@@ -52,11 +71,7 @@ fn indent_of(typed: Str) -> Int {
   var columns = 0
   for c in typed.chars {
     if not c.is_space() { break }
-    if c == '\t' {
-      columns += tab_width - columns % tab_width
-    } else if c != '\u{c}' {
-      columns += 1
-    }
+    columns += if c == '\t' { tab_width - columns % tab_width } else { 1 }
   }
 
   columns
