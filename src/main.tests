@@ -330,3 +330,17 @@ test "a word processor's hyphen or line break still begins a subentry" with scen
   start = each("\n\u{2010}", "\n\u{200b}-", "\u{b}-", "\u{c}-")
   expect_index("Volume 1\nMills, 1:3{start} saw, 1:4", "Mills, 1.1:3\n  - saw, 1.1:4\n")
 }
+
+test "a ruled line doesn't hide the issues below it" with scenarios {
+  expect_index(
+    "Volume 1\n--------\nIssue 1: pages 1-24\nIssue 2: pages 25-48\nMills, 1:23-6",
+    "Mills, 1.1:23-24; 1.2:25-26\n",
+  )
+}
+
+test "entries can be indented below the letters of the alphabet" with scenarios {
+  expect_index(
+    "Volume 1\nA\n  Abbott, 1:2\nM\n  Mills, 1:3\n    - saw, 1:4",
+    "Abbott, 1.1:2\n\nMills, 1.1:3\n  - saw, 1.1:4\n",
+  )
+}
