@@ -419,3 +419,36 @@ test "all that an accepted file says is in the index or the report" (
     return
   }
 }
+
+type Margin = Int where 0 <= it <= 4
+type RuledLines = List<(u8, Margin)> where it.size <= 4
+
+test "ruled lines and the alphabet's letters change nothing" (
+  ruled: RuledLines,
+  margin: Margin,
+  letters_margin: Margin?,
+) {
+  var lines: List<Text> = ["Volume 1", "Issue 1: pages 1-24", "Issue 2: pages 25-48"]
+  for entry in ["Dams, 23-6", "Mills, see also\n  Dams\n  saw, 3\n- grist, 4", "X\n- rays, 5"] {
+    if letters_margin is some(columns) { lines.push(" ".repeat(min(columns, margin)) + entry[..1]) }
+    lines.append(entry.lines().map(line => " ".repeat(margin) + line))
+  }
+
+  for (position, columns) in ruled {
+    lines.insert(Int(position) % (lines.size + 1), " ".repeat(columns) + "--- — –")
+  }
+
+  index = """
+    Dams, 1.1:23-24; 1.2:25-26
+
+    Mills, see also Dams
+      - grist, 1.1:4
+      - saw, 1.1:3
+
+    X
+      - rays, 1.1:5
+
+    """
+  made = run_on([copy lines.join("\n").bytes], "")
+  expect made.index == index and made.report.text == ""
+}
