@@ -45,7 +45,8 @@ Reading
 - A file that doesn't begin with its volume, or a volume with a bad line among its issues, is
   refused for that. Mistakes in its entries are listed once that's mended.
 - A mistake in a wrapped entry is listed at the entry's first line.
-- Ruled lines of dashes, and single letters that mark the alphabet, are ignored.
+- Ruled lines of dashes are ignored. So are single letters that mark the alphabet, if they stand at
+  the entries' margin or to the left of it.
 
 The preferred list
 - A variant has one preferred heading, which can't be a variant itself or be under one.

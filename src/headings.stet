@@ -10,6 +10,9 @@ pub type Heading = List<Text>
 
 pub fn describe(heading: Heading) -> Text { heading.join(" -- ") }
 
+// A letter by itself may only mark its part of the alphabet.
+pub fn is_letter(name: Str) -> Bool { name.char_count() == 1 and name.chars.all(unicode.is_letter) }
+
 // True if `inner` is `outer`, or a subentry of it at any depth.
 pub spec fn is_within(inner: [Text], outer: [Text]) -> Bool {
   outer.size > 0 and outer.is_prefix_of(inner)

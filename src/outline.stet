@@ -15,11 +15,9 @@ const level_width = 2
 pub fn read(lines: [Line], volume: Volume, edit mistakes: List<Mistake>) -> List<Entry> {
   claim every entry in result { citations.fit_in(entry.runs, volume) }
 
-  margin = lines.map(line => line.indent).min() else return []
+  written = without_alphabet(lines)
+  margin = margin_of(written)
   var found = List<Entry>(), parents = List<Parent>()
-
-  // A line of dashes is only a ruled line.
-  written = lines.filter(line => not strip_dashes(line.text).1.is_empty())
   for line in join_wrapped(written, margin, volume, edit mistakes) {
     (dashes, text) = strip_dashes(line.text)
     is_main = dashes == 0 and line.indent == margin and not starts_with_see(text)
@@ -45,6 +43,21 @@ pub fn read(lines: [Line], volume: Volume, edit mistakes: List<Mistake>) -> List
   }
 
   found
+}
+
+fn margin_of(lines: [Line]) -> Int { lines.map(line => line.indent).min() else 0 }
+
+// If only single letters stand at the margin, the lines below them are main entries.
+fn without_alphabet(lines: [Line]) -> List<Line> {
+  margin = margin_of(lines)
+  for at, line in lines {
+    has_subentry = lines.get(at + 1) is some(next) and strip_dashes(next.text).0 > 0
+    if line.indent == margin and (has_subentry or not headings.is_letter(line.text)) {
+      return lines
+    }
+  }
+
+  lines.filter(line => line.indent > margin)
 }
 
 fn is_under(depth: Int?, parent: Parent) -> Bool {

@@ -1,5 +1,4 @@
 // What the editor should look at after a run.
-import unicode
 import ./entries { Entry }
 import ./headings { Heading, describe }
 import ./index { Index }
@@ -108,8 +107,7 @@ fn bare_headings(all: [Entry]) -> List<Text> {
     has_subentry = all.get(position + 1) is some(next)
       and (next.heading.size > heading.size or next.inherited == heading.size)
       and next.heading[..heading.size] == heading
-    is_letter =
-      heading.size == 1 and heading[0].char_count() == 1 and heading[0].chars.all(unicode.is_letter)
+    is_letter = heading.size == 1 and headings.is_letter(heading[0])
     if entry.runs.is_empty()
         and entry.references.is_empty()
         and not has_subentry

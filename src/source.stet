@@ -18,8 +18,8 @@ pub data Line { place: Place, indent: Int, text: Text }
 
 const tab_width = 8
 
-// Returns the lines that aren't blank or comments. Old files may end their lines with CR alone,
-// start their pages with a form feed, or end with DOS's Ctrl-Z.
+// Returns the lines that aren't blank, ruled or comments. Old files may end their lines with CR
+// alone, or end with DOS's Ctrl-Z.
 pub fn lines(file: Str, contents: [u8], edit mistakes: List<Mistake>) -> List<Line> {
   body = contents.strip_suffix("\u{1a}") else contents
   unified = body.replace("\r\n", "\n").replace("\r", "\n")
@@ -38,7 +38,7 @@ pub fn lines(file: Str, contents: [u8], edit mistakes: List<Mistake>) -> List<Li
       text = unicode.nfc(unicode.words(part).join(" "))
       if text.has_controls() {
         mistakes.push(Mistake { place, why: "the line has a control character" })
-      } else if not text.is_empty() and not is_comment(text) {
+      } else if not text.is_empty() and not is_comment(text) and not is_ruled(text) {
         found.push(Line { place, indent: indent_of(part), text })
       }
     }
@@ -66,6 +66,10 @@ fn as_seen(typed: Str) -> Text {
 
 // The space is needed, since "#1 Engine Company" is a heading.
 fn is_comment(text: Str) -> Bool { text == "#" or text.starts_with("# ") }
+
+pub fn is_dash(c: Char) -> Bool { c is '-' | '–' | '—' }
+
+fn is_ruled(text: Str) -> Bool { text.chars.all(c => c == ' ' or is_dash(c)) }
 
 fn indent_of(typed: Str) -> Int {
   var columns = 0
