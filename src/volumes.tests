@@ -80,3 +80,18 @@ test "every bad issue is named, and no entry is blamed for it" (are_bad: [Bool; 
     expect found.lines().map(line => "{line.cut_text(": ").0}") == places
   }
 }
+
+test "an issue that's listed among the entries is refused" {
+  expect read_as("Volume 1\nMills, 1:23-6\nIssue 2: pages 25-48")
+    == "f:3: a volume's issues have to be listed just below its title"
+}
+
+test "a centered title that can't be read is refused" {
+  expect read_as("Volume 1\nMills, 1:4\n        Volume II\nOaks, 1:4")
+    == "f:3: if this begins a volume, write it as in \"Volume 12\""
+}
+
+test "the rest of a reference doesn't begin a volume" {
+  expect read_as("Volume 1\nMisprints, see Errata,\n  Volume 2\nOaks, 1:3")
+    == "f:3: this could begin a volume or be the rest of the reference above, so retype the two"
+}
