@@ -95,3 +95,34 @@ test "the rest of a reference doesn't begin a volume" {
   expect read_as("Volume 1\nMisprints, see Errata,\n  Volume 2\nOaks, 1:3")
     == "f:3: this could begin a volume or be the rest of the reference above, so retype the two"
 }
+
+table LastEntry | text: Str                   | has_reference: Bool | is_open: Bool {
+  pages         | "Mills, 1:4"                | false               | false
+  subentry      | "Mills\n  - saw, 1:4;"      | false               | false
+  reference     | "Mills, see Dams"           | true                | false
+  wrapped       | "Mills, 1:4. See\n  Dams"   | true                | false
+  after_comma   | "Mills, see Errata,"        | true                | true
+  more_targets  | "Mills\n- saw, see Lumber;" | true                | true
+}
+
+test "a line about a volume or an issue takes effect or is refused, wherever it stands" {
+  above = each(LastEntry.all)
+  (first_indent, indent) = (each(0, 20), each(0, 2, 20))
+  for (line, is_title) in [
+    ("Volume 2", true),
+    ("Vol. 2 (1986)", true),
+    ("Volume II", false),
+    ("Vol 2", false),
+    ("Issue 2: pages 25-48", false),
+    ("ISSUE 2, PAGES 25 TO 48", false),
+  ] {
+    start = "{" ".repeat(first_indent)}Volume 1\n{above.text}\n"
+    found = read_as("{start}{" ".repeat(indent)}{line}\nOaks, 1:3")
+    could_be_wrapped = above.has_reference and (above.is_open or indent > first_indent)
+    if is_title and not could_be_wrapped {
+      expect found.ends_with("\nOaks|2.1:3|")
+    } else {
+      expect found.starts_with("f:{start.count("\n") + 1}: ") and found.lines().size == 1
+    }
+  }
+}
