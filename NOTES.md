@@ -42,6 +42,7 @@ Reading
 - A file may hold several volumes, but no volume may be given twice. A line such as `Volume 2, 1986`
   begins one wherever it stands, unless it has pages or a `see`, which make it an entry. A title
   that can't be read, such as `Volume II`, is refused unless it has pages, references or subentries.
+  So is one that could be the rest of a reference, and an issue that's listed among the entries.
 - A file that doesn't begin with its volume, or a volume with a bad line among its issues, is
   refused for that. Mistakes in its entries are listed once that's mended.
 - A mistake in a wrapped entry is listed at the entry's first line.

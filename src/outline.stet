@@ -45,7 +45,7 @@ pub fn read(lines: [Line], volume: Volume, edit mistakes: List<Mistake>) -> List
   found
 }
 
-fn margin_of(lines: [Line]) -> Int { lines.map(line => line.indent).min() else 0 }
+pub fn margin_of(lines: [Line]) -> Int { lines.map(line => line.indent).min() else 0 }
 
 // If only single letters stand at the margin, the lines below them are main entries.
 fn without_alphabet(lines: [Line]) -> List<Line> {
@@ -93,7 +93,10 @@ fn join_wrapped(
     }
 
     edit open = joined[joined.size - 1]
-    if lines.get(at + 1) is some(next) and could_be_parent(open, line, next, margin, volume) {
+    if starts_like_title(line.text) and not ends_with_see(open.text) {
+      mistakes.push(Mistake { place: line.place, why: title_or_reference })
+    } else if lines.get(at + 1) is some(next)
+        and could_be_parent(open, line, next, margin, volume) {
       mistakes.push(Mistake {
         place: line.place,
         why: "this could be a heading or the rest of the reference above, so retype the two",
@@ -104,6 +107,13 @@ fn join_wrapped(
   }
 
   joined
+}
+
+pub const title_or_reference =
+  "this could begin a volume or be the rest of the reference above, so retype the two"
+
+pub fn starts_like_title(text: Str) -> Bool {
+  ["volume ", "vol ", "vol."].any(start => text.lower_ascii().starts_with(start))
 }
 
 // True if `line`, which seems to continue a reference, may be the heading that `next` is under.
@@ -139,7 +149,9 @@ fn is_more_pages(text: Str, volume: Volume) -> Bool {
   rest.is_empty() or find_pages(rest, volume) == 0
 }
 
-fn is_unfinished(text: Str) -> Bool { [",", ";", ":", "-", "–"].any(mark => text.ends_with(mark)) }
+pub fn is_unfinished(text: Str) -> Bool {
+  [",", ";", ":", "-", "–"].any(mark => text.ends_with(mark))
+}
 
 fn starts_with_see(text: Str) -> Bool { find_see(text.trim_prefix("("))?.start == 0 }
 

@@ -24,18 +24,32 @@ pub fn Shelf.add_file(edit self, file: Str, contents: [u8], edit mistakes: List<
   while lines.get(start) is some(title) and volume_number(title.text) is some(number) {
     rest = lines[start + 1..]
     size = rest.find_where(line => volume_number(line.text) is not none) else rest.size
-    @add_volume(number, title.place, rest[..size], edit mistakes)
+    found = @read_volume(number, title.place, rest[..size], edit mistakes)
+    ends_in_reference = found.last() is some(last) and not last.references.is_empty()
+    if ends_in_reference
+        and rest.get(size) is some(next)
+        and seems_wrapped(next, rest[..size], title) {
+      mistakes.push(Mistake { place: next.place, why: outline.title_or_reference })
+    }
+
+    @entries.append(found)
     start += 1 + size
   }
 }
 
-fn Shelf.add_volume(
+// A title that's indented no more than the one before it is only laid out that way.
+fn seems_wrapped(title: Line, above: [Line], earlier_title: Line) -> Bool {
+  title.indent > max(earlier_title.indent, outline.margin_of(above))
+    or (above.last() is some(line) and outline.is_unfinished(line.text))
+}
+
+fn Shelf.read_volume(
   edit self,
   number: Number,
   place: Place,
   lines: [Line],
   edit mistakes: List<Mistake>,
-) {
+) -> List<Entry> {
   // A title that was copied from last year's file would send readers to the wrong volume.
   if @volumes.get(number) is some(earlier) {
     mistakes.push(Mistake { place, why: "volume {number} also begins at {earlier.describe()}" })
@@ -50,8 +64,14 @@ fn Shelf.add_volume(
     }
   }
 
+  misplaced = lines[issue_count..].filter(line => gives_issues_pages(line.text))
+  for line in misplaced {
+    why = "a volume's issues have to be listed just below its title"
+    mistakes.push(Mistake { place: line.place, why })
+  }
+
   // Without an issue, every entry that cites it would be reported too.
-  if volume.issues.size < issue_count { return }
+  if volume.issues.size < issue_count or not misplaced.is_empty() { return [] }
 
   found = outline.read(lines[issue_count..], volume, edit mistakes)
   for at, entry in found {
@@ -61,15 +81,14 @@ fn Shelf.add_volume(
     }
   }
 
-  @entries.append(found)
+  found
 }
 
 // Taking "Volume II" for an empty heading would put the pages below it in the wrong volume.
 fn is_unread_title(entry: Entry, inherited_by_next: Size) -> Bool {
-  is_bare = entry.runs.is_empty() and entry.references.is_empty() and inherited_by_next == 0
-  is_bare
-    and entry.inherited == 0
-    and ["volume ", "vol ", "vol."].any(start => entry.heading[0].lower_ascii().starts_with(start))
+  is_bare =
+    entry.runs.is_empty() and entry.references.is_empty() and inherited_by_next <= entry.inherited
+  is_bare and entry.heading.get(entry.inherited) is some(name) and outline.starts_like_title(name)
 }
 
 // Reads "Volume 12", "Vol. 12 (1985-86)" or "Volume 12, 1985".
@@ -97,6 +116,11 @@ fn cites_anything(text: Str, volume: Volume) -> Bool {
 
 fn is_issue_line(text: Str) -> Bool {
   text.lower_ascii().strip_prefix("issue ") is some(rest) and rest.get(0) is some('0'..='9')
+}
+
+// False of an entry such as "Issue 2 (school levy), 1:4".
+fn gives_issues_pages(text: Str) -> Bool {
+  is_issue_line(text) and text.lower_ascii().cut_text("pages ").1?.get(0) is some('0'..='9')
 }
 
 // Reads "Issue 2: pages 25-48".

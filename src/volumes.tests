@@ -126,3 +126,6 @@ test "a line about a volume or an issue takes effect or is refused, wherever it 
     }
   }
 }
+
+expect read_as("Volume 1\nMills, 1:2\nIssue 2 (school levy), 1:4")
+  == "Mills|1.1:2|\nIssue 2 (school levy)|1.1:4|"
