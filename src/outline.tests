@@ -204,3 +204,20 @@ test "every bad entry is reported" {
   expect read_as("Mills, 1:0\n- saw, 1:x\nOaks, 1:2").lines().map(line => line.first_bytes(4))
     == ["f:1:", "f:2:"]
 }
+
+const pages_or_heading =
+  "this could be more of the pages above: join the lines, or put a heading in braces"
+
+test "a wrapped page doesn't become a heading" {
+  text = each(
+    "Mills, 1:1500,\n  1502; 2:1600",
+    "Mills, 1:3,\n  14ff; 2:5",
+    "Mills, 1:3,\n14 (photo); 2:5",
+    "Mills, 1:3,\n  iv; 2:5",
+  )
+  expect read_as(text) == "f:2: {pages_or_heading}"
+}
+
+test "the end of a range that wraps before its dash doesn't become a page" {
+  expect read_as("Mills, 23\n  -6", paged_volume()) == "f:2: {pages_or_heading}"
+}
