@@ -221,3 +221,48 @@ test "a wrapped page doesn't become a heading" {
 test "the end of a range that wraps before its dash doesn't become a page" {
   expect read_as("Mills, 23\n  -6", paged_volume()) == "f:2: {pages_or_heading}"
 }
+
+// A `|` is a place where a line might end. N stands for a page, and L for a later one.
+table PageForm | text: Str {
+  plain        | "N"
+  range        | "N|-|L"
+  spaced_range | "N |– |L"
+  with_issue   | "1:|N"
+  following    | "Nff"
+  in_note      | "Nn"
+  with_remark  | "N (photo)"
+  roman        | "iv"
+}
+
+test "a wrapped entry is read as it is on one line, or is refused" (
+  forms: [PageForm; 3],
+  wraps: [Wrap; 12],
+  is_paged: Bool,
+) {
+  issue = pages.Issue { volume: 7, number: 1 }
+  volume = Volume {
+    number: 7,
+    issues: if is_paged { [pages.Run { issue, first: 1, last: 2999 }] } else { [] },
+  }
+
+  for first in [3, 1396, 1936, 2096] {
+    var text = "Mills\n  - saw, 1:{first}"
+    for at, form in forms {
+      page = first + 3 * (at + 1)
+      text.add("|, |{form.text.replace("N", "{page}").replace("L", "{page + 1}")}")
+    }
+
+    var wrapped = ""
+    for at, piece in text.split('|').list() { wrapped.add(piece + wraps[at % 12].typed("")) }
+    found = read_as(wrapped, volume)
+    expect found.starts_with("f:") or found == read_as(text.replace("|", ""), volume)
+  }
+}
+
+test "a subentry that begins with a number isn't doubted without a reason" {
+  name = each("1850", "1850s", "100 years", "4-H", "5th Street", "\{66}")
+  above =
+    each("Fairs\n  ", "Fairs, 1:3\n  ", "Fairs, 1:3;\n  ", "Fairs, 1:3,\n  - ", "Fairs, 1:3\n-")
+  expect read_as("{above}{name}, 1:9", each(paged_volume(), Volume { number: 7 }))
+    .ends_with("\nFairs -- {name.trim_chars(ascii_set("\{}"))}|7.1:9|")
+}
