@@ -1,10 +1,10 @@
 # Notes
 
 ## Open questions
-- **Is a wrapped line that begins with `1936` a page or a heading?** It's a heading or a subentry,
-  unless the volume lists an issue with that page. So a volume with pages from 1400 to 2099 has to
-  list its issues for rule 8 to hold. A wrapped line that begins with `14ff` or `iv` is a heading
-  too, since it looks like `1850s` or `4-H`, though on the line above it would be refused.
+- **Is a line that begins with `1936` or `14 photo` a page or a heading?** `1936` is a page if the
+  volume lists an issue with that page. It's refused if the volume lists no issues and it could go
+  on from pages of four digits. Otherwise it's a heading. `14 photo` looks like `100 years ago`, so
+  it's a heading too, unless it's indented below pages that end with a comma, where it's refused.
 - **How do the real files cite a page?** The spec gives no sample. Two ways are read: `2:14` for
   issue and page, and plain pages in a volume that says which pages each issue has. Anything else,
   such as `14ff`, `iv` or an issue called Spring, is refused with its line.
@@ -35,7 +35,9 @@ Reading
   `Mills 14, 15` looks like `Route 66, 15`. It needs braces, unless the number follows `No.`.
 - A range that would run backward, such as `198-2`, is refused and not guessed at.
 - A line that begins with a page, or with a comma and a page, continues the entry above, even at the
-  margin. One that begins with a dash never does, so a range can wrap only after its dash.
+  margin. One that begins with a dash never does, so a range can wrap only after its dash, and `-6`
+  below `23` is refused. So are `14ff` and `14 (photo)` below a page or a comma, and `iv` below a
+  comma.
 - An indented line without a dash continues a reference above it, unless it has pages or a `see` of
   its own. It's refused if it could as well be the heading of the line below.
 - A name that's elsewhere both with a final period and without one keeps the period that it has.

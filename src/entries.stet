@@ -167,7 +167,7 @@ const letters = ascii_set_where(c => c.is_letter())
 
 // Returns the text up to the next comma or semicolon. A number also ends at a "see" that follows
 // it, whatever punctuation is between them, as in "8. See also Dams".
-fn first_piece(text: Str) -> Str {
+pub fn first_piece(text: Str) -> Str {
   piece = text.cut_in(piece_ends).0
   if piece.get(0) is not some('0'..='9') { return piece }
   (number, _) = piece.cut_in(letters)
@@ -181,15 +181,15 @@ pub fn starts_with_issue_and_page(text: Str) -> Bool {
   after.bytes.any(byte => byte.is_digit())
 }
 
-const digits = ascii_set("0123456789")
+pub const digits = ascii_set("0123456789")
 
 // The years that a heading such as "Flood, 1936" is taken to have.
 const first_year = 1400
 const last_year = 2099
 
 // True unless the text between two commas is plainly part of a heading, as "1820-1890",
-// "5th Regiment" and "12 Main Street" are.
-fn looks_like_page(piece: Str, volume: Volume) -> Bool {
+// "5th Regiment" and "12 Main Street" are. With `years_too`, a year may be a page as well.
+pub fn looks_like_page(piece: Str, volume: Volume, years_too: Bool = false) -> Bool {
   if piece.trim_chars(ascii_set("ivx- ")).is_empty() { return true }
   rest = piece.trim_start_chars(digits)
   if rest.size == piece.size { return false }
@@ -199,7 +199,7 @@ fn looks_like_page(piece: Str, volume: Volume) -> Bool {
     and number > last_page(volume)
   is_ordinal = ["st", "nd", "rd", "th", "d "].any(ending => rest.starts_with(ending))
   has_name = rest.cut('(').0.words().any(word => word.size > 1 and word[0] is 'A'..='Z')
-  not (is_year or is_ordinal or has_name)
+  (years_too or not is_year) and not is_ordinal and not has_name
 }
 
 // This is 0 if the volume doesn't list its issues, since it then has no pages without an issue.

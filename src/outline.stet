@@ -88,6 +88,11 @@ fn join_wrapped(
   var joined = List<Line>()
   for at, line in lines {
     if at == 0 or not continues(joined[joined.size - 1], line, margin, volume) {
+      if joined.last() is some(above) and could_be_more_pages(above.text, line, margin, volume) {
+        why = "this could be more of the pages above: join the lines, or put a heading in braces"
+        mistakes.push(Mistake { place: line.place, why })
+      }
+
       joined.push(line)
       continue
     }
@@ -126,6 +131,35 @@ fn could_be_parent(open: Line, line: Line, next: Line, margin: Int, volume: Volu
   not is_unfinished(open.text)
     and next.indent > line.indent
     and (has_dash or find_pages(next.text, volume) is not none)
+}
+
+// True if `next`, which seems to begin an entry, may go on with the pages of `open`.
+fn could_be_more_pages(open: Str, next: Line, margin: Int, volume: Volume) -> Bool {
+  (dashes, undashed) = strip_dashes(next.text)
+  text = undashed.trim_start_chars(loose_punctuation)
+  piece = entries.first_piece(text)
+  if piece.is_empty() or not entries.looks_like_page(piece, volume, years_too: true) {
+    return false
+  }
+
+  if find_see(open) is not none { return false }
+
+  cited = open[(find_pages(open, volume) else open.size)..]
+  has_long_page = cited.split_in(ascii_set(" ,;:-")).any(word => word.skip(0, entries.digits) >= 4)
+  years_too = volume.issues.is_empty() and (has_long_page or ends_with_issue(open))
+  if not entries.looks_like_page(piece, volume, years_too) { return false }
+
+  if dashes == 0 and (is_unfinished(open) or text != undashed) {
+    return not has_word(piece) or (next.indent > margin and cited.ends_with(","))
+  }
+
+  // A comma may be missing between two pages, or a dash may be the middle of a range.
+  ends_with_digit(cited) and text[0].is_digit() and not piece.has(':') and not has_word(piece)
+}
+
+// True of "100 years ago" and "4-H", but not of "14ff", "14 (photo)" or "viii".
+fn has_word(piece: Str) -> Bool {
+  piece.cut('(').0.chars.any(c => unicode.is_letter(c) and c is not 'f' | 'n' | 'i' | 'v' | 'x')
 }
 
 // Pages and references wrap, but headings don't. So any other indented line is a subentry.
@@ -179,9 +213,14 @@ fn join_text(open: Str, next: Str, volume: Volume) -> Text {
 // True if `open` ends with an issue, as "Mills 1:" does, and `next` begins with a page that needs
 // it.
 fn splits_citation(open: Str, next: Str, volume: Volume) -> Bool {
-  before_colon = open.strip_suffix(":") else return false
-  before_colon.bytes.last() is some('0'..='9')
+  ends_with_issue(open)
     and volume.issues.is_empty()
     and find_pages(next, volume) == 0
     and not entries.starts_with_issue_and_page(next)
 }
+
+fn ends_with_issue(text: Str) -> Bool {
+  text.strip_suffix(":") is some(rest) and ends_with_digit(rest)
+}
+
+fn ends_with_digit(text: Str) -> Bool { text.bytes.last() is some('0'..='9') }

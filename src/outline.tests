@@ -211,6 +211,8 @@ const pages_or_heading =
 test "a wrapped page doesn't become a heading" {
   text = each(
     "Mills, 1:1500,\n  1502; 2:1600",
+    "Mills, 1:1399\n1400; 2:1600",
+    "Mills, 1:1399\n  , 1402; 2:1600",
     "Mills, 1:3,\n  14ff; 2:5",
     "Mills, 1:3,\n14 (photo); 2:5",
     "Mills, 1:3,\n  iv; 2:5",
