@@ -84,3 +84,9 @@ test "a period before a see doesn't make a page part of the heading" {
 }
 
 expect read_as("Mills, see") == "a heading is missing"
+
+test "a first page with no comma before it doesn't stay in the heading" {
+  expect read_as("Mills 1: 14; 2: 5").contains("may be a page")
+  first = each("....14", ", p.14", " 14—16", " 14ff", " 14 (photo)")
+  expect read_as("Mills{first}, 20", page_count: 99).contains("may be a page")
+}
