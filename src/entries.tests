@@ -90,3 +90,27 @@ test "a first page with no comma before it doesn't stay in the heading" {
   first = each("....14", ", p.14", " 14—16", " 14ff", " 14 (photo)")
   expect read_as("Mills{first}, 20", page_count: 99).contains("may be a page")
 }
+
+test "however a first page is set off and marked, it's read or refused" {
+  is_paged = each(true, false)
+  for lead in [
+    ", ", " ", "....", " . . ", ", p.", " pp. ", ":", "--", "—", " - ", " (", " [", " *",
+  ] {
+    for issue in [if is_paged { "" } else { "1:" }, "1: ", "1 : "] {
+      for page in ["14", "14-16", "14–6", "14—16", "14--16", "14 - 16"] {
+        for mark in ["", ".", ")", "*", "f", "ff.", "n", " ff.", " (photo)"] {
+          text = "Mills{lead}{issue}{page}{mark}, 1:20"
+          found = read_as(text, page_count: if is_paged { 99 } else { none })
+          is_refused = not found.has('|')
+          expect is_refused or found.contains("|7.1:14")
+        }
+      }
+    }
+  }
+}
+
+test "a number that's joined to a name is no page" {
+  name =
+    each("B-17", "K9", "Engine #1", "Class of '05", "School No.5", "Radio 98.5", "Hall (1820-90)")
+  expect read_as("{name}, 20", page_count: 99) == "{name}|7.1:20|"
+}
