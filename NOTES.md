@@ -32,7 +32,9 @@ Reading
 - After a comma, a number is part of the heading if it's an ordinal, comes with a capitalized word,
   or is from 1400 to 2099 and above the volume's last listed page. Otherwise it begins the pages.
 - In a volume that lists its issues, a heading can't end in a number up to the last page, since
-  `Mills 14, 15` looks like `Route 66, 15`. It needs braces, unless the number follows `No.`.
+  `Mills 14, 15` looks like `Route 66, 15`. It needs braces, unless the number follows `No.`. That
+  goes for `Mills....14`, `Mills 14ff` and `Mills 14 (photo), 15` too, and for `Mills 1: 14` in any
+  volume.
 - A range that would run backward, such as `198-2`, is refused and not guessed at.
 - A line that begins with a page, or with a comma and a page, continues the entry above, even at the
   margin. One that begins with a dash never does, so a range can wrap only after its dash, and `-6`

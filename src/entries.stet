@@ -32,7 +32,7 @@ pub fn parse(text: Str, parent: Heading, volume: Volume, place: Place) -> Entry 
 
   pages_at = find_pages(cited.trim_suffix("."), volume) else cited.size
   name = cited[..pages_at].trim_chars(loose_punctuation)
-  check_no_stray_page(name, volume)
+  check_no_stray_page(name, cited[pages_at..], volume)
 
   Entry {
     place,
@@ -50,19 +50,48 @@ pub fn parse(text: Str, parent: Heading, volume: Volume, place: Place) -> Entry 
   }
 }
 
-// Where pages are cited by number alone, "Mills 14, 15" looks just like "Route 66, 15".
-fn check_no_stray_page(name: Str, volume: Volume) {
+// Where pages are cited by number alone, "Mills 14, 15" looks just like "Route 66, 15". In any
+// volume, "Mills 1: 14" may have an issue and a page.
+fn check_no_stray_page(name: Str, cited: Str, volume: Volume) {
   hidden = hide_braced(name)
-  (before, some(last_word)) = hidden.cut_last(' ') else return
-  if before.lower_ascii().ends_with("no.") { return }
+  check_end(hidden, volume)
 
-  start = last_word.trim_chars(ascii_set("()[]*.")).split_text("–")[0].cut('-').0
-  if citations.parse_number(start) is some(page) and page <= last_page(volume) {
-    fail Unreadable {
-      why: "\"{last_word}\" may be a page: put a comma before it, or {braces_hint}",
-    }
+  // "Volume 2 (reprint), 1:4" is plain, since its pages have their issue.
+  if not starts_with_issue_and_page(cited) or hidden.has(':') {
+    check_end(hidden.cut_last('(').0, volume)
   }
 }
+
+fn check_end(text: Str, volume: Volume) {
+  (before, range) = final_range(text) else return
+  is_page = is_set_off(before)
+    and citations.parse_number(range[..range.skip(0, digits)]) is some(page)
+    and page <= last_page(volume)
+  (lead, _) = unicode.split_suffix_where(before, c => c == ' ' or is_in_range(c))
+  has_issue = lead.strip_suffix(":") is some(issue) and ends_with_digit(issue.trim_end())
+  if is_page or has_issue {
+    fail Unreadable { why: "\"{range}\" may be a page: put a comma before it, or {braces_hint}" }
+  }
+}
+
+fn is_in_range(c: Char) -> Bool { c.is_digit() or source.is_dash(c) }
+
+// Returns the number or range that ends `text`, as in "Mills 14-6ff.", and all that's before it.
+fn final_range(text: Str) -> (Str, Str)? {
+  unmarked = text.trim_end_chars(ascii_set(" )]*.")).trim_end_chars(ascii_set("fn")).trim_end()
+  (_, tail) = unicode.split_suffix_where(unmarked, is_in_range)
+  (_, range) = unicode.split_prefix_where(tail, source.is_dash)
+  if range.is_empty() { none } else { (unmarked[..unmarked.size - range.size], range) }
+}
+
+// False if a number that came next would be part of a name, as in "B-17", "98.5" or "No. 5".
+fn is_set_off(before: Str) -> Bool {
+  if before.trim_end().lower_ascii().ends_with("no.") { return false }
+  if before.strip_suffix(".") is some(stem) { return not ends_with_digit(stem) }
+  [" ", ":", "(", "[", "*", "--", "—"].any(mark => before.ends_with(mark))
+}
+
+pub fn ends_with_digit(text: Str) -> Bool { text.bytes.last() is some('0'..='9') }
 
 // Reads "see A; B", "see A; see also B" or "See A. See also B".
 fn parse_references(text: Str, volume: Volume) -> List<Reference> {

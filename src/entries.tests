@@ -87,6 +87,7 @@ expect read_as("Mills, see") == "a heading is missing"
 
 test "a first page with no comma before it doesn't stay in the heading" {
   expect read_as("Mills 1: 14; 2: 5").contains("may be a page")
+  expect read_as("Mills....14, 1:20", page_count: 99).contains("may be a page")
   first = each("....14", ", p.14", " 14—16", " 14ff", " 14 (photo)")
   expect read_as("Mills{first}, 20", page_count: 99).contains("may be a page")
 }
@@ -99,7 +100,8 @@ test "however a first page is set off and marked, it's read or refused" {
     for issue in [if is_paged { "" } else { "1:" }, "1: ", "1 : "] {
       for page in ["14", "14-16", "14–6", "14—16", "14--16", "14 - 16"] {
         for mark in ["", ".", ")", "*", "f", "ff.", "n", " ff.", " (photo)"] {
-          text = "Mills{lead}{issue}{page}{mark}, 1:20"
+          next = if issue == "" { "20" } else { "1:20" }
+          text = "Mills{lead}{issue}{page}{mark}, {next}"
           found = read_as(text, page_count: if is_paged { 99 } else { none })
           is_refused = not found.has('|')
           expect is_refused or found.contains("|7.1:14")

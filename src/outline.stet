@@ -1,7 +1,7 @@
 // Reads a volume's entries from its lines: which lines wrap, and which entry each one is under.
 import unicode
 import ./citations { Volume }
-import ./entries { Entry, find_pages, find_see }
+import ./entries { Entry, ends_with_digit, find_pages, find_see }
 import ./headings { Heading, loose_punctuation }
 import ./source { Line, Mistake }
 
@@ -222,5 +222,3 @@ fn splits_citation(open: Str, next: Str, volume: Volume) -> Bool {
 fn ends_with_issue(text: Str) -> Bool {
   text.strip_suffix(":") is some(rest) and ends_with_digit(rest)
 }
-
-fn ends_with_digit(text: Str) -> Bool { text.bytes.last() is some('0'..='9') }
