@@ -344,3 +344,10 @@ test "entries can be indented below the letters of the alphabet" with scenarios 
     "Abbott, 1.1:2\n\nMills, 1.1:3\n  - saw, 1.1:4\n",
   )
 }
+
+test "a dash can come before a see, or before the pages" with scenarios {
+  expect_index(
+    "Volume 1\nDams - 1:2\nMills -- see also Dams\n- saw, 1:3\nOaks—see also Dams\n- white, 1:4",
+    "Dams, 1.1:2\n\nMills, see also Dams\n  - saw, 1.1:3\n\nOaks, see also Dams\n  - white, 1.1:4\n",
+  )
+}
