@@ -116,3 +116,20 @@ test "a number that's joined to a name is no page" {
     each("B-17", "K9", "Engine #1", "Class of '05", "School No.5", "Radio 98.5", "Hall (1820-90)")
   expect read_as("{name}, 20", page_count: 99) == "{name}|7.1:20|"
 }
+
+test "no mark between a heading and what follows stays in the heading, or hides a see" {
+  name = each("Mills", "Route 66", "Hall, John, 1920-", "\{Why not —}")
+  heading = name.trim_chars(ascii_set("\{}"))
+  for mark in [",", ";", ":", " -", " --", " –", " —", "--", "—"] {
+    if name.ends_with("-") and mark is "--" | "—" { continue }  // Two dashes would run together.
+    expect read_as("{name}{mark} 1:4") == "{heading}|7.1:4|"
+    for space in ["", " "] {
+      expect read_as("{name}{mark}{space}see also Dams") == "{heading}||see_also Dams"
+    }
+  }
+
+  expect read_as("{name} [see also Dams]").starts_with("a reference can be in parentheses")
+}
+
+expect read_as("Must-see sights, 1:4") == "Must-see sights|7.1:4|"
+expect read_as("Hall, John, 1920 -, 1:4") == "Hall, John, 1920 -|7.1:4|"
