@@ -40,6 +40,8 @@ Reading
   margin. One that begins with a dash never does, so a range can wrap only after its dash, and `-6`
   below `23` is refused. So are `14ff` and `14 (photo)` below a page or a comma, and `iv` below a
   comma.
+- A comma, colon, semicolon or dash after a heading isn't part of it, except the dash of `1920-`.
+  A reference in square brackets is refused.
 - An indented line without a dash continues a reference above it, unless it has pages or a `see` of
   its own. It's refused if it could as well be the heading of the line below.
 - A name that's elsewhere both with a final period and without one keeps the period that it has.

@@ -26,12 +26,16 @@ pub fn parse(text: Str, parent: Heading, volume: Volume, place: Place) -> Entry 
 
   headings.check_braces(text)
   see_at = find_see(text)?.start else text.size
+  if see_at < text.size and text[..see_at].ends_with("[") {
+    fail Unreadable { why: "a reference can be in parentheses, but not in square brackets" }
+  }
+
   is_in_parentheses = text[..see_at].ends_with("(")
   cited = text[..see_at].trim_suffix("(").trim()
   referred = text[see_at..]
 
   pages_at = find_pages(cited.trim_suffix("."), volume) else cited.size
-  name = cited[..pages_at].trim_chars(loose_punctuation)
+  name = without_final_dash(cited[..pages_at].trim_end()).trim_chars(loose_punctuation)
   check_no_stray_page(name, cited[pages_at..], volume)
 
   Entry {
@@ -48,6 +52,12 @@ pub fn parse(text: Str, parent: Heading, volume: Volume, place: Place) -> Entry 
       volume,
     ),
   }
+}
+
+// A dash may set a heading off from what follows, but the one in "1920-" is part of its dates.
+fn without_final_dash(text: Str) -> Str {
+  (stem, dashes) = unicode.split_suffix_where(text, source.is_dash)
+  if ends_with_digit(stem) and dashes is "-" | "–" { text } else { stem }
 }
 
 // Where pages are cited by number alone, "Mills 14, 15" looks just like "Route 66, 15". In any
@@ -133,7 +143,7 @@ fn sentences(text: Str) -> List<Text> {
 // Where "see", "see also" or "see under" is in an entry.
 pub data See { start: Size, end: Size, kind: Kind }
 
-const before_see = ascii_set(" ,;.(")
+const before_see = ascii_set(" ,;:.([")
 const after_see = ascii_set(" ,:")
 
 // "See, Thomas" and "Holy See" are names.
@@ -142,10 +152,10 @@ pub fn find_see(text: Str) -> See? {
   lower = hidden.lower_ascii()
   for start in 0..lower.size {
     if not lower.bytes[start..].starts_with("see") { continue }
-    if start > 0 and not before_see.has(lower[start - 1]) { continue }
+    if ends_in_word(hidden[..start]) { continue }
     is_word = match lower.get(start + 3) {
       some(next) => next is ' ' | ':'
-      none => hidden[start] == 's' or not ends_in_word(hidden[..start])
+      none => hidden[start] == 's' or not ends_in_word(hidden[..start].trim_end())
     }
 
     if not is_word { continue }
@@ -158,8 +168,10 @@ pub fn find_see(text: Str) -> See? {
   none
 }
 
+// A hyphen doesn't end a word, as in "Must-see".
 fn ends_in_word(text: Str) -> Bool {
-  text.trim_end().bytes.last() is some(last) and not before_see.has(last)
+  (stem, dashes) = unicode.split_suffix_where(text, source.is_dash)
+  dashes is "" | "-" | "–" and stem.bytes.last() is some(last) and not before_see.has(last)
 }
 
 fn skip_word(text: Str, at: Size, word: Str) -> Size {
