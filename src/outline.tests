@@ -268,3 +268,13 @@ test "a subentry that begins with a number isn't doubted without a reason" {
   expect read_as("{above}{name}, 1:9", each(paged_volume(), Volume { number: 7 }))
     .ends_with("\nFairs -- {name.trim_chars(ascii_set("\{}"))}|7.1:9|")
 }
+
+test "a reference can wrap before a number, or inside its dates" {
+  expect read_as("Roads, see Route\n  66") == "Roads||see Route 66"
+  expect read_as("Mayors, see Hall, 1820–\n  1890") == "Mayors||see Hall, 1820–1890"
+}
+
+test "the rest of a reference doesn't become a subentry because of a second see" {
+  expect read_as("Shops, see Smith\n  Brothers{each(".", ";")} See also Oaks")
+    .starts_with("f:2: this could be a heading or the rest of the reference")
+}
