@@ -278,3 +278,51 @@ test "the rest of a reference doesn't become a subentry because of a second see"
   expect read_as("Shops, see Smith\n  Brothers{each(".", ";")} See also Oaks")
     .starts_with("f:2: this could be a heading or the rest of the reference")
 }
+
+// A `|` is a place, other than a space, where a line might end.
+table Target | text: Str {
+  words      | "Smith Brothers"
+  inverted   | "Hall, John"
+  numbered   | "Route 66"
+  dated      | "Flood of March 17 1936"
+  life       | "Hall, 1820–|1890"
+  hyphenated | "Wilkes-|Barre"
+  titled     | "Our Town—|A History"
+  subentry   | "Mills_-- grist"  // A line that begins with a dash is a subentry.
+  braced     | "\{John 3:16}"
+}
+
+test "a reference that wraps anywhere is read as it is on one line" (
+  targets: [Target; 2],
+  is_wrapped: [Bool; 16],
+) {
+  for start in [", see", ". See also", "_-- see", "_- see", ", 1:8; see also"] {
+    for between in [";", "; see also", ". See also"] {
+      text = "Mills{start} {targets[0].text}{between} {targets[1].text}"
+      var wrapped = "", gaps = 0
+      for c in text.chars {
+        is_gap = c is ' ' | '|'
+        wrapped.add(if is_gap and is_wrapped[gaps % 16] { "\n    " } else { "{c}" })
+        if is_gap { gaps += 1 }
+      }
+
+      [whole, found] = [text, wrapped].map(form => read_as(form.replace("|", "").replace("_", " ")))
+        else panic("there are two forms")
+      expect whole.starts_with("Mills") and whole.lines().size == 1
+
+      // Only a second see, after the end of a name on its line, may leave a doubt.
+      has_doubt = wrapped.lines()[1..].any(line => line.contains("; see") or line.contains(". See"))
+      expect found == whole
+        or (has_doubt and found.contains("this could be a heading or the rest of the reference"))
+    }
+  }
+}
+
+test "a subentry with a see of its own can follow a reference" {
+  expect read_as("Mills, see also Dams\n  saw{each(", see", " see", ". See")} Lumber")
+    .starts_with("Mills||see_also Dams\nMills -- saw")
+}
+
+test "a heading that's a number isn't taken for the end of a reference" {
+  expect read_as("Flour, see Mills\n911\n  - calls, 1:3").starts_with("f:")
+}
