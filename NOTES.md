@@ -43,7 +43,9 @@ Reading
 - A comma, colon, semicolon or dash after a heading isn't part of it, except the dash of `1920-`.
   A reference in square brackets is refused.
 - An indented line without a dash continues a reference above it, unless it has pages or a `see` of
-  its own. It's refused if it could as well be the heading of the line below.
+  its own. It's refused if it could as well be the heading of the line below, or if it's like
+  `Brothers. See also Oaks`, which could be either.
+- A hyphen that ends a line is dropped if it's between two small letters, as in `Flo-` and `ur`.
 - A name that's elsewhere both with a final period and without one keeps the period that it has.
 - A file may hold several volumes, but no volume may be given twice. A line such as `Volume 2, 1986`
   begins one wherever it stands, unless it has pages or a `see`, which make it an entry. A title

@@ -87,32 +87,54 @@ fn join_wrapped(
 ) -> List<Line> {
   var joined = List<Line>()
   for at, line in lines {
-    if at == 0 or not continues(joined[joined.size - 1], line, margin, volume) {
-      if joined.last() is some(above) and could_be_more_pages(above.text, line, margin, volume) {
-        why = "this could be more of the pages above: join the lines, or put a heading in braces"
-        mistakes.push(Mistake { place: line.place, why })
-      }
-
+    if at == 0 {
       joined.push(line)
       continue
     }
 
-    edit open = joined[joined.size - 1]
-    if starts_like_title(line.text) and not ends_with_see(open.text) {
-      mistakes.push(Mistake { place: line.place, why: title_or_reference })
-    } else if lines.get(at + 1) is some(next)
-        and could_be_parent(open, line, next, margin, volume) {
-      mistakes.push(Mistake {
-        place: line.place,
-        why: "this could be a heading or the rest of the reference above, so retype the two",
-      })
+    open = joined[joined.size - 1]
+    is_wrapped = continues(open, line, margin, volume)
+    doubt = if is_wrapped {
+      doubt_about_joining(open, line, lines.get(at + 1), margin, volume)
+    } else {
+      doubt_about_entry(open.text, line, margin, volume)
     }
 
-    open.text = join_text(open.text, line.text, volume)
+    if doubt is some(why) { mistakes.push(Mistake { place: line.place, why }) }
+    if is_wrapped {
+      joined[joined.size - 1].text = join_text(open.text, line.text, volume)
+    } else {
+      joined.push(line)
+    }
   }
 
   joined
 }
+
+// Says why `line`, which seems to continue `open`, may not.
+fn doubt_about_joining(open: Line, line: Line, next: Line?, margin: Int, volume: Volume) -> Text? {
+  if starts_like_title(line.text) and not ends_with_see(open.text) { return title_or_reference }
+  if next is some(below) and could_be_parent(open, line, below, margin, volume) {
+    return heading_or_reference
+  }
+
+  none
+}
+
+// Says why `line`, which seems to begin an entry, may continue `open` after all.
+fn doubt_about_entry(open: Str, line: Line, margin: Int, volume: Volume) -> Text? {
+  if find_see(open) is none {
+    if could_be_more_pages(open, line, margin, volume) { heading_or_pages } else { none }
+  } else {
+    if could_be_more_references(line, margin, volume) { heading_or_reference } else { none }
+  }
+}
+
+const heading_or_pages =
+  "this could be more of the pages above: join the lines, or put a heading in braces"
+
+const heading_or_reference =
+  "this could be a heading or the rest of the reference above, so retype the two"
 
 pub const title_or_reference =
   "this could begin a volume or be the rest of the reference above, so retype the two"
@@ -124,7 +146,7 @@ pub fn starts_like_title(text: Str) -> Bool {
 // True if `line`, which seems to continue a reference, may be the heading that `next` is under.
 fn could_be_parent(open: Line, line: Line, next: Line, margin: Int, volume: Volume) -> Bool {
   if starts_with_see(line.text) or ends_with_see(open.text) { return false }
-  if is_more_pages(line.text, volume) or find_pages(line.text, volume) is not none { return false }
+  if find_see(open.text) is none { return false }
 
   has_dash = strip_dashes(next.text).0 > 0
   if line.indent == margin { return has_dash or next.indent > margin }
@@ -133,7 +155,17 @@ fn could_be_parent(open: Line, line: Line, next: Line, margin: Int, volume: Volu
     and (has_dash or find_pages(next.text, volume) is not none)
 }
 
-// True if `next`, which seems to begin an entry, may go on with the pages of `open`.
+// True of "Brothers. See also Oaks", whose first word may end the name above. A subentry without
+// pages has a plain "see", or no period or semicolon before it.
+fn could_be_more_references(next: Line, margin: Int, volume: Volume) -> Bool {
+  if next.indent == margin or strip_dashes(next.text).0 > 0 { return false }
+  see = find_see(next.text) else return false
+  before = next.text[..see.start].trim_end()
+  may_be_also = see.kind == :see_also or see.end == next.text.size
+  (before.ends_with(";") or (before.ends_with(".") and may_be_also))
+    and find_pages(next.text, volume) is none
+}
+
 fn could_be_more_pages(open: Str, next: Line, margin: Int, volume: Volume) -> Bool {
   (dashes, undashed) = strip_dashes(next.text)
   text = undashed.trim_start_chars(loose_punctuation)
@@ -141,8 +173,6 @@ fn could_be_more_pages(open: Str, next: Line, margin: Int, volume: Volume) -> Bo
   if piece.is_empty() or not entries.looks_like_page(piece, volume, years_too: true) {
     return false
   }
-
-  if find_see(open) is not none { return false }
 
   cited = open[(find_pages(open, volume) else open.size)..]
   has_long_page = cited.split_in(ascii_set(" ,;:-")).any(word => word.skip(0, entries.digits) >= 4)
@@ -184,7 +214,7 @@ fn is_more_pages(text: Str, volume: Volume) -> Bool {
 }
 
 pub fn is_unfinished(text: Str) -> Bool {
-  [",", ";", ":", "-", "–"].any(mark => text.ends_with(mark))
+  [",", ";", ":", "-", "–", "—"].any(mark => text.ends_with(mark))
 }
 
 fn starts_with_see(text: Str) -> Bool { find_see(text.trim_prefix("("))?.start == 0 }
@@ -195,8 +225,9 @@ fn ends_with_see(text: Str) -> Bool {
 }
 
 fn join_text(open: Str, next: Str, volume: Volume) -> Text {
-  if open.strip_suffix("-") is some(stem) and not stem.ends_with("-") {
-    is_broken_word = next[0] is 'a'..='z' and stem.bytes.last() is some('a'..='z')
+  (stem, dash) = unicode.split_suffix_where(open, source.is_dash)
+  if dash.char_count() == 1 and not stem.ends_with(" ") and not starts_with_see(next) {
+    is_broken_word = dash == "-" and next[0] is 'a'..='z' and stem.bytes.last() is some('a'..='z')
     return if is_broken_word { "{stem}{next}" } else { "{open}{next}" }
   }
 
@@ -206,7 +237,8 @@ fn join_text(open: Str, next: Str, volume: Volume) -> Text {
 
   // No comma is supplied between two numbers, since the second may be the typed sheet's own
   // number. The entry is then refused.
-  begins_pages = find_pages(next, volume) == 0 and find_pages(open, volume) is none
+  begins_pages =
+    find_pages(next, volume) == 0 and find_pages(open, volume) is none and find_see(open) is none
   if begins_pages { "{open}, {next}" } else { "{open} {next}" }
 }
 
