@@ -351,3 +351,19 @@ test "a dash can come before a see, or before the pages" with scenarios {
     "Dams, 1.1:2\n\nMills, see also Dams\n  - saw, 1.1:3\n\nOaks, see also Dams\n  - white, 1.1:4\n",
   )
 }
+
+test "a period before a comma or in braces ends no sentence" with scenarios {
+  with_tool(() => {
+    acme = "Acme Ltd, 1:5\nAcme Ltd., see also Dams\n- mill, 1:1"
+    write_file("v3", "Volume 3\n{acme}\nDams, 1:2\n\{Dover, Del.}. See Dams")
+    expect run_command("v3").stdout == """
+      Acme Ltd, 3.1:5
+      Acme Ltd., see also Dams
+        - mill, 3.1:1
+
+      Dams, 3.1:2
+      Dover, Del., see Dams
+
+      """
+  })
+}
