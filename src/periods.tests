@@ -91,3 +91,23 @@ test "only an abbreviation keeps its period, unless the name is elsewhere" (last
     ]
   }
 }
+
+test "a name's period is in doubt only just before its see" (last: LastWord) {
+  name = "Old {last.typed().0}"
+  for (start, heading) in [
+    ("{name}., see", "{name}."),
+    ("{name}.; see", "{name}."),
+    ("{name}.,\n  see", "{name}."),
+    ("{name}. -- see", "{name}."),
+    ("\{{name}.} see", "{name}."),
+    ("\{{name}.}. See", "{name}."),
+    ("\{{name}}. See", name),
+    ("{name}. See", name),
+    ("{name}.\n  See", name),
+    ("{name}.\n  (See", name),
+  ] {
+    var all = volumes.entries_of("{start} also Dams\n- saw, 1:2\n{name}, 1:3")
+    settle(edit all, Preferred.empty())
+    expect all.map(entry => headings.describe(entry.heading)) == [heading, "{heading} -- saw", name]
+  }
+}
