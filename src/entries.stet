@@ -12,7 +12,8 @@ pub data Reference { kind: Kind, target: Heading }
 pub data Entry {
   place: Place,
   heading: Heading,
-  inherited: Size,  // This many of the heading's names come from the lines above.
+  inherited: Size,       // This many of the heading's names come from the lines above.
+  has_own_period: Bool,  // The heading ends with a period that can't be a sentence's.
   runs: List<Run>,
   references: List<Reference>,
 } where heading.size > 0 and inherited <= heading.size
@@ -35,7 +36,13 @@ pub fn parse(text: Str, parent: Heading, volume: Volume, place: Place) -> Entry 
   referred = text[see_at..]
 
   pages_at = find_pages(cited.trim_suffix("."), volume) else cited.size
-  name = without_final_dash(cited[..pages_at].trim_end()).trim_chars(loose_punctuation)
+  typed = cited[..pages_at].trim_end()
+  ends_sentence = typed == cited and not referred.is_empty() and typed.ends_with(".")
+
+  // Braces say where the name ends, so a period after them is the sentence's.
+  is_past_braces = ends_sentence and typed.ends_with("}.")
+  name = without_final_dash(if is_past_braces { typed.trim_suffix(".") } else { typed })
+    .trim_chars(loose_punctuation)
   check_no_stray_page(name, cited[pages_at..], volume)
 
   Entry {
@@ -46,6 +53,7 @@ pub fn parse(text: Str, parent: Heading, volume: Volume, place: Place) -> Entry 
       parent + headings.parse(name)
     },
     inherited: parent.size,
+    has_own_period: name.ends_with(".}") or (name.ends_with(".") and not ends_sentence),
     runs: citations.parse(cited[pages_at..], volume),
     references: parse_references(
       if is_in_parentheses { referred.trim_suffix(".").trim_suffix(")") } else { referred },

@@ -233,7 +233,9 @@ fn join_text(open: Str, next: Str, volume: Volume) -> Text {
 
   if splits_citation(open, next, volume) { return "{open}{next}" }
   if is_unfinished(open) or ends_with_see(open) or next.starts_with("(") { return "{open} {next}" }
-  if starts_with_see(next) { return "{open}; {next}" }
+  if starts_with_see(next) {
+    return "{open}{if open.ends_with(".") { "" } else { ";" }} {next}"
+  }
 
   // No comma is supplied between two numbers, since the second may be the typed sheet's own
   // number. The entry is then refused.

@@ -19,6 +19,7 @@ pub spec fn is_same_heading(before: Heading, after: Heading) -> Bool {
 pub spec fn is_same_entry(before: Entry, after: Entry) -> Bool {
   after.place == before.place
     and after.inherited == before.inherited
+    and after.has_own_period == before.has_own_period
     and after.runs == before.runs
     and is_same_heading(before.heading, after.heading)
     and after.references.size == before.references.size
@@ -28,19 +29,21 @@ pub spec fn is_same_entry(before: Entry, after: Entry) -> Bool {
     }
 }
 
-// True if the name at this depth is the one that has the entry's pages, or is on the same line.
-pub spec fn is_cited_name(entry: Entry, depth: Int) -> Bool {
-  not entry.runs.is_empty() and min(entry.inherited, entry.heading.size - 1) <= depth
+// True if the name at this depth is on the entry's own line, and pages or a period that's plainly
+// the name's come after it.
+pub spec fn is_plain_name(entry: Entry, depth: Int) -> Bool {
+  (not entry.runs.is_empty() or entry.has_own_period)
+    and min(entry.inherited, entry.heading.size - 1) <= depth
 }
 
 pub fn settle(edit all: List<Entry>, list: Preferred) {
   // No entry, page or reference is lost, and a name loses nothing but a final period.
   claim all.size == (old all).size and every at, entry in old all { is_same_entry(entry, all[at]) }
 
-  // The names on a line that has pages don't change at all.
+  // The names on a line that has pages, or a period of its own, don't change at all.
   claim every at, entry in old all {
     every depth, name in entry.heading {
-      if is_cited_name(entry, depth) { all[at].heading[depth] == name }
+      if is_plain_name(entry, depth) { all[at].heading[depth] == name }
     }
   }
 
@@ -77,7 +80,7 @@ fn settle_entry(edit entry: Entry, certain: Set<Text>) {
 fn certain_names(all: [Entry], list: Preferred) -> Set<Text> {
   claim every entry in all {
     every depth, name in entry.heading {
-      if is_cited_name(entry, depth) { result.has(name) }
+      if is_plain_name(entry, depth) { result.has(name) }
     }
   }
 
@@ -85,7 +88,9 @@ fn certain_names(all: [Entry], list: Preferred) -> Set<Text> {
   for entry in all {
     last = entry.heading.size - 1
     names.extend(entry.heading[min(entry.inherited, last)..last])
-    if entry.references.is_empty() or not entry.runs.is_empty() { names.add(entry.heading[last]) }
+    if entry.references.is_empty() or not entry.runs.is_empty() or entry.has_own_period {
+      names.add(entry.heading[last])
+    }
   }
 
   for heading, _ in list.chosen { names.extend(heading) }
