@@ -72,3 +72,8 @@ test "a suggested line repairs a reference, and listing both headings settles a 
   expect report_of(volume, "Mills = mills\nSmith\nSmyth").text
     == "References that were repaired (1):\n  f:4: Dams, see mills (now Mills)\n"
 }
+
+test "a heading that has only a reference can be a variant" {
+  expect report_of("Grist mills, 1:3\nGristmills, see Mills\nMills, 1:4").text
+    .ends_with("punctuation (1):\n  Grist mills = Gristmills\n")
+}
