@@ -77,3 +77,25 @@ test "a heading that has only a reference can be a variant" {
   expect report_of("Grist mills, 1:3\nGristmills, see Mills\nMills, 1:4").text
     .ends_with("punctuation (1):\n  Grist mills = Gristmills\n")
 }
+
+// What a heading has, when it's in the index.
+table Filling        | text: Str {
+  pages              | ", 1:2"
+  subentry           | "\n- farm, 1:2"
+  reference          | ", see Mills"
+  chain              | ", see Flour"
+  subentry_reference | "\n- farm, see Mills"
+}
+
+test "two headings that look alike are listed, whatever they have" {
+  (first, second) = (each(Filling.all), each(Filling.all))
+  volume = "Flour, see Mills\nMills, 1:1\nSmith{first.text}\nSmyth{second.text}"
+  lines = report_of(volume).text.lines().map(line => "{line.trim()}")
+  expect lines.count(line => line is "Smith = Smyth" | "Smyth = Smith") == 1
+  expect not report_of(volume, "Smith\nSmyth").text.contains(" = ")
+}
+
+test "a reference from one spelling to another isn't listed, nor is one that the list leaves" {
+  expect report_of("Smith, 1:1\nSmyth, see Smith").text == ""
+  expect report_of("Smith, 1:1\nSmyth, 1:2", "Jones = Smyth").text == ""
+}
