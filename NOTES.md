@@ -71,5 +71,6 @@ References
 The index and the report
 - Filing is word by word, ignoring case, accents and punctuation. `Smith, John` comes before
   `Smith Brothers`, numbers come first by value, and `The` counts as a word.
-- Only headings with the same parent are compared as possible variants.
+- Only headings with the same parent are compared as possible variants. A pair isn't listed if one
+  has no pages and refers to the other.
 - The report is written before the index, and each file is replaced whole or not at all.

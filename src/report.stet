@@ -150,11 +150,17 @@ fn repaired_references(outcomes: [Outcome]) -> List<Text> {
 fn possible_variants(list: Preferred, combined: Index) -> List<Text> {
   missing =
     combined.outcomes.filter(outcome => outcome.ends.is_empty()).map(outcome => outcome.link.target)
-  compared = headings.in_filing_order(combined.real.union(headings.with_parents(missing)).keys())
+  signposts = signposts_of(list, combined)
+  without_pages = headings.with_parents(missing + signposts.map(((from, _)) => from))
+  compared = headings.in_filing_order(combined.real.union(without_pages).keys())
 
   // By listing both as preferred, the editor has said that they're different.
-  pairs = variants.find(compared)
-    .filter(pair => not (list.chosen.has(pair.first) and list.chosen.has(pair.second)))
+  pairs = variants.find(compared).filter(pair => {
+    not (list.chosen.has(pair.first) and list.chosen.has(pair.second))
+      and not signposts.has((pair.first, pair.second))
+      and not signposts.has((pair.second, pair.first))
+  })
+
   Likeness.all.map(likeness => {
     lines = pairs.filter(pair => pair.likeness == likeness).map(pair => {
       if standing(pair.second, list, combined) > standing(pair.first, list, combined) {
@@ -166,6 +172,19 @@ fn possible_variants(list: Preferred, combined: Index) -> List<Text> {
 
     section("Possible variants, kept separate: {likeness.description}", lines)
   })
+}
+
+// Pairs each heading that's printed only for its references with those that it sends a reader to.
+// The variants that the editor has already joined are left out.
+fn signposts_of(list: Preferred, combined: Index) -> Set<(Heading, Heading)> {
+  var signposts = Set<(Heading, Heading)>()
+  for outcome in combined.outcomes {
+    from = outcome.link.from
+    if outcome.ends.is_empty() or combined.real.has(from) or list.variants.has(from) { continue }
+    for to in outcome.ends + [outcome.link.target] { signposts.add((copy from, copy to)) }
+  }
+
+  signposts
 }
 
 // The heading with the higher standing is suggested as the preferred one.
