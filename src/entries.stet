@@ -72,15 +72,15 @@ fn without_final_dash(text: Str) -> Str {
 // volume, "Mills 1: 14" may have an issue and a page.
 fn check_no_stray_page(name: Str, cited: Str, volume: Volume) {
   hidden = hide_braced(name)
-  check_end(hidden, volume)
+  check_end_is_no_page(hidden, volume)
 
   // "Volume 2 (reprint), 1:4" is plain, since its pages have their issue.
-  if not starts_with_issue_and_page(cited) or hidden.has(':') {
-    check_end(hidden.cut_last('(').0, volume)
+  if hidden.ends_with(")") and (not starts_with_issue_and_page(cited) or hidden.has(':')) {
+    check_end_is_no_page(hidden.cut_last('(').0, volume)
   }
 }
 
-fn check_end(text: Str, volume: Volume) {
+fn check_end_is_no_page(text: Str, volume: Volume) {
   (before, range) = final_range(text) else return
   is_page = is_set_off(before)
     and citations.parse_number(range[..range.skip(0, digits)]) is some(page)
@@ -106,7 +106,7 @@ fn final_range(text: Str) -> (Str, Str)? {
 fn is_set_off(before: Str) -> Bool {
   if before.trim_end().lower_ascii().ends_with("no.") { return false }
   if before.strip_suffix(".") is some(stem) { return not ends_with_digit(stem) }
-  [" ", ":", "(", "[", "*", "--", "—"].any(mark => before.ends_with(mark))
+  [" ", ":", "(", "[", "*", " -", " –", "--", "—"].any(mark => before.ends_with(mark))
 }
 
 pub fn ends_with_digit(text: Str) -> Bool { text.bytes.last() is some('0'..='9') }

@@ -95,7 +95,7 @@ test "a first page with no comma before it doesn't stay in the heading" {
 test "however a first page is set off and marked, it's read or refused" {
   is_paged = each(true, false)
   for lead in [
-    ", ", " ", "....", " . . ", ", p.", " pp. ", ":", "--", "—", " - ", " (", " [", " *",
+    ", ", " ", "....", " . . ", ", p.", " pp. ", ":", "--", "—", " - ", " -", " (", " [", " *",
   ] {
     for issue in [if is_paged { "" } else { "1:" }, "1: ", "1 : "] {
       for page in ["14", "14-16", "14–6", "14—16", "14--16", "14 - 16"] {
@@ -112,8 +112,16 @@ test "however a first page is set off and marked, it's read or refused" {
 }
 
 test "a number that's joined to a name is no page" {
-  name =
-    each("B-17", "K9", "Engine #1", "Class of '05", "School No.5", "Radio 98.5", "Hall (1820-90)")
+  name = each(
+    "B-17",
+    "K9",
+    "Engine #1",
+    "Class of '05",
+    "School No.5",
+    "Radio 98.5",
+    "Hall (1820-90)",
+    "Ward 5 (east) school",
+  )
   expect read_as("{name}, 20", page_count: 99) == "{name}|7.1:20|"
 }
 
