@@ -7,7 +7,23 @@
   it's a heading too, unless it's indented below pages that end with a comma, where it's refused.
 - **How do the real files cite a page?** The spec gives no sample. Two ways are read: `2:14` for
   issue and page, and plain pages in a volume that says which pages each issue has. Anything else,
-  such as `14ff`, `iv` or an issue called Spring, is refused with its line.
+  such as `14ff`, `iv` or an issue called Spring, is refused with its line. But words before the
+  first page, as in `Mills, cover, 14` or `Mills, 14 Photo, 20`, are part of the heading, and so are
+  the dots of `Mills .... 1:3`.
+- **Do headings have numbers that could be pages?** In a volume that lists its issues, `- 66, 14`
+  gives its parent two pages, and `Reward of $1,200, 14` cites page 200, unless they have braces.
+  Refusing both would also refuse `- 14, 15` and `Mills, 3,125`.
+- **Does one space make a subentry?** Yes, so a stray space before `Oaks` puts it under the heading
+  above. Needing two would refuse a volunteer who indents by one. Depth goes by columns, so
+  `-- owners` at the margin is level with `- grist` indented by two.
+- **Is `Acme Ltd. See also Dams` the heading `Acme Ltd`?** Yes, unless the name has its period
+  elsewhere, since it looks like `Mills. See also Dams`. The report doesn't list such periods.
+- **Does `Anti-` above `slavery` keep its hyphen?** No, since it looks like `Flo-` above `ur`. The
+  reference is then reported as broken. Trying both spellings would mend it.
+- **Can a later volume in a file have a title like `1986` or `Index to Volume 2`?** No. It's
+  reported as an empty heading, with exit code 1, and the pages below it stay in the volume above.
+- **Should `--out` refuse to replace a yearly file?** It only refuses this run's inputs, so
+  `cumindex -o 19*.txt` replaces the first year. It could refuse any file that begins with a volume.
 - **Are `MILLS` and `Mills` one heading?** Not until the editor joins them, since `MacDonald` and
   `Macdonald` may be two families. They're listed as possible variants.
 - **Does one volume's `Smyth, see Smith` move the pages that another has under Smyth?** No, since a
@@ -45,12 +61,12 @@ Reading
 - An indented line without a dash continues a reference above it, unless it has pages or a `see` of
   its own. It's refused if it could as well be the heading of the line below, or if it's like
   `Brothers. See also Oaks`, which could be either.
-- A hyphen that ends a line is dropped if it's between two small letters, as in `Flo-` and `ur`.
 - A name that's elsewhere both with a final period and without one keeps the period that it has.
 - A file may hold several volumes, but no volume may be given twice. A line such as `Volume 2, 1986`
-  begins one wherever it stands, unless it has pages or a `see`, which make it an entry. A title
+  begins one at any indent, unless it has pages or a `see`, which make it an entry. A title
   that can't be read, such as `Volume II`, is refused unless it has pages, references or subentries.
-  So is one that could be the rest of a reference, and an issue that's listed among the entries.
+  Any title that could be the rest of a reference is refused, and so is an issue that's listed among
+  the entries.
 - A file that doesn't begin with its volume, or a volume with a bad line among its issues, is
   refused for that. Mistakes in its entries are listed once that's mended.
 - A mistake in a wrapped entry is listed at the entry's first line.
