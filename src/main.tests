@@ -367,3 +367,20 @@ test "a period before a comma or in braces ends no sentence" with scenarios {
       """
   })
 }
+
+test "forgetting the name after an option doesn't cost a year" with scenarios {
+  option = each("-o", "-r", "-p")
+  year = "# Indexed in the winter of 1986\n\nVolume 1 (1985)\nMills, 1:3\nOaks, 1:4\n"
+  with_tool(() => {
+    write_file("1985.txt", year)
+    write_file("1986.txt", "Volume 2 (1986)\nDams, 1:5\nMills, 2:7\n")
+    expect run_command("{option} 1985.txt 1986.txt") == yearly_refusal("1985.txt")
+    expect read_file("1985.txt") == year
+    expect run_command("1985.txt 1986.txt")
+      == CommandResult { stdout: "Dams, 2.1:5\n\nMills, 1.1:3; 2.2:7\n\nOaks, 1.1:4\n" }
+  })
+}
+
+fn yearly_refusal(file: Str) -> CommandResult {
+  refusal(2, "{file} begins like a yearly file, so it can't follow --out, --report or --preferred")
+}
