@@ -41,6 +41,14 @@ spec fn is_no_input(output: Path, options: Options) -> Bool {
     and if options.preferred is some(file) { differs_from(output, file) }
 }
 
+// True if the path was found to have no regular file, or one that isn't a yearly file.
+spec fn holds_no_year(path: Path) -> Bool {
+  (any io.stat(asked) returned found { asked == path and found?.kind != :file })
+    or any io.read(asked, _) returned contents {
+      asked == path and not volumes.is_yearly_file(contents)
+    }
+}
+
 fn check_outputs(options: Options) {
   claim if succeeds and options.report is some(file) { is_no_input(file.path(), options) }
   claim if succeeds and options.out is some(file) { is_no_input(file.path(), options) }
@@ -97,6 +105,17 @@ fn run(options: Options) -> u8 {
   claim before io.save_or_print(out, _) {
     if out is some(path) { is_no_input(path, options) }
   }
+
+  // No yearly file is replaced, even if it isn't an input. Nothing at all is written until both
+  // outputs have been looked at.
+  claim before io.save_or_print(out, _) {
+    (if out is some(path) { holds_no_year(path) })
+      and (if options.out is some(file) { holds_no_year(file.path()) })
+      and if options.report is some(file) { holds_no_year(file.path()) }
+  }
+
+  // No yearly file is taken for the preferred list.
+  claim before preferred.read(_, contents, _) { not volumes.is_yearly_file(contents) }
 
   // Nothing is written but the index and the report of the inputs that were read.
   claim before write(_, text) {

@@ -1,5 +1,7 @@
 // These tests run the real main on a simulated machine.
-import server/scenarios { CommandResult, check_all_or_nothing, read_file, run_command, write_file }
+import server/scenarios {
+  CommandResult, check_all_or_nothing, read_file, read_file_bytes, run_command, write_file,
+}
 
 const first_volume = """
   Volume 1 (1985)
@@ -383,4 +385,70 @@ test "forgetting the name after an option doesn't cost a year" with scenarios {
 
 fn yearly_refusal(file: Str) -> CommandResult {
   refusal(2, "{file} begins like a yearly file, so it can't follow --out, --report or --preferred")
+}
+
+table Preamble | text: Str {
+  nothing      | ""
+  marked       | "\u{feff}"
+  comment      | "# Typed by Ann\n\n"
+  not_utf8     | "# Typed by L~ger\n"
+  ruled        | "\u{c}-----\n"
+}
+
+table Title | text: Str            | is_readable: Bool {
+  plain     | "Volume 3"           | true
+  centered  | "    VOL. 3 (1987)"  | true
+  dated     | "Volume 3, 1987-88"  | true
+  not_utf8  | "Volume 3 (1987~88)" | true
+  control   | "Volume 3\u{7}"      | true
+  roman     | "Volume III"         | false
+  no_period | "Vol 3: 1987"        | false
+}
+
+test "a yearly file after any option stops the run, whatever mistakes it has" (
+  preamble: Preamble,
+  title: Title,
+  lines: EntryLines,
+  end: LineEnd,
+  is_utf16: Bool,
+) with scenarios {
+  with_tool(() => {
+    top = "{preamble.text}{title.text}{if title.is_readable { "" } else { "\nMills, 1:1" }}"
+    _ = plant("year", top, lines.map(line => (line.text, line.is_bad)), end)
+    var year = read_file_bytes("year") else panic("it was just written")
+    if is_utf16 {
+      year = concat([[u8(0xff), 0xfe], year.flat_map(byte => copy [byte, 0][..])])
+    }
+
+    write_file("year", year)
+
+    for options in ["-o year -r old", "-o old -r year", "-p year -o old -r new"] {
+      expect run_command("v1 {options}") == yearly_refusal("year")
+      expect read_file_bytes("year") == year
+      expect read_file("old") == "last year's index" and read_file("new") is none
+    }
+  })
+}
+
+test "an earlier index or report is replaced, even if it's about a volume" with scenarios {
+  first = each(
+    "Volume 1 reprinted, 1:2\n\{Waltzes in 3:4 time}, 1:3",
+    "Volume 1, 1985, 1:2",
+    "Volume II\n- errata, 1:2",
+    "Volume 1, 1985, see Zinc",
+    "\{Index to Volume 2}\n- errors, 1:7",
+  )
+  with_tool(() => {
+    write_file("v3", "Volume 3\n{first}\nZinc, 1:5\nZinc., 1:6")
+    expect run_command("v3 -o index -r report") == CommandResult {}
+    expect run_command("v1 v2 -o index -r report") == CommandResult {}
+    expect read_file("index") == combined and read_file("report") == ""
+  })
+}
+
+test "a preferred list can be about a volume" with scenarios {
+  with_tool(() => {
+    write_file("list", each("\{Volume 2}", "Volume II", "Volume control", "Mills\nVolume 2"))
+    expect run_command("v1 v2 -p list") == CommandResult { stdout: combined }
+  })
 }

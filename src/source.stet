@@ -47,6 +47,24 @@ pub fn lines(file: Str, contents: [u8], edit mistakes: List<Mistake>) -> List<Li
   found
 }
 
+// Returns as much as can be made out of a file that `lines` may refuse, such as one in Latin-1 or
+// UTF-16. Each line is read by itself, and the reading stops at the first that's wanted.
+pub fn find_legible_line(contents: [u8], is_wanted: fn(Str) -> Bool) -> Text? {
+  for bytes in contents.replace("\r", "\n").split('\n') {
+    decoded = bytes.utf8_lossy().replace("\u{fffd}", " ")
+    var legible = "", ignored = List<Mistake>()
+    for c in decoded.chars {
+      if c.is_space() or not "{c}".has_controls() { legible.push_char(c) }
+    }
+
+    for line in lines("", legible, edit ignored) {
+      if is_wanted(line.text) { return line.text }
+    }
+  }
+
+  none
+}
+
 // Gives each dash and line break its usual form, and drops what's invisible, such as a byte-order
 // mark.
 fn as_seen(typed: Str) -> Text {

@@ -37,6 +37,28 @@ pub fn Shelf.add_file(edit self, file: Str, contents: [u8], edit mistakes: List<
   }
 }
 
+// True if the file begins with a volume's title, whatever mistakes it has. A title that has to be
+// retyped, such as "Volume XII", counts if the file cites pages as a volunteer does.
+pub fn is_yearly_file(contents: [u8]) -> Bool {
+  first = source.find_legible_line(contents, _ => true) else return false
+  if volume_number(first) is not none { return true }
+  outline.starts_like_title(first)
+    and not has_issue_and_page(first)
+    and source.find_legible_line(contents, text => is_volunteers(text)) is not none
+}
+
+// An index cites "2.1:14", and never "1:14".
+fn is_volunteers(text: Str) -> Bool {
+  gives_issues_pages(text)
+    or text.split_in(ascii_set(" ,;")).any(word => {
+      entries.starts_with_issue_and_page(word) and citations.parse_number(word.cut(':').0) is not none
+    })
+}
+
+fn has_issue_and_page(text: Str) -> Bool {
+  text.words().any(word => entries.starts_with_issue_and_page(word))
+}
+
 // A title that's indented no more than the one before it is only laid out that way.
 fn seems_wrapped(title: Line, above: [Line], earlier_title: Line) -> Bool {
   title.indent > max(earlier_title.indent, outline.margin_of(above))
@@ -110,7 +132,7 @@ fn volume_number(text: Str) -> Number? {
 fn cites_anything(text: Str, volume: Volume) -> Bool {
   outside = text.split('(').map(part => part.cut(')').1 else part).join("")
   entries.find_see(text) is not none
-    or text.words().any(word => entries.starts_with_issue_and_page(word))
+    or has_issue_and_page(text)
     or entries.find_pages(outside, volume) is not none
 }
 
