@@ -22,8 +22,6 @@
   reference is then reported as broken. Trying both spellings would mend it.
 - **Can a later volume in a file have a title like `1986` or `Index to Volume 2`?** No. It's
   reported as an empty heading, with exit code 1, and the pages below it stay in the volume above.
-- **Should `--out` refuse to replace a yearly file?** It only refuses this run's inputs, so
-  `cumindex -o 19*.txt` replaces the first year. It could refuse any file that begins with a volume.
 - **Are `MILLS` and `Mills` one heading?** Not until the editor joins them, since `MacDonald` and
   `Macdonald` may be two families. They're listed as possible variants.
 - **Does one volume's `Smyth, see Smith` move the pages that another has under Smyth?** No, since a
@@ -36,10 +34,11 @@
 4. Every see reference ends at an entry that has pages, or is reported.
 5. Similar names stay separate unless the editor has joined them.
 6. A line that can't be read is never skipped: I'm told where it is, and no index is written.
-7. My input files are never overwritten.
+7. My input files are never overwritten, and nor is a yearly file that I didn't give as an input.
 8. Wrapping an entry's pages onto further lines never changes which heading or issue a page is
    under, whatever punctuation comes before its `see`.
 9. Dropping a period never loses a page.
+10. A yearly file that I name on the command line is in the index, or no index is written.
 
 ## Other rules
 Reading
@@ -72,6 +71,13 @@ Reading
 - A mistake in a wrapped entry is listed at the entry's first line.
 - Ruled lines of dashes are ignored. So are single letters that mark the alphabet, if they stand at
   the entries' margin or to the left of it.
+
+Files that follow an option
+- A file counts as yearly even if it isn't UTF-8 or has control characters. One whose title has to
+  be retyped, such as `Volume XII`, counts if it cites a page as `1:14` or lists an issue's pages.
+- An earlier index or a preferred list whose first line reads as a title, such as a heading
+  `Volume 2`, is taken for a yearly file. Remove that index, or put braces in the list.
+- An existing output that can't be read isn't replaced, since it may be a yearly file.
 
 The preferred list
 - A variant has one preferred heading, which can't be a variant itself or be under one.

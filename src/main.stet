@@ -27,7 +27,12 @@ Options is cli.Cli {
   report as "-r --report FILE"
 }
 
-type Failure = mistakes(List<Mistake>) | would_overwrite(Text) | unwritten(io.Error) | unshown
+type Failure =
+  | mistakes(List<Mistake>)
+  | would_overwrite(Text)
+  | yearly_after_option(Text)
+  | unwritten(io.Error)
+  | unshown
 
 // `run` has a claim about every call of the one function that can change a file.
 claim never uses files except [files.read, run]
@@ -73,11 +78,24 @@ fn check_is_none_of(output: Path, kept: [cli.File]) {
   }
 }
 
+// Reading a pipe or a device could wait forever, or take what was meant for another program.
+fn check_holds_no_year(file: cli.File) {
+  claim if succeeds { holds_no_year(file.path()) }
+
+  if io.stat(file.path())?.kind == :file { _ = read_unless_yearly(file) }
+}
+
+fn read_unless_yearly(file: cli.File) -> List<u8> {
+  contents = io.read(file.path())
+  if volumes.is_yearly_file(contents) { fail Failure.yearly_after_option(file.text()) }
+  contents
+}
+
 // Returns every volume's entries and the preferred list, unless any line has a mistake.
 fn read_inputs(options: Options) -> (List<Entry>, Preferred) {
   var shelf = Shelf {}, mistakes = List<Mistake>()
   list = if options.preferred is some(file) {
-    preferred.read(file.text(), io.read(file.path()), edit mistakes)
+    preferred.read(file.text(), read_unless_yearly(file), edit mistakes)
   } else {
     Preferred.empty()
   }
@@ -142,6 +160,8 @@ fn run(options: Options) -> u8 {
   }
 
   check_outputs(options)
+  if options.out is some(file) { check_holds_no_year(file) }
+  if options.report is some(file) { check_holds_no_year(file) }
   (all, list) = read_inputs(options)
   made = edition.make(all, list)
   findings = made.report
@@ -183,6 +203,12 @@ fn main() -> u8 {
     match e {
       io.Error(reason) => stop(2, "{reason}")
       Failure(:would_overwrite(file)) => stop(2, "won't overwrite {file}")
+      Failure(:yearly_after_option(file)) => {
+        stop(
+          2,
+          "{file} begins like a yearly file, so it can't follow --out, --report or --preferred",
+        )
+      }
       Failure(:unwritten(reason)) => stop(3, "couldn't write the output: {reason}")
       Failure(:unshown) => stop(3, "couldn't write the report")
       Failure(:mistakes(mistakes)) => {

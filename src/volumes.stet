@@ -49,10 +49,9 @@ pub fn is_yearly_file(contents: [u8]) -> Bool {
 
 // An index cites "2.1:14", and never "1:14".
 fn is_volunteers(text: Str) -> Bool {
-  gives_issues_pages(text)
-    or text.split_in(ascii_set(" ,;")).any(word => {
-      entries.starts_with_issue_and_page(word) and citations.parse_number(word.cut(':').0) is not none
-    })
+  gives_issues_pages(text) or text.split_in(ascii_set(" ,;")).any(word => {
+    entries.starts_with_issue_and_page(word) and citations.parse_number(word.cut(':').0) is not none
+  })
 }
 
 fn has_issue_and_page(text: Str) -> Bool {

@@ -28,3 +28,27 @@ code=0
 "$PROGRAM" v2 -o index 2> /dev/full || code=$?
 test "$code" = 3
 echo 'Mills, 1.1:3-4' | diff - index
+
+# A yearly file is known through a link, or a pipe that gives the list.
+for option in '-o link' '-r link' '-p /dev/stdin'; do
+  code=0
+  cat v1 | "$PROGRAM" v2 $option > out 2> err || code=$?
+  test "$code" = 2
+  grep -q 'begins like a yearly file' err
+  printf 'Volume 1\r\nMills, 1:3, 4\r\n' | cmp - v1
+done
+
+# A pipe or a device is written without being read, and a list in a pipe is read just once.
+mkfifo pipe
+timeout 20 cat pipe > piped &
+echo 'Water mills = Mills' | timeout 20 "$PROGRAM" v1 -p /dev/stdin -o pipe -r /dev/null
+wait $!
+grep -qx 'Water mills, 1.1:3-4' piped
+
+# A standard stream may lead to a regular file.
+"$PROGRAM" v2 -o /dev/stdout -r /dev/stderr >> piped 2> err
+grep -qx 'Water mills, 1.1:3-4' piped
+grep -qx 'Smyth, 2.1:3' piped
+grep -q 'Smith = Smyth' err
+"$PROGRAM" v1 -o /dev/fd/3 3> out
+diff index out
