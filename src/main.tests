@@ -452,3 +452,11 @@ test "a preferred list can be about a volume" with scenarios {
     expect run_command("v1 v2 -p list") == CommandResult { stdout: combined }
   })
 }
+
+test "a yearly file isn't left out because its option is given again" with scenarios {
+  option = each("-o", "-r", "-p")
+  with_tool(() => {
+    expect run_command("{option} v1 v2 {option} old") == yearly_refusal("v1")
+    expect read_file("old") == "last year's index"
+  })
+}
