@@ -460,3 +460,38 @@ test "a yearly file isn't left out because its option is given again" with scena
     expect read_file("old") == "last year's index"
   })
 }
+
+table Naming | option: Str {
+  as_input   | ""
+  as_out     | "-o "
+  as_report  | "--report="
+  as_list    | "-p "
+}
+
+test "each yearly file that's named is in the index, or nothing is written" with scenarios {
+  (first, second) = (each(Naming.all), each(Naming.all))
+  later = each("", " -o old", " -r old", " -p old", " -o index -r new -p old")
+  with_tool(() => {
+    write_file("v3", "Volume 3\nZinc, 1:2")
+    ran = run_command("{first.option}v1 {second.option}v2 v3{later}")
+    if first == :as_input and second == :as_input {
+      expect ran.exit_code == 0
+      expect [ran.stdout, read_file("old") else "", read_file("index") else ""].has(
+        "{combined}\nZinc, 3.1:2\n"
+      )
+    } else {
+      expect ran.exit_code == 2 and ran.stdout == ""
+      expect read_file("old") == "last year's index"
+      expect read_file("index") is none and read_file("new") is none
+    }
+
+    expect read_file("v1") == first_volume and read_file("v2") == second_volume
+  })
+}
+
+test "a repeated option has its last value" with scenarios {
+  with_tool(() => {
+    expect run_command("v1 v2 -o old -o new -p missing -p old") == CommandResult {}
+    expect read_file("old") == "last year's index" and read_file("new") == combined
+  })
+}
