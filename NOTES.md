@@ -77,6 +77,7 @@ Files that follow an option
   be retyped, such as `Volume XII`, counts if it cites a page as `1:14` or lists an issue's pages.
 - An earlier index or a preferred list whose first line reads as a title, such as a heading
   `Volume 2`, is taken for a yearly file. Remove that index, or put braces in the list.
+- An option that's repeated has its last value, but none of its values may be a yearly file.
 - An existing output that can't be read isn't replaced, since it may be a yearly file.
 
 The preferred list

@@ -12,20 +12,25 @@ import ./volumes { Shelf }
 
 // Combines a newsletter's yearly indexes into one alphabetical index.
 data Options {
-  files: Files,          // the yearly indexes
-  preferred: cli.File?,  // the list of preferred headings
-  out: cli.File?,        // where to save the index, in place of standard output
-  report: cli.File?,     // where to save the report, in place of standard error
+  files: Files,             // the yearly indexes
+  lists: List<cli.File>,    // the last one is the list of preferred headings
+  outs: List<cli.File>,     // the last one gets the index, in place of standard output
+  reports: List<cli.File>,  // the last one gets the report, in place of standard error
 }
 
 type Files = List<cli.File> where it.size > 0
 
 Options is cli.Cli {
   files as "FILE",
-  preferred as "-p --preferred FILE",
-  out as "-o --out FILE",
-  report as "-r --report FILE"
+  lists as "-p --preferred FILE",
+  outs as "-o --out FILE",
+  reports as "-r --report FILE"
 }
+
+// A repeated option has its last value. The others are kept, since one may be a yearly file.
+fn Options.preferred(self) -> cli.File? { @lists.last() }
+fn Options.out(self) -> cli.File? { @outs.last() }
+fn Options.report(self) -> cli.File? { @reports.last() }
 
 type Failure =
   | mistakes(List<Mistake>)
@@ -43,7 +48,7 @@ spec fn differs_from(output: Path, file: cli.File) -> Bool {
 
 spec fn is_no_input(output: Path, options: Options) -> Bool {
   (every file in options.files { differs_from(output, file) })
-    and if options.preferred is some(file) { differs_from(output, file) }
+    and if options.preferred() is some(file) { differs_from(output, file) }
 }
 
 // True if the path was found to have no regular file, or one that isn't a yearly file.
@@ -55,17 +60,17 @@ spec fn holds_no_year(path: Path) -> Bool {
 }
 
 fn check_outputs(options: Options) {
-  claim if succeeds and options.report is some(file) { is_no_input(file.path(), options) }
-  claim if succeeds and options.out is some(file) { is_no_input(file.path(), options) }
+  claim if succeeds and options.report() is some(file) { is_no_input(file.path(), options) }
+  claim if succeeds and options.out() is some(file) { is_no_input(file.path(), options) }
 
   var kept = options.files.map(file => file)
-  if options.preferred is some(file) { kept.push(file) }
-  if options.report is some(file) {
+  if options.preferred() is some(file) { kept.push(file) }
+  if options.report() is some(file) {
     check_is_none_of(file.path(), kept)
     kept.push(file)
   }
 
-  if options.out is some(file) { check_is_none_of(file.path(), kept) }
+  if options.out() is some(file) { check_is_none_of(file.path(), kept) }
 }
 
 fn check_is_none_of(output: Path, kept: [cli.File]) {
@@ -79,10 +84,14 @@ fn check_is_none_of(output: Path, kept: [cli.File]) {
 }
 
 // Reading a pipe or a device could wait forever, or take what was meant for another program.
-fn check_holds_no_year(file: cli.File) {
-  claim if succeeds { holds_no_year(file.path()) }
+fn check_none_is_yearly(files: [cli.File]) {
+  claim if succeeds {
+    every file in files { holds_no_year(file.path()) }
+  }
 
-  if io.stat(file.path())?.kind == :file { _ = read_unless_yearly(file) }
+  for file in files {
+    if io.stat(file.path())?.kind == :file { _ = read_unless_yearly(file) }
+  }
 }
 
 fn read_unless_yearly(file: cli.File) -> List<u8> {
@@ -94,7 +103,7 @@ fn read_unless_yearly(file: cli.File) -> List<u8> {
 // Returns every volume's entries and the preferred list, unless any line has a mistake.
 fn read_inputs(options: Options) -> (List<Entry>, Preferred) {
   var shelf = Shelf {}, mistakes = List<Mistake>()
-  list = if options.preferred is some(file) {
+  list = if options.preferred() is some(file) {
     preferred.read(file.text(), read_unless_yearly(file), edit mistakes)
   } else {
     Preferred.empty()
@@ -124,12 +133,13 @@ fn run(options: Options) -> u8 {
     if out is some(path) { is_no_input(path, options) }
   }
 
-  // No yearly file is replaced, even if it isn't an input. Nothing at all is written until both
-  // outputs have been looked at.
+  // No yearly file is replaced, even if it isn't an input. Nothing at all is written until every
+  // file that follows an option has been looked at.
   claim before io.save_or_print(out, _) {
     (if out is some(path) { holds_no_year(path) })
-      and (if options.out is some(file) { holds_no_year(file.path()) })
-      and if options.report is some(file) { holds_no_year(file.path()) }
+      and (every file in options.outs { holds_no_year(file.path()) })
+      and (every file in options.reports { holds_no_year(file.path()) })
+      and every file in options.lists { holds_no_year(file.path()) }
   }
 
   // No yearly file is taken for the preferred list.
@@ -150,31 +160,32 @@ fn run(options: Options) -> u8 {
   claim if succeeds {
     any edition.make(_, _) returned made {
       (result == 0) == (made.report.left_out == 0)
-        and was_written(options.out, made.index)
-        and if options.report is none {
+        and was_written(options.out(), made.index)
+        and if options.report() is none {
           was_shown(made.report.text)
         } else {
-          was_written(options.report, made.report.text)
+          was_written(options.report(), made.report.text)
         }
     }
   }
 
   check_outputs(options)
-  if options.out is some(file) { check_holds_no_year(file) }
-  if options.report is some(file) { check_holds_no_year(file) }
+  check_none_is_yearly(options.outs)
+  check_none_is_yearly(options.reports)
+  check_none_is_yearly(options.lists)
   (all, list) = read_inputs(options)
   made = edition.make(all, list)
   findings = made.report
 
   // The report goes first, so that there's never an index that leaves something out unreported.
-  if options.report is some(file) {
+  if options.report() is some(file) {
     write(file.path(), findings.text)
     check_outputs(options)  // Two names for a new file can only be compared once it exists.
   } else if not findings.text.is_empty() {
     if Stderr.write(safe_to_show(findings.text)) is not :done { fail Failure.unshown }
   }
 
-  write(options.out?.path(), made.index)
+  write(options.out()?.path(), made.index)
   if findings.left_out == 0 { return 0 }
   stop(1, "the index leaves out {findings.left_out.with_noun("item", "items")}, as the report says")
 }

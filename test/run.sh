@@ -52,3 +52,6 @@ grep -qx 'Smyth, 2.1:3' piped
 grep -q 'Smith = Smyth' err
 "$PROGRAM" v1 -o /dev/fd/3 3> out
 diff index out
+echo 'Water mills = Mills' > list
+"$PROGRAM" v1 -p /dev/stdin < list > out
+grep -qx 'Water mills, 1.1:3-4' out
