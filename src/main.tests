@@ -495,3 +495,17 @@ test "a repeated option has its last value" with scenarios {
     expect read_file("old") == "last year's index" and read_file("new") == combined
   })
 }
+
+// Expects that just this line of a single file is named, and that nothing is written.
+fn expect_refused(file: Str, line: Int) {
+  with_tool(() => {
+    write_file("year", file)
+    ran = run_command("year")
+    expect ran.exit_code == 2 and ran.stdout == ""
+    expect ran.stderr.lines().map(text => "{text.cut_text(": ").0}") == ["year:{line}", "cumindex"]
+  })
+}
+
+test "one stray space doesn't hide a heading" with scenarios {
+  expect_refused("Volume 1\nMills, 1:3\n Oaks, 1:4\nPines, 1:5\n", 3)
+}
