@@ -326,3 +326,38 @@ test "a subentry with a see of its own can follow a reference" {
 test "a heading that's a number isn't taken for the end of a reference" {
   expect read_as("Flour, see Mills\n911\n  - calls, 1:3").starts_with("f:")
 }
+
+test "a stray space before any line changes nothing, or that line is refused" {
+  (margin, space) = (each(0, 1, 4), each(" ", "\u{a0}"))
+
+  // A space has to be refused before a main heading, and has to be harmless before any other line.
+  lines: List<(Text, Bool)> = [
+    ("Dams, 1:2", true),
+    ("Elms", true),
+    ("- red, 1:3,", false),
+    ("4", false),
+    ("Flour, see", true),
+    ("Mills", false),
+    ("Grist, see Mills", true),
+    ("Mills, 1:5", true),
+    ("  - saw, 1:6", false),
+    ("see also Dams", false),
+    ("1936", true),
+    ("  flood, 1:7", false),
+    ("\{66}, 1:8", true),
+  ]
+  tidy = lines.map(line => " ".repeat(margin) + line.0)
+  meant = read_as(tidy.join("\n"))
+  expect meant.lines().size == 11
+
+  for at, (_, is_main) in lines {
+    var slipped = copy tidy
+    slipped[at] = space + tidy[at]
+    found = read_as(slipped.join("\n"))
+    if is_main {
+      expect found.starts_with("f:{at + 1}: ") and found.lines().size == 1
+    } else {
+      expect found == meant
+    }
+  }
+}
