@@ -13,9 +13,6 @@
 - **Do headings have numbers that could be pages?** In a volume that lists its issues, `- 66, 14`
   gives its parent two pages, and `Reward of $1,200, 14` cites page 200, unless they have braces.
   Refusing both would also refuse `- 14, 15` and `Mills, 3,125`.
-- **Does one space make a subentry?** Yes, so a stray space before `Oaks` puts it under the heading
-  above. Needing two would refuse a volunteer who indents by one. Depth goes by columns, so
-  `-- owners` at the margin is level with `- grist` indented by two.
 - **Is `Acme Ltd. See also Dams` the heading `Acme Ltd`?** Yes, unless the name has its period
   elsewhere, since it looks like `Mills. See also Dams`. The report doesn't list such periods.
 - **Does `Anti-` above `slavery` keep its hyphen?** No, since it looks like `Flo-` above `ur`. The
@@ -55,6 +52,7 @@ Reading
   margin. One that begins with a dash never does, so a range can wrap only after its dash, and `-6`
   below `23` is refused. So are `14ff` and `14 (photo)` below a page or a comma, and `iv` below a
   comma.
+- Depth goes by columns, so `-- owners` at the margin is level with `- grist` indented by two.
 - A comma, colon, semicolon or dash after a heading isn't part of it, except the dash of `1920-`.
   A reference in square brackets is refused.
 - An indented line without a dash continues a reference above it, unless it has pages or a `see` of

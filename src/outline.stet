@@ -97,7 +97,7 @@ fn join_wrapped(
     doubt = if is_wrapped {
       doubt_about_joining(open, line, lines.get(at + 1), margin, volume)
     } else {
-      doubt_about_entry(open.text, line, margin, volume)
+      doubt_about_entry(open.text, line, margin, volume) else doubt_about_level(line, margin)
     }
 
     if doubt is some(why) { mistakes.push(Mistake { place: line.place, why }) }
@@ -129,6 +129,16 @@ fn doubt_about_entry(open: Str, line: Line, margin: Int, volume: Volume) -> Text
     if could_be_more_references(line, margin, volume) { heading_or_reference } else { none }
   }
 }
+
+// Says why `line`, which seems to begin a subentry, may be a main heading. A reference by itself is
+// neither.
+fn doubt_about_level(line: Line, margin: Int) -> Text? {
+  is_named = strip_dashes(line.text).0 == 0 and not starts_with_see(line.text)
+  if is_named and line.indent == margin + 1 { heading_or_subentry } else { none }
+}
+
+const heading_or_subentry =
+  "this is one column in: take out the space for a main heading, or add a dash for a subentry"
 
 const heading_or_pages =
   "this could be more of the pages above: join the lines, or put a heading in braces"
