@@ -509,3 +509,8 @@ fn expect_refused(file: Str, line: Int) {
 test "one stray space doesn't hide a heading" with scenarios {
   expect_refused("Volume 1\nMills, 1:3\n Oaks, 1:4\nPines, 1:5\n", 3)
 }
+
+test "a later title doesn't leave its pages in the volume above" with scenarios {
+  expect_refused("Volume 1\nMills, 1:3\n\nIndex to Volume 2\n  Oaks, 1:4\n  Pines, 1:5\n", 4)
+  expect_refused("Volume 1\nMills, 1:3\n{each("Index to Volume 2", "1986")}\nOaks, 1:4\n", 3)
+}
