@@ -129,3 +129,81 @@ test "a line about a volume or an issue takes effect or is refused, wherever it 
 
 expect read_as("Volume 1\nMills, 1:2\nIssue 2 (school levy), 1:4")
   == "Mills|1.1:2|\nIssue 2 (school levy)|1.1:4|"
+
+// `is_cited` says that the line above has pages or a reference of its own.
+table Below   | text: Str                            | is_under: Bool | is_cited: Bool {
+  nothing     | ""                                   | false          | false
+  heading     | "\nOaks, 1:4"                        | false          | false
+  indented    | "\n  Oaks, 1:4\n  Pines, see Oaks"   | true           | false
+  dashed      | "\n- errors, 1:4\n-- 1:5\nOaks, 1:4" | true           | false
+  pages       | ", 1:4"                              | false          | true
+  wrapped     | "\n  1:4"                            | false          | true
+  reference   | ". See Mills"                        | false          | true
+  later_pages | "\n- errors, 1:4\n- 1:5"             | true           | true
+  later_see   | "\n  errors, 1:4\nsee also Mills"    | true           | true
+}
+
+// Says whether a main heading is refused. If it isn't, every page has to stay in volume 1.
+fn is_refused(heading: Str, below: Below) -> Bool {
+  found = read_as("Volume 1\nMills, 1:3\n{heading}{below.text}")
+  is_named = found.starts_with("f:3: if this begins a volume") and found.lines().size == 1
+  expect is_named or (found.starts_with("Mills|1.1:3|\n") and not found.contains("|2."))
+  is_named
+}
+
+test "a main heading that names a volume needs pages, a reference or braces" {
+  for before in ["Index to ", "NEWSLETTER—", "Société, 1986 (", "Newsletter — "] {
+    for volume in ["Volume 2", "VOLUME 12", "vol. 2", "Vol.2", "Volume No. 2", "Volume #2"] {
+      for after in ["", " (1986)", ", by Ann"] {
+        for below in Below.all {
+          title = "{before}{volume}{after}"
+          expect is_refused(title, below) == not below.is_cited
+          expect not is_refused("\{{title}}", below)
+        }
+      }
+    }
+  }
+}
+
+test "a Roman numeral names a volume too, but no volume begins with a dash" {
+  (title, below) = (each("Volume II", "Index to Vol. xiv"), each(Below.all))
+  expect is_refused(title, below) == not (below.is_cited or below == :dashed)
+}
+
+test "a main heading that's only years needs something under it, or braces" {
+  years =
+    each("1986", "1986-87", "1986–1987", "1999 - 2000", "1986/7", "1986 to 1987", "(1986)", "1986.")
+  below = each(Below.all)
+  expect is_refused(years, below) == not (below.is_cited or below.is_under)
+  expect not is_refused("\{{years}}", below)
+}
+
+test "other headings aren't taken for titles" {
+  heading = each(
+    "\{Volume 2}",
+    "\{Volume II}",
+    "Index to \{Volume 2}",
+    "Trade volume in 1936",
+    "Subvolume 2",
+    "Volumes, 1936",
+    "Fire Co., Vol.",
+    "1936 flood",
+    "1850s",
+    "\{Flood}, 1936",
+    "Errata\n- to Volume 2",
+    "Fairs\n  1986",
+  )
+  expect not is_refused(heading, each(Below.all))
+}
+
+test "a year isn't blamed for a mistake in its only subentry" {
+  found = read_as("Volume 1\n1936\n{each("- flood, 1:9-2", " flood, 1:9")}")
+  expect found.starts_with("f:3: ") and found.lines().size == 1
+}
+
+test "a title at the margin isn't taken for the rest of a reference" {
+  start = "Volume 1\nMills, see Dams;\n"
+  expect read_as("{start}Index to Volume 2\nOaks, 1:4") == "f:3: {outline.title_or_reference}"
+  expect read_as("{start}{each("  ", "see ")}Index to Volume 2")
+    == "Mills||see Dams; see Index to Volume 2"
+}
