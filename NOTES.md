@@ -17,8 +17,8 @@
   elsewhere, since it looks like `Mills. See also Dams`. The report doesn't list such periods.
 - **Does `Anti-` above `slavery` keep its hyphen?** No, since it looks like `Flo-` above `ur`. The
   reference is then reported as broken. Trying both spellings would mend it.
-- **Can a later volume in a file have a title like `1986` or `Index to Volume 2`?** No. It's
-  reported as an empty heading, with exit code 1, and the pages below it stay in the volume above.
+- **Is the `II` of `Index to Volume II` a number?** It's taken for one, and the line is refused,
+  unless a line with a dash is just below it. No volume begins with a dash, so that stays a heading.
 - **Are `MILLS` and `Mills` one heading?** Not until the editor joins them, since `MacDonald` and
   `Macdonald` may be two families. They're listed as possible variants.
 - **Does one volume's `Smyth, see Smith` move the pages that another has under Smyth?** No, since a
@@ -60,10 +60,12 @@ Reading
   `Brothers. See also Oaks`, which could be either.
 - A name that's elsewhere both with a final period and without one keeps the period that it has.
 - A file may hold several volumes, but no volume may be given twice. A line such as `Volume 2, 1986`
-  begins one at any indent, unless it has pages or a `see`, which make it an entry. A title
-  that can't be read, such as `Volume II`, is refused unless it has pages, references or subentries.
-  Any title that could be the rest of a reference is refused, and so is an issue that's listed among
-  the entries.
+  begins one at any indent, unless it has pages or a `see`, which make it an entry.
+- A line that begins with `Volume` or `Vol`, and has nothing on it or under it, is refused at any
+  indent. So is a title that could be the rest of a reference, and an issue that's listed among the
+  entries.
+- Punctuation or `No.` between `Volume` and its number doesn't hide a title, and nor does a ` -- `
+  on its line. A year is from 1400 to 2099.
 - A file that doesn't begin with its volume, or a volume with a bad line among its issues, is
   refused for that. Mistakes in its entries are listed once that's mended.
 - A mistake in a wrapped entry is listed at the entry's first line.

@@ -236,6 +236,8 @@ pub const digits = ascii_set("0123456789")
 const first_year = 1400
 const last_year = 2099
 
+pub fn is_year(number: Int) -> Bool { first_year <= number <= last_year }
+
 // True unless the text between two commas is plainly part of a heading, as "1820-1890",
 // "5th Regiment" and "12 Main Street" are. With `years_too`, a year may be a page as well.
 pub fn looks_like_page(piece: Str, volume: Volume, years_too: Bool = false) -> Bool {
@@ -243,12 +245,12 @@ pub fn looks_like_page(piece: Str, volume: Volume, years_too: Bool = false) -> B
   rest = piece.trim_start_chars(digits)
   if rest.size == piece.size { return false }
 
-  is_year = citations.parse_number(piece[..piece.size - rest.size]) is some(number)
-    and first_year <= number <= last_year
+  is_date = citations.parse_number(piece[..piece.size - rest.size]) is some(number)
+    and is_year(number)
     and number > last_page(volume)
   is_ordinal = ["st", "nd", "rd", "th", "d "].any(ending => rest.starts_with(ending))
   has_name = rest.cut('(').0.words().any(word => word.size > 1 and word[0] is 'A'..='Z')
-  (years_too or not is_year) and not is_ordinal and not has_name
+  (years_too or not is_date) and not is_ordinal and not has_name
 }
 
 // This is 0 if the volume doesn't list its issues, since it then has no pages without an issue.

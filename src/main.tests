@@ -402,6 +402,7 @@ table Title | text: Str            | is_readable: Bool {
   not_utf8  | "Volume 3 (1987~88)" | true
   control   | "Volume 3\u{7}"      | true
   roman     | "Volume III"         | false
+  worded    | "Index to Volume 3"  | false
   no_period | "Vol 3: 1987"        | false
 }
 

@@ -4,8 +4,9 @@ import ./citations { Volume }
 import ./entries { Entry, ends_with_digit, find_pages, find_see }
 import ./headings { Heading, loose_punctuation }
 import ./source { Line, Mistake }
+import ./titles { names_volume, starts_like_title }
 
-// An entry that later lines may be subentries of. A main entry has no depth.
+// An entry that later lines may be subentries of.
 data Parent { depth: Int?, heading: Heading }
 
 // A dash counts as this many columns. A subentry has to be this much deeper than another to be
@@ -17,14 +18,14 @@ pub fn read(lines: [Line], volume: Volume, edit mistakes: List<Mistake>) -> List
 
   written = without_alphabet(lines)
   margin = margin_of(written)
-  var found = List<Entry>(), parents = List<Parent>()
-  for line in join_wrapped(written, margin, volume, edit mistakes) {
-    (dashes, text) = strip_dashes(line.text)
-    is_main = dashes == 0 and line.indent == margin and not starts_with_see(text)
-    depth: Int? = if is_main { none } else { line.indent + level_width * max(dashes - 1, 0) }
-    while parents.last() is some(parent) and not is_under(depth, parent) { _ = parents.pop() }
+  joined = join_wrapped(written, margin, volume, edit mistakes)
+  var found = List<Entry>(), parents = List<Parent>(), possible_titles = List<Size>()
+  for at, line in joined {
+    (_, text) = strip_dashes(line.text)
+    depth = depth_of(line, margin)
+    while parents.last() is some(parent) and not is_under(depth, parent.depth) { _ = parents.pop() }
 
-    if not is_main and parents.is_empty() {
+    if depth is not none and parents.is_empty() {
       mistakes.push(Mistake { place: line.place, why: "there's no main heading above this line" })
       continue
     }
@@ -38,11 +39,53 @@ pub fn read(lines: [Line], volume: Volume, edit mistakes: List<Mistake>) -> List
       continue
     }
 
+    if is_bare(entry) and could_be_title(line, joined.get(at + 1), margin) {
+      possible_titles.push(found.size)
+    }
+
     parents.push(Parent { depth, heading: entry.heading })
     found.push(entry)
   }
 
+  // Taking a title for a heading would put the pages below it in the wrong volume.
+  for at in possible_titles {
+    if not is_cited_below(found[at], found[at + 1..]) {
+      mistakes.push(Mistake { place: found[at].place, why: title_or_heading })
+    }
+  }
+
   found
+}
+
+const title_or_heading =
+  "if this begins a volume, write it as in \"Volume 12\", and if it's a heading, put it in braces"
+
+fn is_bare(entry: Entry) -> Bool { entry.runs.is_empty() and entry.references.is_empty() }
+
+// `line` has no pages and no reference. "Volume II" above a dash stays a heading, since no volume
+// begins with one.
+fn could_be_title(line: Line, next: Line?, margin: Int) -> Bool {
+  (_, text) = strip_dashes(line.text)
+  depth = depth_of(line, margin)
+  is_main = depth is none
+  if next is some(below) and is_under(depth_of(below, margin), depth) {
+    return is_main and names_volume(text, roman_too: strip_dashes(below.text).0 == 0)
+  }
+
+  starts_like_title(text) or (is_main and (names_volume(text) or titles.is_only_years(text)))
+}
+
+// True if a line with no name, such as "- see also Dams", gives `entry` pages or a reference.
+fn is_cited_below(entry: Entry, later: [Entry]) -> Bool {
+  size = later.find_where(other => other.inherited <= entry.inherited) else later.size
+  later[..size].any(other => other.heading == entry.heading and not is_bare(other))
+}
+
+// A main entry has no depth.
+fn depth_of(line: Line, margin: Int) -> Int? {
+  (dashes, text) = strip_dashes(line.text)
+  is_main = dashes == 0 and line.indent == margin and not starts_with_see(text)
+  if is_main { none } else { line.indent + level_width * max(dashes - 1, 0) }
 }
 
 pub fn margin_of(lines: [Line]) -> Int { lines.map(line => line.indent).min() else 0 }
@@ -60,9 +103,9 @@ fn without_alphabet(lines: [Line]) -> List<Line> {
   lines.filter(line => line.indent > margin)
 }
 
-fn is_under(depth: Int?, parent: Parent) -> Bool {
+fn is_under(depth: Int?, parent_depth: Int?) -> Bool {
   own = depth else return false
-  above = parent.depth else return true
+  above = parent_depth else return true
   own >= above + level_width
 }
 
@@ -113,7 +156,9 @@ fn join_wrapped(
 
 // Says why `line`, which seems to continue `open`, may not.
 fn doubt_about_joining(open: Line, line: Line, next: Line?, margin: Int, volume: Volume) -> Text? {
-  if starts_like_title(line.text) and not ends_with_see(open.text) { return title_or_reference }
+  is_like_title = starts_like_title(line.text)
+    or (line.indent == margin and find_see(line.text) is none and names_volume(line.text))
+  if is_like_title and not ends_with_see(open.text) { return title_or_reference }
   if next is some(below) and could_be_parent(open, line, below, margin, volume) {
     return heading_or_reference
   }
@@ -148,10 +193,6 @@ const heading_or_reference =
 
 pub const title_or_reference =
   "this could begin a volume or be the rest of the reference above, so retype the two"
-
-pub fn starts_like_title(text: Str) -> Bool {
-  ["volume ", "vol ", "vol."].any(start => text.lower_ascii().starts_with(start))
-}
 
 // True if `line`, which seems to continue a reference, may be the heading that `next` is under.
 fn could_be_parent(open: Line, line: Line, next: Line, margin: Int, volume: Volume) -> Bool {

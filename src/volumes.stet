@@ -4,6 +4,7 @@ import ./entries { Entry }
 import ./outline
 import ./pages { Issue, Number, Run }
 import ./source { Line, Mistake, Place, Unreadable }
+import ./titles
 
 // All that's been read so far. `volumes` has the place where each one begins.
 pub data Shelf { volumes: Map<Number, Place> = Map(), entries: List<Entry> = [] }
@@ -42,7 +43,7 @@ pub fn Shelf.add_file(edit self, file: Str, contents: [u8], edit mistakes: List<
 pub fn is_yearly_file(contents: [u8]) -> Bool {
   first = source.find_legible_line(contents, _ => true) else return false
   if volume_number(first) is not none { return true }
-  outline.starts_like_title(first)
+  (titles.starts_like_title(first) or titles.names_volume(first))
     and not has_issue_and_page(first)
     and source.find_legible_line(contents, text => is_volunteers(text)) is not none
 }
@@ -94,22 +95,7 @@ fn Shelf.read_volume(
   // Without an issue, every entry that cites it would be reported too.
   if volume.issues.size < issue_count or not misplaced.is_empty() { return [] }
 
-  found = outline.read(lines[issue_count..], volume, edit mistakes)
-  for at, entry in found {
-    if is_unread_title(entry, found.get(at + 1)?.inherited else 0) {
-      why = "if this begins a volume, write it as in \"Volume 12\""
-      mistakes.push(Mistake { place: entry.place, why })
-    }
-  }
-
-  found
-}
-
-// Taking "Volume II" for an empty heading would put the pages below it in the wrong volume.
-fn is_unread_title(entry: Entry, inherited_by_next: Size) -> Bool {
-  is_bare =
-    entry.runs.is_empty() and entry.references.is_empty() and inherited_by_next <= entry.inherited
-  is_bare and entry.heading.get(entry.inherited) is some(name) and outline.starts_like_title(name)
+  outline.read(lines[issue_count..], volume, edit mistakes)
 }
 
 // Reads "Volume 12", "Vol. 12 (1985-86)" or "Volume 12, 1985".

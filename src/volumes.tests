@@ -16,6 +16,8 @@ fn read_as(text: Str) -> Text {
   shelf.entries.map(entry => entries.summary(entry)).join("\n")
 }
 
+const title_on_line_3 = "f:3: if this begins a volume, write it as in \"Volume 12\", and if it's a heading, put it in braces"
+
 test "a file begins with its volume" {
   title = each(
     "Volume 12",
@@ -51,8 +53,7 @@ test "nor does one that ends in parentheses, or has a year and no issue" {
 
 test "a later title that can't be read is refused, though a heading can look like one" {
   title = each("Volume II", "Vol 2", "VOL. 2, 1986: Index", "Volume 2 -- 1986")
-  expect read_as("Volume 1\nMills, 1:4\n{title}\nOaks, 1:4")
-    == "f:3: if this begins a volume, write it as in \"Volume 12\""
+  expect read_as("Volume 1\nMills, 1:4\n{title}\nOaks, 1:4") == title_on_line_3
   expect read_as("Volume 3\nVolume II\n- errata, 1:4") == "Volume II||\nVolume II -- errata|3.1:4|"
 }
 
@@ -87,8 +88,7 @@ test "an issue that's listed among the entries is refused" {
 }
 
 test "a centered title that can't be read is refused" {
-  expect read_as("Volume 1\nMills, 1:4\n        Volume II\nOaks, 1:4")
-    == "f:3: if this begins a volume, write it as in \"Volume 12\""
+  expect read_as("Volume 1\nMills, 1:4\n        Volume II\nOaks, 1:4") == title_on_line_3
 }
 
 test "the rest of a reference doesn't begin a volume" {
