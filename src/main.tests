@@ -515,3 +515,8 @@ test "a later title doesn't leave its pages in the volume above" with scenarios 
   expect_refused("Volume 1\nMills, 1:3\n\nIndex to Volume 2\n  Oaks, 1:4\n  Pines, 1:5\n", 4)
   expect_refused("Volume 1\nMills, 1:3\n{each("Index to Volume 2", "1986")}\nOaks, 1:4\n", 3)
 }
+
+test "a sum of money doesn't become a page" with scenarios {
+  issues = "Issue 1: pages 1-120\nIssue 2: pages 121-240"
+  expect_refused("Volume 1\n{issues}\nOaks, 3\nReward of $1,200, 14\n", 5)
+}
