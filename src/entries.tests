@@ -141,3 +141,35 @@ test "no mark between a heading and what follows stays in the heading, or hides 
 
 expect read_as("Must-see sights, 1:4") == "Must-see sights|7.1:4|"
 expect read_as("Hall, John, 1920 -, 1:4") == "Hall, John, 1920 -|7.1:4|"
+
+type Thousands = Int where 1 <= it <= 999
+type Group = Int where 0 <= it <= 999
+
+test "a number with commas in it stays in its heading, or is refused" (
+  thousands: Thousands,
+  group: Group,
+  millions: Bool,
+) {
+  number = "{thousands},{group.zero_pad(3)}{if millions { ",500" } else { "" }}"
+  for before in ["Reward of $", "Reward, £", "Crowd of ", "Bond No. ", "Gift ($"] {
+    for after in ["", ".", "-900", " Fund", " acres", ")"] {
+      name = "{before}{number}{after}"
+      for (rest, meant) in [(", 14", "7.1:14|"), (", see Dams", "|see Dams"), ("", "|")] {
+        found = read_as("{name}{rest}", page_count: 999)
+        expect found == "{name}|{meant}" or not found.has('|')
+        expect read_as("\{{name}}{rest}", page_count: 999) == "{name}|{meant}"
+      }
+    }
+  }
+}
+
+test "a comma with no space after it can still end a heading, or a page" {
+  expect read_as("Mills, 3,125", page_count: 999) == "Mills|7.1:3, 125|"
+  expect read_as("Population, 1,150, 14", page_count: 999) == "Population|7.1:1, 150, 14|"
+  expect read_as("3,125", ["Mills"], 999) == "Mills|7.1:3, 125|"
+  for (name, page) in [("Mills", 125), ("Flood, 1936", 125), ("B-17", 12), ("B-17", 1250)] {
+    expect read_as("{name},{page}", page_count: 1300) == "{name}|7.1:{page}|"
+  }
+
+  expect read_as(each("B-17, 125", "\{B-17},125"), page_count: 999) == "B-17|7.1:125|"
+}
