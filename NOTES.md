@@ -10,9 +10,6 @@
   such as `14ff`, `iv` or an issue called Spring, is refused with its line. But words before the
   first page, as in `Mills, cover, 14` or `Mills, 14 Photo, 20`, are part of the heading, and so are
   the dots of `Mills .... 1:3`.
-- **Do headings have numbers that could be pages?** In a volume that lists its issues, `- 66, 14`
-  gives its parent two pages, and `Reward of $1,200, 14` cites page 200, unless they have braces.
-  Refusing both would also refuse `- 14, 15` and `Mills, 3,125`.
 - **Is `Acme Ltd. See also Dams` the heading `Acme Ltd`?** Yes, unless the name has its period
   elsewhere, since it looks like `Mills. See also Dams`. The report doesn't list such periods.
 - **Does `Anti-` above `slavery` keep its hyphen?** No, since it looks like `Flo-` above `ur`. The

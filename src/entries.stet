@@ -43,6 +43,7 @@ pub fn parse(text: Str, parent: Heading, volume: Volume, place: Place) -> Entry 
   is_past_braces = ends_sentence and typed.ends_with("}.")
   name = without_final_dash(if is_past_braces { typed.trim_suffix(".") } else { typed })
     .trim_chars(loose_punctuation)
+  check_no_split_number(cited[..pages_at], cited[pages_at..])
   check_no_stray_page(name, cited[pages_at..], volume)
 
   Entry {
@@ -66,6 +67,18 @@ pub fn parse(text: Str, parent: Heading, volume: Volume, place: Place) -> Entry 
 fn without_final_dash(text: Str) -> Str {
   (stem, dashes) = unicode.split_suffix_where(text, source.is_dash)
   if ends_with_digit(stem) and dashes is "-" | "–" { text } else { stem }
+}
+
+// The comma in "Reward of $1,200" looks just like the one that ends the heading of "B-17,200".
+fn check_no_split_number(before: Str, cited: Str) {
+  stem = before.strip_suffix(",") else return
+  thousands = stem[stem.trim_end_chars(digits).size..]
+  group = cited[..cited.skip(0, digits)]
+  if 1 <= thousands.size <= 3 and group.size == 3 {
+    fail Unreadable {
+      why: "\"{thousands},{group}\" may be one number: put a space before a page, or {braces_hint}",
+    }
+  }
 }
 
 // Where pages are cited by number alone, "Mills 14, 15" looks just like "Route 66, 15". In any
