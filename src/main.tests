@@ -520,3 +520,7 @@ test "a sum of money doesn't become a page" with scenarios {
   issues = "Issue 1: pages 1-120\nIssue 2: pages 121-240"
   expect_refused("Volume 1\n{issues}\nOaks, 3\nReward of $1,200, 14\n", 5)
 }
+
+test "wrapped pages don't make a heading at the margin" with scenarios {
+  expect_refused("Volume 1\nMills, 1:3,\n14 photo, 1:20\n", 3)
+}
