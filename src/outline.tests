@@ -361,3 +361,27 @@ test "a stray space before any line changes nothing, or that line is refused" {
     }
   }
 }
+
+test "after pages and a comma, a digit begins more pages or is refused" {
+  volume = each(paged_volume(), Volume { number: 7 })
+  first = if volume.issues.is_empty() { "1:3" } else { "3" }
+  for above in ["Mills, ", "Mills\n  - saw, ", "Mills\n  - ", "Mills,\n"] {
+    entry = "{above}{first}"
+    for indent in ["", " ", "  ", "\t"] {
+      for wrap in [",\n{indent}", " ,\n{indent}", "\n{indent}, "] {
+        for start in [
+          "14", "14 photo", "14 Photo", "14th", "4-H", "100 years ago", "1936", "1850s",
+        ] {
+          for rest in ["", ", 1:20", ". See Oaks"] {
+            found = read_as("{entry}{wrap}{start}{rest}", volume)
+            if start == "14" {
+              expect found == read_as("{entry}, 14{rest}", volume) and found.contains("|7.1:3, 14")
+            } else {
+              expect found.starts_with("f:{entry.lines().size + 1}: {pages_or_heading}")
+            }
+          }
+        }
+      }
+    }
+  }
+}
