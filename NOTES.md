@@ -1,10 +1,6 @@
 # Notes
 
 ## Open questions
-- **Is a line that begins with `1936` or `14 photo` a page or a heading?** `1936` is a page if the
-  volume lists an issue with that page. It's refused if the volume lists no issues and it could go
-  on from pages of four digits. Otherwise it's a heading. `14 photo` looks like `100 years ago`, so
-  it's a heading too, unless it's indented below pages that end with a comma, where it's refused.
 - **How do the real files cite a page?** The spec gives no sample. Two ways are read: `2:14` for
   issue and page, and plain pages in a volume that says which pages each issue has. Anything else,
   such as `14ff`, `iv` or an issue called Spring, is refused with its line. But words before the
@@ -49,6 +45,9 @@ Reading
   margin. One that begins with a dash never does, so a range can wrap only after its dash, and `-6`
   below `23` is refused. So are `14ff` and `14 (photo)` below a page or a comma, and `iv` below a
   comma.
+- A line that begins with `1936` has a page if the volume lists an issue with that page. It's refused
+  if the volume lists no issues and it could go on from pages of four digits.
+- A comma that wraps to the start of a line counts as ending the pages above it.
 - Depth goes by columns, so `-- owners` at the margin is level with `- grist` indented by two.
 - A comma, colon, semicolon or dash after a heading isn't part of it, except the dash of `1920-`.
   A reference in square brackets is refused.

@@ -524,3 +524,48 @@ test "a sum of money doesn't become a page" with scenarios {
 test "wrapped pages don't make a heading at the margin" with scenarios {
   expect_refused("Volume 1\nMills, 1:3,\n14 photo, 1:20\n", 3)
 }
+
+test "the forms that are close to a refused one are still read" with scenarios {
+  file = """
+    Volume 1
+    Issue 1: pages 1-120
+    Issue 2: pages 121-240
+    1936
+      - flood, 5
+    Gristmills, see Water
+     mills
+    \{Index to Volume 2}
+      - errors, 7
+    Mills, 3,125,
+     8
+     - saw, 4,
+    \{100 years ago}, 20
+    Oaks, 5
+      white, 6
+    \{Reward of $1,200}, 14
+    Water mills, 9
+
+    """
+  index = """
+    100 years ago, 1.1:20
+    1936
+      - flood, 1.1:5
+
+    Gristmills, see Water mills
+
+    Index to Volume 2
+      - errors, 1.1:7
+
+    Mills, 1.1:3, 8; 1.2:125
+      - saw, 1.1:4
+
+    Oaks, 1.1:5
+      - white, 1.1:6
+
+    Reward of $1,200, 1.1:14
+
+    Water mills, 1.1:9
+
+    """
+  expect_index(file, index)
+}

@@ -169,7 +169,9 @@ fn doubt_about_joining(open: Line, line: Line, next: Line?, margin: Int, volume:
 // Says why `line`, which seems to begin an entry, may continue `open` after all.
 fn doubt_about_entry(open: Str, line: Line, margin: Int, volume: Volume) -> Text? {
   if find_see(open) is none {
-    if could_be_more_pages(open, line, margin, volume) { heading_or_pages } else { none }
+    is_doubtful =
+      is_digit_after_pages(open, line.text, volume) or could_be_more_pages(open, line, volume)
+    if is_doubtful { heading_or_pages } else { none }
   } else {
     if could_be_more_references(line, margin, volume) { heading_or_reference } else { none }
   }
@@ -217,7 +219,15 @@ fn could_be_more_references(next: Line, margin: Int, volume: Volume) -> Bool {
     and find_pages(next.text, volume) is none
 }
 
-fn could_be_more_pages(open: Str, next: Line, margin: Int, volume: Volume) -> Bool {
+// True if a comma joins the pages of `open` to a digit that begins `next`. The comma can be on
+// either line.
+fn is_digit_after_pages(open: Str, next: Str, volume: Volume) -> Bool {
+  (open.ends_with(",") or next.starts_with(","))
+    and next.trim_start_chars(loose_punctuation).get(0) is some('0'..='9')
+    and find_pages(strip_dashes(open).1, volume) is not none
+}
+
+fn could_be_more_pages(open: Str, next: Line, volume: Volume) -> Bool {
   (dashes, undashed) = strip_dashes(next.text)
   text = undashed.trim_start_chars(loose_punctuation)
   piece = entries.first_piece(text)
@@ -230,9 +240,7 @@ fn could_be_more_pages(open: Str, next: Line, margin: Int, volume: Volume) -> Bo
   years_too = volume.issues.is_empty() and (has_long_page or ends_with_issue(open))
   if not entries.looks_like_page(piece, volume, years_too) { return false }
 
-  if dashes == 0 and (is_unfinished(open) or text != undashed) {
-    return not has_word(piece) or (next.indent > margin and cited.ends_with(","))
-  }
+  if dashes == 0 and (is_unfinished(open) or text != undashed) { return not has_word(piece) }
 
   // A comma may be missing between two pages, or a dash may be the middle of a range.
   ends_with_digit(cited) and text[0].is_digit() and not piece.has(':') and not has_word(piece)

@@ -188,8 +188,13 @@ test "a line's only page is noticed, whatever comes before its see" {
 
 test "a heading that begins with a number isn't more of the pages above" {
   name = each("100 years ago", "1936", "4-H", "20 seeds", "10 see-saws", "\{66}")
-  expect read_as("Mills, 3,\n{name}. See Oaks", paged_volume())
+  above = if name == "\{66}" { "Mills, 3," } else { each("Mills, 3", "Mills, 3;", "Mills, 3.") }
+  expect read_as("{above}\n{name}. See Oaks", paged_volume())
     == "Mills|7.1:3|\n{if name == "\{66}" { "66" } else { "{name}." }}||see Oaks"
+}
+
+test "nor is one below a comma that follows no pages" {
+  expect read_as("Mills,\n100 years ago, 1:4") == "Mills||\n100 years ago|7.1:4|"
 }
 
 test "a line that could put pages under the wrong heading is refused" {
