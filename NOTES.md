@@ -1,21 +1,8 @@
 # Notes
 
 ## Open questions
-- **How do the real files cite a page?** The spec gives no sample. Two ways are read: `2:14` for
-  issue and page, and plain pages in a volume that says which pages each issue has. Anything else,
-  such as `14ff`, `iv` or an issue called Spring, is refused with its line. But words before the
-  first page, as in `Mills, cover, 14` or `Mills, 14 Photo, 20`, are part of the heading, and so are
-  the dots of `Mills .... 1:3`.
-- **Is `Acme Ltd. See also Dams` the heading `Acme Ltd`?** Yes, unless the name has its period
-  elsewhere, since it looks like `Mills. See also Dams`. The report doesn't list such periods.
-- **Does `Anti-` above `slavery` keep its hyphen?** No, since it looks like `Flo-` above `ur`. The
-  reference is then reported as broken. Trying both spellings would mend it.
 - **Is the `II` of `Index to Volume II` a number?** It's taken for one, and the line is refused,
   unless a line with a dash is just below it. No volume begins with a dash, so that stays a heading.
-- **Are `MILLS` and `Mills` one heading?** Not until the editor joins them, since `MacDonald` and
-  `Macdonald` may be two families. They're listed as possible variants.
-- **Does one volume's `Smyth, see Smith` move the pages that another has under Smyth?** No, since a
-  volunteer isn't the editor. The pages stay, and the reference becomes a `see also`.
 
 ## Rules that must always hold
 1. Every cited page is in the index under its heading, or the one that the editor prefers to it.
@@ -29,11 +16,16 @@
    under, whatever punctuation comes before its `see`.
 9. Dropping a period never loses a page.
 10. A yearly file that I name on the command line is in the index, or no index is written.
+11. A line in a doubtful form is refused, and never guessed at. Those forms are an entry one column
+    in, a heading that may be a later title, a heading that would end inside a number such as 1,200,
+    and a heading that begins with a digit below pages and a comma.
 
 ## Other rules
 Reading
 - Spacing, invisible characters, dashes that look alike, and whether an accent was typed as one
   character or two never make two headings. A form feed or a manual line break ends a line.
+- A page in a form that README.md doesn't give, such as `14ff`, `iv` or one in an issue called
+  Spring, is refused.
 - After a comma, a number is part of the heading if it's an ordinal, comes with a capitalized word,
   or is from 1400 to 2099 and above the volume's last listed page. Otherwise it begins the pages.
 - In a volume that lists its issues, a heading can't end in a number up to the last page, since
@@ -84,7 +76,8 @@ The preferred list
 References
 - A chain stops at the first heading with pages of its own or in a subentry. It passes through any
   other heading, by all of its references and those of its subentries.
-- A heading with pages gets `see also`, and one without gets `see`, whichever was typed.
+- A heading with pages gets `see also`, and one without gets `see`, whichever was typed. So one
+  volume's `Smyth, see Smith` doesn't move the pages that another has under Smyth.
 - A reference that leads back to its own heading is dropped, and the report says so.
 
 The index and the report
