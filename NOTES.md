@@ -37,8 +37,8 @@ Reading
   margin. One that begins with a dash never does, so a range can wrap only after its dash, and `-6`
   below `23` is refused. So are `14ff` and `14 (photo)` below a page or a comma, and `iv` below a
   comma.
-- A line that begins with `1936` has a page if the volume lists an issue with that page. It's refused
-  if the volume lists no issues and it could go on from pages of four digits.
+- A line that begins with `1936` has a page if the volume lists an issue with that page. It's
+  refused if the volume lists no issues and it could go on from pages of four digits.
 - A comma that wraps to the start of a line counts as ending the pages above it.
 - Depth goes by columns, so `-- owners` at the margin is level with `- grist` indented by two.
 - A comma, colon, semicolon or dash after a heading isn't part of it, except the dash of `1920-`.
@@ -49,9 +49,9 @@ Reading
 - A name that's elsewhere both with a final period and without one keeps the period that it has.
 - A file may hold several volumes, but no volume may be given twice. A line such as `Volume 2, 1986`
   begins one at any indent, unless it has pages or a `see`, which make it an entry.
-- A line that begins with `Volume` or `Vol`, and has nothing on it or under it, is refused at any
-  indent. So is a title that could be the rest of a reference, and an issue that's listed among the
-  entries.
+- A line that begins with `Volume` or `Vol`, and has no pages, reference or subentry, is refused at
+  any indent unless it's a title. So is a title that could be the rest of a reference, and an issue
+  that's listed among the entries.
 - Punctuation or `No.` between `Volume` and its number doesn't hide a title, and nor does a ` -- `
   on its line. A year is from 1400 to 2099.
 - A file that doesn't begin with its volume, or a volume with a bad line among its issues, is
