@@ -1,8 +1,10 @@
 # Notes
 
 ## Open questions
-- **Is the `II` of `Index to Volume II` a number?** It's taken for one, and the line is refused,
-  unless a line with a dash is just below it. No volume begins with a dash, so that stays a heading.
+- **Can a page have marks that don't share parentheses, as in `31n (photo)`?** The ticket gives no
+  such form, so it's still refused. `31 (n, photo)` is read.
+- **Is `Ward 5 map, 12` a heading, if `map` is a mark and the volume has a page 5?** It's refused as
+  `Ward 5, 12` is, since it looks just like `Mills 5 map, 12`. Braces keep it a heading.
 
 ## Rules that must always hold
 1. Every cited page is in the index under its heading, or the one that the editor prefers to it.
@@ -18,25 +20,30 @@
 10. A yearly file that I name on the command line is in the index, or no index is written.
 11. A line in a doubtful form is refused, and never guessed at. Those forms are an entry one column
     in, a heading that may be a later title, a heading that would end inside a number such as 1,200,
-    and a heading that begins with a digit below pages and a comma.
+    a heading that begins with a digit below pages and a comma, and a subentry that may be a
+    wrapped mark.
+12. Under each heading, a page is printed with exactly the marks that were typed for it, and is
+    printed plain only if it was cited plain.
+13. Marks never lose or add a page, or move one to another heading or issue, however the lines wrap.
 
 ## Other rules
 Reading
 - Spacing, invisible characters, dashes that look alike, and whether an accent was typed as one
   character or two never make two headings. A form feed or a manual line break ends a line.
 - A page in a form that README.md doesn't give, such as `14ff`, `iv` or one in an issue called
-  Spring, is refused.
+  Spring, is refused. With `ff` in the list of marks, `14ff` is just page 14.
 - After a comma, a number is part of the heading if it's an ordinal, comes with a capitalized word,
   or is from 1400 to 2099 and above the volume's last listed page. Otherwise it begins the pages.
+  A listed mark makes no ordinal or capitalized word, so with `d` listed, `2d` by itself is a page.
 - In a volume that lists its issues, a heading can't end in a number up to the last page, since
   `Mills 14, 15` looks like `Route 66, 15`. It needs braces, unless the number follows `No.`. That
   goes for `Mills....14`, `Mills 14ff` and `Mills 14 (photo), 15` too, and for `Mills 1: 14` in any
-  volume.
+  volume, with or without a listed mark.
 - A range that would run backward, such as `198-2`, is refused and not guessed at.
 - A line that begins with a page, or with a comma and a page, continues the entry above, even at the
   margin. One that begins with a dash never does, so a range can wrap only after its dash, and `-6`
-  below `23` is refused. So are `14ff` and `14 (photo)` below a page or a comma, and `iv` below a
-  comma.
+  below `23` is refused. So are `14ff` and `14 (photo)` below a page or a comma, unless the mark is
+  listed, and `iv` below a comma.
 - A line that begins with `1936` has a page if the volume lists an issue with that page. It's
   refused if the volume lists no issues and it could go on from pages of four digits.
 - A comma that wraps to the start of a line counts as ending the pages above it.
@@ -54,6 +61,8 @@ Reading
   that's listed among the entries.
 - Punctuation or `No.` between `Volume` and its number doesn't hide a title, and nor does a ` -- `
   on its line. A year is from 1400 to 2099.
+- A Roman numeral is a number, so `Index to Volume II` is refused. With a dash just below it, it
+  stays a heading, since no volume begins with one.
 - A file that doesn't begin with its volume, or a volume with a bad line among its issues, is
   refused for that. Mistakes in its entries are listed once that's mended.
 - A mistake in a wrapped entry is listed at the entry's first line.
@@ -72,6 +81,18 @@ The preferred list
 - A variant has one preferred heading, which can't be a variant itself or be under one.
 - A variant that a volume used as a heading is left as a `see` reference, unless it differs from
   its preferred heading only in case, accents or punctuation, or is a subentry of it.
+
+Marks
+- A mark that's on the left of two lines is one mark if it's typed alike on both, and has its first
+  line's place in the order. `photo` and `Photo` on the left are two marks, so they're refused.
+- Mistakes in the yearly files are listed once the list of marks has none.
+- Marks that share parentheses are separated by commas, and all of them have to be listed.
+- Parentheses with a listed mark, at the start of a line below pages, belong to those pages unless a
+  word follows them, as in `(Map) Room`. So `Dams, 19, / (photo)` is refused as it is on one line.
+- A bare mark of several words that may have wrapped, as in `19 Front / Cover`, is refused too.
+- An entry that ends with a comma, a semicolon or a period doesn't end in an unmarked page, so a
+  bare mark below it begins a subentry.
+- Marks don't change the report, not even which of two variants it suggests as the preferred one.
 
 References
 - A chain stops at the first heading with pages of its own or in a subentry. It passes through any
