@@ -1,0 +1,64 @@
+// The editor's list of the marks that volunteers put on pages, as in "14 (photo)" and "31n".
+import unicode
+import ./source { Mistake, Unreadable }
+
+// A printed mark ends at a comma or a closing parenthesis.
+pub type Name = Text where not it.has(',') and not it.has(')')
+
+// `name` is what's printed, and `rank` puts the marks in the list's order.
+pub data Mark { rank: Size, name: Name }
+
+// Each spelling is kept as `key_of` gives it.
+pub type Marks { by_spelling: Map<Text, Mark> = Map() }
+
+pub fn Marks.empty() -> Marks { Marks {} }
+
+fn key_of(spelling: Str) -> Text { unicode.fold_full(spelling.trim().trim_suffix(".")) }
+
+pub fn Marks.find(self, spelling: Str) -> Mark? { @by_spelling.get(key_of(spelling)) }
+
+// Each line is "mark = spelling = spelling", and one that begins with "=" adds more spellings.
+pub fn read(file: Str, contents: [u8], edit mistakes: List<Mistake>) -> Marks {
+  var list = Marks {}, current: Mark? = none
+  for line in source.lines(file, contents, edit mistakes) {
+    list.add_line(line.text, edit current) catch e {
+      mistakes.push(Mistake { place: line.place, why: e.why })
+    }
+  }
+
+  list
+}
+
+fn Marks.add_line(edit self, text: Str, edit current: Mark?) {
+  spellings = text.split('=').map(piece => piece.trim())
+  name = spellings[0]
+  if not name.is_empty() {
+    check_spelling(name)
+    current = Mark { rank: @find(name)?.rank else @by_spelling.size, name }
+  }
+
+  mark = current else fail Unreadable { why: "there's no mark above this line" }
+  for spelling in spellings[if name.is_empty() { 1 } else { 0 }..] {
+    check_spelling(spelling)
+    if @find(spelling) is some(earlier) and earlier != mark {
+      fail Unreadable { why: "\"{spelling}\" is already a spelling of \"{earlier.name}\"" }
+    }
+
+    @by_spelling[key_of(spelling)] = mark
+  }
+}
+
+fn check_spelling(spelling: Str) {
+  if spelling.is_empty() { fail Unreadable { why: "a spelling is missing" } }
+  words = spelling.trim_suffix(".").split(' ').list()
+  are_letters = words.all(word => not word.is_empty() and word.chars.all(unicode.is_letter))
+  if not are_letters and words != ["*"] {
+    fail Unreadable { why: "\"{spelling}\" isn't * or words of letters, so it can't be a mark" }
+  }
+
+  if words.any(word => is_see(word)) {
+    fail Unreadable { why: "\"{spelling}\" has the word \"see\", which begins a reference" }
+  }
+}
+
+fn is_see(word: Str) -> Bool { word.equals_no_case_ascii("see") }
