@@ -4,6 +4,7 @@ import ./headings { Heading }
 import ./index { Index }
 import ./layout
 import ./listing { Row }
+import ./marks { Mark }
 import ./pages { Issue }
 import ./preferred { Preferred }
 import ./report { Report }
@@ -26,7 +27,8 @@ pub fn make(all: [Entry], list: Preferred) -> Edition {
 
 // The rest says what that means to someone who has only the printed rows.
 
-// A page is on a heading's row just if it was cited for that heading, or for a variant of it.
+// A page is on a heading's row just if it was cited for that heading, or for a variant of it. That
+// goes for each mark by itself, and for plain pages, whose mark is none.
 pub proof fn just_the_cited_pages_are_printed(
   rows: [Row],
   combined: Index,
@@ -34,10 +36,10 @@ pub proof fn just_the_cited_pages_are_printed(
   list: Preferred,
 ) {
   require listing.shows(rows, combined), index.has_pages_of(combined, all, list)
-  claim every heading: Heading, issue: Issue, page: Int {
+  claim every heading: Heading, issue: Issue, page: Int, mark: Mark? {
     (any row in rows {
-      row.heading == heading and pages.cites(row.runs, issue, page)
-    }) == index.any_cites(all, list, heading, issue, page)
+      row.heading == heading and pages.cites(row.runs, issue, page, mark)
+    }) == index.any_cites(all, list, heading, issue, page, mark)
   }
 
   claim every row in rows { pages.are_joined(row.runs) }

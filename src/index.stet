@@ -1,6 +1,7 @@
 // The combined index.
 import ./entries { Entry }
 import ./headings { Heading }
+import ./marks { Mark }
 import ./pages { Issue, Run, cites }
 import ./preferred { Preferred }
 import ./references { Outcome }
@@ -43,8 +44,9 @@ pub spec fn lists(
   heading: Heading,
   issue: Issue,
   page: Int,
+  mark: Mark?,
 ) -> Bool {
-  runs.get(heading) is some(listed) and cites(listed, issue, page)
+  runs.get(heading) is some(listed) and cites(listed, issue, page, mark)
 }
 
 pub spec fn any_cites(
@@ -53,16 +55,19 @@ pub spec fn any_cites(
   heading: Heading,
   issue: Issue,
   page: Int,
+  mark: Mark?,
 ) -> Bool {
   any entry in all {
-    list.rename(entry.heading).heading == heading and cites(entry.runs, issue, page)
+    list.rename(entry.heading).heading == heading and cites(entry.runs, issue, page, mark)
   }
 }
 
-// True if each heading has exactly the pages that were cited for it and for its variants.
+// True if each heading has exactly the pages that were cited for it and for its variants, each with
+// just the marks that it was cited with, and plain only if it was cited plain.
 pub spec fn has_pages_of(combined: Index, all: [Entry], list: Preferred) -> Bool {
-  every heading: Heading, issue: Issue, page: Int {
-    lists(combined.runs, heading, issue, page) == any_cites(all, list, heading, issue, page)
+  every heading: Heading, issue: Issue, page: Int, mark: Mark? {
+    lists(combined.runs, heading, issue, page, mark)
+      == any_cites(all, list, heading, issue, page, mark)
   }
 }
 
@@ -89,8 +94,8 @@ pub fn merge(all: [Entry], list: Preferred) -> Index {
 }
 
 fn gather(all: [Entry], list: Preferred) -> Map<Heading, List<Run>> {
-  claim every heading: Heading, issue: Issue, page: Int {
-    lists(result, heading, issue, page) == any_cites(all, list, heading, issue, page)
+  claim every heading: Heading, issue: Issue, page: Int, mark: Mark? {
+    lists(result, heading, issue, page, mark) == any_cites(all, list, heading, issue, page, mark)
   }
 
   claim every heading, runs in result { heading.size > 0 and not runs.is_empty() }
@@ -106,18 +111,18 @@ fn gather(all: [Entry], list: Preferred) -> Map<Heading, List<Run>> {
 }
 
 fn add_runs(edit gathered: Map<Heading, List<Run>>, under: Heading, runs: [Run]) {
-  claim every heading: Heading, issue: Issue, page: Int {
-    lists(gathered, heading, issue, page)
-      == (lists(old gathered, heading, issue, page)
-        or (heading == under and cites(runs, issue, page)))
+  claim every heading: Heading, issue: Issue, page: Int, mark: Mark? {
+    lists(gathered, heading, issue, page, mark)
+      == (lists(old gathered, heading, issue, page, mark)
+        or (heading == under and cites(runs, issue, page, mark)))
   }
 
   gathered.get_or_insert(under, []).extend(runs)
 }
 
 fn join_each(gathered: Map<Heading, List<Run>>) -> Map<Heading, List<Run>> {
-  claim every heading: Heading, issue: Issue, page: Int {
-    lists(result, heading, issue, page) == lists(gathered, heading, issue, page)
+  claim every heading: Heading, issue: Issue, page: Int, mark: Mark? {
+    lists(result, heading, issue, page, mark) == lists(gathered, heading, issue, page, mark)
   }
 
   claim every heading, runs in result {
