@@ -1,9 +1,11 @@
 // Reads the pages that a volunteer cited, as in "1:3, 12-4; 2:5".
+import ./marks { Mark, Marks }
 import ./pages { Issue, Number, Run }
 import ./source { Unreadable }
 
 // `issues` has each issue's pages, if the volume numbers its pages straight through and says so.
-pub data Volume { number: Number, issues: List<Run> = [] }
+// `marks` has those that may follow a page.
+pub data Volume { number: Number, issues: List<Run> = [], marks: Marks = Marks.empty() }
 
 pub data Range { first: Number, last: Number } where first <= last
 
@@ -90,9 +92,10 @@ pub fn parse(text: Str, volume: Volume) -> List<Run> {
   claim if succeeds { fit_in(result, volume) }
 
   var runs = List<Run>(), current: Number? = none
-  for piece in text.trim_end_chars(ascii_set(" .,;")).split_in(separators) {
+  for piece in split_citations(text.trim_end_chars(ascii_set(" .,;")), volume.marks) {
     if piece.is_blank() { continue }
-    (named, range) = parse_citation(piece.trim())
+    (unmarked, typed_marks) = volume.marks.split_final(piece.trim())
+    (named, range) = parse_citation(unmarked)
     current = named else current
 
     if volume.issues.is_empty() {
@@ -101,18 +104,49 @@ pub fn parse(text: Str, volume: Volume) -> List<Run> {
       }
 
       issue = Issue { volume: volume.number, number }
-      runs.push(Run { issue, first: range.first, last: range.last })
+      add_marked(edit runs, [Run { issue, first: range.first, last: range.last }], typed_marks)
     } else {
       pieces = split_by_issue(range, volume.issues)
       if named is some(number) and number != pieces[0].issue.number {
         fail Unreadable { why: "page {range.first} isn't in issue {number}" }
       }
 
-      runs.append(pieces)
+      add_marked(edit runs, pieces, typed_marks)
     }
   }
 
   runs
+}
+
+// Splits at each comma and semicolon, except in the parentheses that several marks may share.
+fn split_citations(text: Str, list: Marks) -> List<Str> {
+  var pieces = List<Str>(), start = 0, is_inside = false
+  for at, byte in text.bytes {
+    if byte is '(' | ')' { is_inside = byte == '(' and not list.is_empty() }
+    if separators.has(byte) and not is_inside {
+      pieces.push(text[start..at])
+      start = at + 1
+    }
+  }
+
+  pieces.push(text[start..])
+  pieces
+}
+
+fn add_marked(edit runs: List<Run>, pieces: [Run], typed_marks: [Mark]) {
+  // Each piece of a range gets each of its marks and no other, and is plain only if it has none.
+  claim every run: Run {
+    runs.has(run)
+      == ((old runs).has(run) or any piece in pieces {
+        (run.issue, run.first, run.last) == (piece.issue, piece.first, piece.last)
+          and if run.mark is some(mark) { typed_marks.has(mark) } else { typed_marks.is_empty() }
+      })
+  }
+
+  for piece in pieces {
+    if typed_marks.is_empty() { runs.push(Run { ..piece, mark: none }) }
+    for mark in typed_marks { runs.push(Run { ..piece, mark }) }
+  }
 }
 
 // Returns the issue, if one is named, and the pages.

@@ -51,3 +51,53 @@ test "a page that contradicts the list of issues is refused" {
   expect read_as("129-62", paged_volume()) == "page 131 isn't in any of this volume's issues"
   expect read_as("2:3", paged_volume()) == "page 3 isn't in issue 2"
 }
+
+fn with_marks(volume: Volume = Volume { number: 7 }) -> Volume {
+  Volume { ..volume, marks: marks.list_of("{marks.sample}ff\nfront cover") }
+}
+
+test "a mark is bare or in parentheses, with or without a space" {
+  spelling = each("photo", "Photos", "illus.", "*")
+  typed = "{each("", " ")}{each(spelling, "({spelling})", "( {spelling} )")}"
+  expect read_as("1:3, 12-4{typed}, 16; 2: 5{typed}", with_marks())
+    == "7.1:3, 12-14 (photo), 16; 7.2:5 (photo)"
+}
+
+test "several marks can share parentheses" {
+  expect read_as("1:8 (map, Front Cover,n), 9", with_marks()) == "7.1:8 (map, front cover, note), 9"
+}
+
+test "a range that's cut keeps its marks on each piece" {
+  expect read_as("22, 23-6 (photo, map), 27", with_marks(paged_volume()))
+    == "7.1:22, 23-24 (photo, map); 7.2:25-26 (photo, map), 27"
+}
+
+expect read_as("1:14ff.", with_marks()) == "7.1:14 (ff)"
+
+test "what isn't a page and its listed marks is refused, and quoted" {
+  text = each(
+    "3 (sketch)",
+    "3 sketch",
+    "3 (photo, sketch)",
+    "3 (sketch, photo)",
+    "3 (photo, 4)",
+    "3 (photo; map)",
+    "3 (photo,)",
+    "3 ()",
+    "3 (photo",
+    "3 photo)",
+    "3 photo map",
+    "3n (photo)",
+    "3 (map) photo",
+    "3*-4",
+    "3-photo",
+    "iv (photo)",
+    "photo",
+    "(photo)",
+  )
+  expect read_as("1:2 map, {text}", with_marks()) == "\"{text}\" isn't a page or a range of pages"
+}
+
+test "without a list, a comma in parentheses still ends a page" {
+  expect read_as("1:8 (map, photo)") == "\"8 (map\" isn't a page or a range of pages"
+}

@@ -13,9 +13,33 @@ pub type Marks { by_spelling: Map<Text, Mark> = Map() }
 
 pub fn Marks.empty() -> Marks { Marks {} }
 
+pub fn Marks.is_empty(self) -> Bool { @by_spelling.is_empty() }
+
 fn key_of(spelling: Str) -> Text { unicode.fold_full(spelling.trim().trim_suffix(".")) }
 
 pub fn Marks.find(self, spelling: Str) -> Mark? { @by_spelling.get(key_of(spelling)) }
+
+// Reads all that follows a page: one bare mark, or several in parentheses. This is none unless each
+// of them is listed.
+pub fn Marks.parse(self, text: Str) -> List<Mark>? {
+  claim if result is some(found) { not found.is_empty() }
+
+  some(inside) = text.trim().strip_prefix("(")?.strip_suffix(")") else return [try @find(text)]
+  var found = List<Mark>()
+  for spelling in inside.split(',') { found.push(try @find(spelling)) }
+  found
+}
+
+// Returns `text` without the listed marks that follow its last number, and those marks.
+pub fn Marks.split_final(self, text: Str) -> (Str, List<Mark>) {
+  if @is_empty() { return (text, []) }
+  (numbered, after) = unicode.split_suffix_where(text, c => not c.is_digit())
+  if not numbered.is_empty() and @parse(after) is some(found) {
+    (numbered, found)
+  } else {
+    (text, [])
+  }
+}
 
 // Each line is "mark = spelling = spelling", and one that begins with "=" adds more spellings.
 pub fn read(file: Str, contents: [u8], edit mistakes: List<Mistake>) -> Marks {
