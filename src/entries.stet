@@ -2,6 +2,7 @@
 import unicode
 import ./citations { Volume }
 import ./headings { Heading, hide_braced, loose_punctuation }
+import ./marks { Marks }
 import ./pages { Run }
 import ./source { Place, Unreadable }
 
@@ -85,7 +86,7 @@ fn check_no_split_number(before: Str, cited: Str) {
 // volume, "Mills 1: 14" may have an issue and a page.
 fn check_no_stray_page(name: Str, cited: Str, volume: Volume) {
   hidden = hide_braced(name)
-  check_end_is_no_page(hidden, volume)
+  check_end_is_no_page(volume.marks.split_final(hidden).0, volume)
 
   // "Volume 2 (reprint), 1:4" is plain, since its pages have their issue.
   if hidden.ends_with(")") and (not starts_with_issue_and_page(cited) or hidden.has(':')) {
@@ -215,10 +216,10 @@ pub fn find_pages(text: Str, volume: Volume) -> Size? {
     before = hidden[..at].trim_end().trim_suffix("\"").trim_suffix("”")
     if at == 0 {
       // A heading often begins with a number, as "100 years ago" does.
-      piece = first_piece(rest)
+      piece = first_piece(rest, volume.marks)
       if looks_like_page(piece, volume) and not piece.chars.any(unicode.is_letter) { return at }
     } else if before.ends_with(",") or before.ends_with(";") {
-      if looks_like_page(first_piece(rest), volume) { return at }
+      if looks_like_page(first_piece(rest, volume.marks), volume) { return at }
     }
   }
 
@@ -228,12 +229,43 @@ pub fn find_pages(text: Str, volume: Volume) -> Size? {
 const letters = ascii_set_where(c => c.is_letter())
 
 // Returns the text up to the next comma or semicolon. A number also ends at a "see" that follows
-// it, whatever punctuation is between them, as in "8. See also Dams".
-pub fn first_piece(text: Str) -> Str {
+// it, whatever punctuation is between them, as in "8. See also Dams". One that has a listed mark is
+// returned without it, so that it's a page just where the bare number would be.
+pub fn first_piece(text: Str, list: Marks) -> Str {
+  if marked_number(text, list) is some(number) { return number }
   piece = text.cut_in(piece_ends).0
   if piece.get(0) is not some('0'..='9') { return piece }
   (number, _) = piece.cut_in(letters)
   if find_see(piece[number.size..])?.start == 0 { number } else { piece }
+}
+
+const mark_starts = ascii_set(" (*")
+
+// Returns the number or range that begins `text`, if a listed mark follows it. A Roman numeral has
+// to be set off from a word, or "in" would be page i with a note.
+fn marked_number(text: Str, list: Marks) -> Str? {
+  if list.is_empty() { return none }
+  (start, _) = unicode.split_prefix_where(
+    text,
+    c => not unicode.is_letter(c) and c is not '(' | '*' | ',' | ';',
+  )
+  arabic = start.trim_end()
+  roman = text[..text.skip(0, roman_range)]
+  is_roman = not roman.is_empty() and text.get(roman.size) is some(next) and mark_starts.has(next)
+  if not is_roman and not (ends_with_digit(arabic) and arabic[0].is_digit()) { return none }
+  number = if is_roman { roman } else { arabic }
+  if starts_with_mark(text[number.size..].trim_start(), list) { number } else { none }
+}
+
+const roman_range = ascii_set("ivx-")
+
+// False of "Photo Row" and "(Map) Room", since no word but "see" can follow a mark.
+pub fn starts_with_mark(text: Str, list: Marks) -> Bool {
+  rest = list.skip(text) else return false
+  (piece, _) = rest.cut_in(ascii_set(",;("))
+  (_, words) =
+    unicode.split_prefix_where(piece, c => not unicode.is_letter(c) and c is not '{' | '_')
+  words.is_empty() or find_see(words)?.start == 0
 }
 
 pub fn starts_with_issue_and_page(text: Str) -> Bool {

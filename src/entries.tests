@@ -5,8 +5,13 @@ pub fn summary(entry: Entry) -> Text {
 }
 
 // If `page_count` is given, the volume has one issue of that many pages.
-fn read_as(text: Str, parent: Heading = [], page_count: pages.Number? = none) -> Text {
-  var volume = Volume { number: 7 }
+fn read_as(
+  text: Str,
+  parent: Heading = [],
+  page_count: pages.Number? = none,
+  listed: Str = "",
+) -> Text {
+  var volume = Volume { number: 7, marks: marks.list_of(listed) }
   if page_count is some(last) {
     volume.issues.push(Run { issue: pages.Issue { volume: 7, number: 1 }, first: 1, last })
   }
@@ -172,4 +177,83 @@ test "a comma with no space after it can still end a heading, or a page" {
   }
 
   expect read_as(each("B-17, 125", "\{B-17},125"), page_count: 999) == "B-17|7.1:125|"
+}
+
+fn read_with_marks(text: Str, parent: Heading = []) -> Text {
+  read_as(text, parent, 99, "{marks.sample}drawing = d = h\nfront cover")
+}
+
+test "a number with a listed mark begins the pages, even if it looks like a name or an ordinal" {
+  (typed, name) = each(
+    (" Photo", "photo"),
+    ("N", "note"),
+    (" Obit.", "obit."),
+    ("d", "drawing"),
+    (" Front Cover", "front cover"),
+  )
+  expect read_with_marks("Dams, 19{typed}, 20") == "Dams|7.1:19 ({name}), 20|"
+  expect read_with_marks("19{typed}", ["Dams"]) == "Dams|7.1:19 ({name})|"
+  expect read_with_marks("Dams, 19{typed}{each(" See Oaks", "; see Oaks", " (see Oaks)")}")
+    == "Dams|7.1:19 ({name})|see Oaks"
+}
+
+test "a mark's word can be part of a heading" {
+  name = each(
+    "Dams (photo)",
+    "Flood, 1936 (photo)",
+    "Flood, 1936 Photo",
+    "Hall, 12 Photo Row",
+    "Hall, 12 N. Main Street",
+    "Hall, 12 Photo-Row",
+    "Infantry, 2d Regiment",
+    "4-H",
+    "Lost, in",
+    "12 maps of Ohio",
+    "12 (Map) Room",
+    "B-17 photos",
+    "School No. 5 map",
+  )
+  expect read_with_marks("{name}, 6") == "{name}|7.1:6|"
+  expect read_with_marks("Other, see {name}") == "Other||see {name}"
+}
+
+test "braces keep a number and its mark in a heading" {
+  typed = each("\{Room, 4n}", "Room, \{4} Photo", "Room, 4 Photo \{Row}", "\{Ward 5 map}")
+  expect read_with_marks("{typed}, 7") == "{typed.replace("\{", "").replace("}", "")}|7.1:7|"
+}
+
+test "a listed mark hides no page that would be read or refused without it" {
+  for before in [
+    "", "Mills, ", "Mills; ", "Mills ", "Mills....", "Mills, p. ", "Mills, see Dams, ",
+  ] {
+    for number in ["14", "14-6", "14 – 16", "1:14", "1: 14", "414", "1936"] {
+      for after in ["", ".", ", 20", ", 1:20", ". See Oaks", " (see Oaks)", " — see Oaks", " 20"] {
+        bare = read_with_marks("{before}{number}{after}", ["Top"])
+        has_page = not bare.cut('|').0.contains(number) and not bare.contains("|see Dams")
+        is_refused = not bare.has('|')
+        for mark in [" Photo", " photo", "*", " (Photo)", "(illus, photos)"] {
+          found = read_with_marks("{before}{number}{mark}{after}", ["Top"])
+          if is_refused {
+            expect not found.has('|')
+          } else if has_page {
+            expect found.contains(" (photo)") and found.replace(" (photo)", "") == bare
+          } else {
+            expect found.replace(mark, "") == bare
+          }
+        }
+      }
+    }
+  }
+}
+
+test "a page with a listed mark and something more isn't taken for part of a heading" {
+  text = each("19 Photo (map)", "19 Photo*", "19 (Sketch, photo)")
+  expect read_with_marks("{each("", "Dams, ")}{text}, 20", ["Top"])
+    == "\"{text}\" isn't a page or a range of pages"
+}
+
+test "a Roman page is refused with a listed mark, as it is without one" {
+  text = "{each("iv", "ix-xii")}{each(" Photo", "*", " (photo)")}"
+  expect read_with_marks("Mills, {text}{each("", ", 20", ". See Oaks")}")
+    == "\"{text}\" isn't a page or a range of pages"
 }

@@ -24,9 +24,10 @@ pub fn Marks.find(self, spelling: Str) -> Mark? { @by_spelling.get(key_of(spelli
 pub fn Marks.parse(self, text: Str) -> List<Mark>? {
   claim if result is some(found) { not found.is_empty() }
 
-  some(inside) = text.trim().strip_prefix("(")?.strip_suffix(")") else return [try @find(text)]
+  some(inside) =
+    text.trim().trim_suffix(".").strip_prefix("(")?.strip_suffix(")") else return [try @find(text)]
   var found = List<Mark>()
-  for spelling in inside.split(',') { found.push(try @find(spelling)) }
+  for spelling in inside.split(',') { found.push_unique(try @find(spelling)) }
   found
 }
 
@@ -40,6 +41,23 @@ pub fn Marks.split_final(self, text: Str) -> (Str, List<Mark>) {
     (text, [])
   }
 }
+
+// Returns what follows a listed mark that begins `text`. Parentheses count if any mark in them is
+// listed, so that the others are refused and not taken for part of a heading.
+pub fn Marks.skip(self, text: Str) -> Str? {
+  if text.strip_prefix("(") is some(opened) {
+    (inside, after) = opened.cut(')')
+    if not inside.split(',').any(spelling => @find(spelling) is not none) { return none }
+    return after else ""
+  }
+
+  (words, _) = unicode.split_prefix_where(text, is_in_words)
+  before_see = words.split(' ').list().split_where(word => is_see(word))[0].join(" ")
+  size = if text.starts_with("*") { 1 } else { before_see.size }
+  if @find(text[..size]) is none { none } else { text[size..] }
+}
+
+pub fn is_in_words(c: Char) -> Bool { c == ' ' or unicode.is_letter(c) }
 
 // Each line is "mark = spelling = spelling", and one that begins with "=" adds more spellings.
 pub fn read(file: Str, contents: [u8], edit mistakes: List<Mistake>) -> Marks {

@@ -230,12 +230,12 @@ fn is_digit_after_pages(open: Str, next: Str, volume: Volume) -> Bool {
 fn could_be_more_pages(open: Str, next: Line, volume: Volume) -> Bool {
   (dashes, undashed) = strip_dashes(next.text)
   text = undashed.trim_start_chars(loose_punctuation)
-  piece = entries.first_piece(text)
+  piece = entries.first_piece(text, volume.marks)
   if piece.is_empty() or not entries.looks_like_page(piece, volume, years_too: true) {
     return false
   }
 
-  cited = open[(find_pages(open, volume) else open.size)..]
+  (cited, _) = volume.marks.split_final(open[(find_pages(open, volume) else open.size)..])
   has_long_page = cited.split_in(ascii_set(" ,;:-")).any(word => word.skip(0, entries.digits) >= 4)
   years_too = volume.issues.is_empty() and (has_long_page or ends_with_issue(open))
   if not entries.looks_like_page(piece, volume, years_too) { return false }
