@@ -5,6 +5,7 @@ import printf
 import system
 import ./edition
 import ./entries { Entry }
+import ./marks
 import ./periods
 import ./preferred { Preferred }
 import ./source { Mistake }
@@ -12,10 +13,11 @@ import ./volumes { Shelf }
 
 // Combines a newsletter's yearly indexes into one alphabetical index.
 data Options {
-  files: Files,             // the yearly indexes
-  lists: List<cli.File>,    // the last one is the list of preferred headings
-  outs: List<cli.File>,     // the last one gets the index, in place of standard output
-  reports: List<cli.File>,  // the last one gets the report, in place of standard error
+  files: Files,                // the yearly indexes
+  lists: List<cli.File>,       // the last one is the list of preferred headings
+  mark_lists: List<cli.File>,  // the last one is the list of marks on pages
+  outs: List<cli.File>,        // the last one gets the index, in place of standard output
+  reports: List<cli.File>,     // the last one gets the report, in place of standard error
 }
 
 type Files = List<cli.File> where it.size > 0
@@ -23,19 +25,21 @@ type Files = List<cli.File> where it.size > 0
 Options is cli.Cli {
   files as "FILE",
   lists as "-p --preferred FILE",
+  mark_lists as "-m --marks FILE",
   outs as "-o --out FILE",
   reports as "-r --report FILE"
 }
 
 // A repeated option has its last value. The others are kept, since one may be a yearly file.
 fn Options.preferred(self) -> cli.File? { @lists.last() }
+fn Options.marks(self) -> cli.File? { @mark_lists.last() }
 fn Options.out(self) -> cli.File? { @outs.last() }
 fn Options.report(self) -> cli.File? { @reports.last() }
 
 type Failure =
   | mistakes(List<Mistake>)
   | would_overwrite(Text)
-  | yearly_after_option(Text)
+  | yearly_after_option(file: Text, option: Text)
   | unwritten(io.Error)
   | unshown
 
@@ -48,7 +52,8 @@ spec fn differs_from(output: Path, file: cli.File) -> Bool {
 
 spec fn is_no_input(output: Path, options: Options) -> Bool {
   (every file in options.files { differs_from(output, file) })
-    and if options.preferred() is some(file) { differs_from(output, file) }
+    and (if options.preferred() is some(file) { differs_from(output, file) })
+    and if options.marks() is some(file) { differs_from(output, file) }
 }
 
 // True if the path was found to have no regular file, or one that isn't a yearly file.
@@ -65,6 +70,7 @@ fn check_outputs(options: Options) {
 
   var kept = options.files.map(file => file)
   if options.preferred() is some(file) { kept.push(file) }
+  if options.marks() is some(file) { kept.push(file) }
   if options.report() is some(file) {
     check_is_none_of(file.path(), kept)
     kept.push(file)
@@ -83,20 +89,22 @@ fn check_is_none_of(output: Path, kept: [cli.File]) {
   }
 }
 
+const other_options = "--out, --report or --preferred"
+
 // Reading a pipe or a device could wait forever, or take what was meant for another program.
-fn check_none_is_yearly(files: [cli.File]) {
+fn check_none_is_yearly(files: [cli.File], option: Str) {
   claim if succeeds {
     every file in files { holds_no_year(file.path()) }
   }
 
   for file in files {
-    if io.stat(file.path())?.kind == :file { _ = read_unless_yearly(file) }
+    if io.stat(file.path())?.kind == :file { _ = read_unless_yearly(file, option) }
   }
 }
 
-fn read_unless_yearly(file: cli.File) -> List<u8> {
+fn read_unless_yearly(file: cli.File, option: Str) -> List<u8> {
   contents = io.read(file.path())
-  if volumes.is_yearly_file(contents) { fail Failure.yearly_after_option(file.text()) }
+  if volumes.is_yearly_file(contents) { fail Failure.yearly_after_option(file.text(), option) }
   contents
 }
 
@@ -104,9 +112,17 @@ fn read_unless_yearly(file: cli.File) -> List<u8> {
 fn read_inputs(options: Options) -> (List<Entry>, Preferred) {
   var shelf = Shelf {}, mistakes = List<Mistake>()
   list = if options.preferred() is some(file) {
-    preferred.read(file.text(), read_unless_yearly(file), edit mistakes)
+    preferred.read(file.text(), read_unless_yearly(file, other_options), edit mistakes)
   } else {
     Preferred.empty()
+  }
+
+  if options.marks() is some(file) {
+    earlier = mistakes.size
+    shelf.marks = marks.read(file.text(), read_unless_yearly(file, "--marks"), edit mistakes)
+
+    // Without one spelling, every page that has it would be reported too.
+    if mistakes.size > earlier { fail Failure.mistakes(mistakes) }
   }
 
   for file in options.files {
@@ -139,11 +155,13 @@ fn run(options: Options) -> u8 {
     (if out is some(path) { holds_no_year(path) })
       and (every file in options.outs { holds_no_year(file.path()) })
       and (every file in options.reports { holds_no_year(file.path()) })
-      and every file in options.lists { holds_no_year(file.path()) }
+      and (every file in options.lists { holds_no_year(file.path()) })
+      and every file in options.mark_lists { holds_no_year(file.path()) }
   }
 
-  // No yearly file is taken for the preferred list.
+  // No yearly file is taken for the preferred list, or for the list of marks.
   claim before preferred.read(_, contents, _) { not volumes.is_yearly_file(contents) }
+  claim before marks.read(_, contents, _) { not volumes.is_yearly_file(contents) }
 
   // Nothing is written but the index and the report of the inputs that were read.
   claim before write(_, text) {
@@ -170,9 +188,10 @@ fn run(options: Options) -> u8 {
   }
 
   check_outputs(options)
-  check_none_is_yearly(options.outs)
-  check_none_is_yearly(options.reports)
-  check_none_is_yearly(options.lists)
+  check_none_is_yearly(options.outs, other_options)
+  check_none_is_yearly(options.reports, other_options)
+  check_none_is_yearly(options.lists, other_options)
+  check_none_is_yearly(options.mark_lists, "--marks")
   (all, list) = read_inputs(options)
   made = edition.make(all, list)
   findings = made.report
@@ -214,11 +233,8 @@ fn main() -> u8 {
     match e {
       io.Error(reason) => stop(2, "{reason}")
       Failure(:would_overwrite(file)) => stop(2, "won't overwrite {file}")
-      Failure(:yearly_after_option(file)) => {
-        stop(
-          2,
-          "{file} begins like a yearly file, so it can't follow --out, --report or --preferred",
-        )
+      Failure(:yearly_after_option(file, option)) => {
+        stop(2, "{file} begins like a yearly file, so it can't follow {option}")
       }
       Failure(:unwritten(reason)) => stop(3, "couldn't write the output: {reason}")
       Failure(:unshown) => stop(3, "couldn't write the report")

@@ -1,18 +1,24 @@
 // Reads the yearly files, each of which says which volume it indexes.
 import ./citations { Volume }
 import ./entries { Entry }
+import ./marks { Marks }
 import ./outline
 import ./pages { Issue, Number, Run }
 import ./source { Line, Mistake, Place, Unreadable }
 import ./titles
 
-// All that's been read so far. `volumes` has the place where each one begins.
-pub data Shelf { volumes: Map<Number, Place> = Map(), entries: List<Entry> = [] }
+// All that's been read so far. `volumes` has the place where each one begins, and `marks` has
+// those that may follow a page in any of them.
+pub data Shelf {
+  marks: Marks = Marks.empty(),
+  volumes: Map<Number, Place> = Map(),
+  entries: List<Entry> = [],
+}
 
 // A file may hold several volumes, one after another.
 pub fn Shelf.add_file(edit self, file: Str, contents: [u8], edit mistakes: List<Mistake>) {
   lines = source.lines(file, contents, edit mistakes)
-  if lines.is_empty() or volume_number(lines[0].text) is none {
+  if lines.is_empty() or volume_number(lines[0].text, @marks) is none {
     mistakes.push(Mistake {
       place: lines.first()?.place else Place { file, line: 1 },
       why: "the file has to begin with its volume, as in \"Volume 12\"",
@@ -22,9 +28,9 @@ pub fn Shelf.add_file(edit self, file: Str, contents: [u8], edit mistakes: List<
   }
 
   var start = 0
-  while lines.get(start) is some(title) and volume_number(title.text) is some(number) {
+  while lines.get(start) is some(title) and volume_number(title.text, @marks) is some(number) {
     rest = lines[start + 1..]
-    size = rest.find_where(line => volume_number(line.text) is not none) else rest.size
+    size = rest.find_where(line => volume_number(line.text, @marks) is not none) else rest.size
     found = @read_volume(number, title.place, rest[..size], edit mistakes)
     ends_in_reference = found.last() is some(last) and not last.references.is_empty()
     if ends_in_reference
@@ -42,7 +48,7 @@ pub fn Shelf.add_file(edit self, file: Str, contents: [u8], edit mistakes: List<
 // retyped, such as "Volume XII", counts if the file cites pages as a volunteer does.
 pub fn is_yearly_file(contents: [u8]) -> Bool {
   first = source.find_legible_line(contents, _ => true) else return false
-  if volume_number(first) is not none { return true }
+  if volume_number(first, Marks.empty()) is not none { return true }
   (titles.starts_like_title(first) or titles.names_volume(first))
     and not has_issue_and_page(first)
     and source.find_legible_line(contents, text => is_volunteers(text)) is not none
@@ -78,7 +84,7 @@ fn Shelf.read_volume(
   }
 
   @volumes[number] = place
-  var volume = Volume { number }
+  var volume = Volume { number, marks: copy @marks }
   issue_count = lines.find_where(line => not is_issue_line(line.text)) else lines.size
   for line in lines[..issue_count] {
     add_issue(edit volume, line.text) catch e {
@@ -99,7 +105,7 @@ fn Shelf.read_volume(
 }
 
 // Reads "Volume 12", "Vol. 12 (1985-86)" or "Volume 12, 1985".
-fn volume_number(text: Str) -> Number? {
+fn volume_number(text: Str, list: Marks) -> Number? {
   lower = text.lower_ascii()
   numbered = try (lower.strip_prefix("volume ") else lower.strip_prefix("vol."))
   (number, after) = numbered.trim().cut_in(ascii_set(" ,"))
@@ -108,7 +114,7 @@ fn volume_number(text: Str) -> Number? {
     remark.size >= 4 and remark.bytes[..4].all(byte => byte.is_digit()) and not remark.has(':')
   is_title = remark.is_empty() or is_years or (remark.starts_with("(") and remark.ends_with(")"))
   if not is_title { return none }
-  volume = Volume { number: try citations.parse_number(number) }
+  volume = Volume { number: try citations.parse_number(number), marks: list }
   if cites_anything(text, volume) { none } else { volume.number }
 }
 

@@ -29,8 +29,8 @@ code=0
 test "$code" = 3
 echo 'Mills, 1.1:3-4' | diff - index
 
-# A yearly file is known through a link, or a pipe that gives the list.
-for option in '-o link' '-r link' '-p /dev/stdin'; do
+# A yearly file is known through a link, or a pipe that gives a list.
+for option in '-o link' '-r link' '-p /dev/stdin' '-m /dev/stdin'; do
   code=0
   cat v1 | "$PROGRAM" v2 $option > out 2> err || code=$?
   test "$code" = 2
