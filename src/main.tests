@@ -712,3 +712,30 @@ test "a yearly file isn't taken for the list of marks, even if another list foll
     expect read_file("old") == "last year's index"
   })
 }
+
+test "marks can wrap" with scenarios {
+  file = """
+    Volume 4
+    Bridges, 1:9-11
+          (photo), 14,
+    15 map, 2:3 (photo,
+          map). See also Dams
+    Dams, 1:19
+      - photos, 1:20
+    Maps, 1:2
+
+    """
+  stdout = """
+    Bridges, 4.1:9-11 (photo), 14, 15 (map); 4.2:3 (photo, map); see also Dams
+
+    Dams, 4.1:19
+      - photos, 4.1:20
+
+    Maps, 4.1:2
+
+    """
+  with_tool(() => {
+    ran = run_with_marks(file)
+    expect ran.exit_code == 0 and ran.stdout == stdout
+  })
+}

@@ -16,7 +16,12 @@ const level_width = 2
 pub fn read(lines: [Line], volume: Volume, edit mistakes: List<Mistake>) -> List<Entry> {
   claim every entry in result { citations.fit_in(entry.runs, volume) }
 
-  written = without_alphabet(lines)
+  written = if volume.marks.is_empty() {
+    without_alphabet(lines)
+  } else {
+    without_alphabet(join_marks(lines, volume))
+  }
+
   margin = margin_of(written)
   joined = join_wrapped(written, margin, volume, edit mistakes)
   var found = List<Entry>(), parents = List<Parent>(), possible_titles = List<Size>()
@@ -119,6 +124,41 @@ fn strip_dashes(text: Str) -> (Int, Str) {
   }
 
   (dashes, rest)
+}
+
+// Puts a mark's parentheses back on their page's line. That's done first, so that their indent
+// means nothing, and the other rules see a page with all of its marks.
+fn join_marks(lines: [Line], volume: Volume) -> List<Line> {
+  var joined = List<Line>()
+  for line in lines {
+    if joined.last() is some(open) and continues_mark(open.text, line.text, volume) {
+      joined[joined.size - 1].text = join_text(open.text, line.text, volume)
+    } else {
+      joined.push(line)
+    }
+  }
+
+  joined
+}
+
+// Parentheses that are still open may hold any mark, and are refused later if it isn't listed.
+fn continues_mark(open: Str, next: Str, volume: Volume) -> Bool {
+  if strip_dashes(next).0 > 0 { return false }
+  if open.cut_last('(') is (before, some(inside)) and not inside.has(')') {
+    return not has_digit(next.cut(')').0)
+      and find_see(open) is none
+      and ends_in_pages(before, volume)
+  }
+
+  if not next.starts_with("(") or starts_with_see(next) { return false }
+  is_left_open = not next.has(')') and not has_digit(next)
+  (is_left_open or entries.starts_with_mark(next, volume.marks)) and ends_in_pages(open, volume)
+}
+
+fn has_digit(text: Str) -> Bool { text.bytes.any(byte => byte.is_digit()) }
+
+fn ends_in_pages(text: Str, volume: Volume) -> Bool {
+  find_see(text) is none and find_pages(strip_dashes(text).1, volume) is not none
 }
 
 // Returns one line for each entry.

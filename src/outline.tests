@@ -1,3 +1,4 @@
+import ./marks
 import ./pages
 
 // This volume's pages need no issue.
@@ -389,4 +390,67 @@ test "after pages and a comma, a digit begins more pages or is refused" {
       }
     }
   }
+}
+
+fn with_marks(volume: Volume = paged_volume()) -> Volume {
+  Volume {
+    ..volume,
+    marks: marks.list_of("{marks.sample}front cover = full page view\nphoto essay"),
+  }
+}
+
+test "a line can break before a mark's parentheses or inside them, at any indent" {
+  text =
+    each("19\n(photo, map)", "19 (photo,\nmap)", "19 (photo\n, map)", "19\n(\nillus.,\nMaps\n)")
+  indent = each("", " ", "  ", "      ")
+  expect read_as("Dams, {text.replace("\n", "\n{indent}")}, 20", with_marks())
+    == "Dams|7.1:19 (photo, map), 20|"
+}
+
+test "a wrapped mark doesn't move the margin" {
+  expect read_as("{each("", "D\n")}  Dams, 19\n(photo), 20\n  Docks, 3", with_marks())
+    == "Dams|7.1:19 (photo), 20|\nDocks|7.1:3|"
+}
+
+test "parentheses that can't be a page's mark begin an entry" {
+  (above, line) = each(
+    ("Dams", "(photo), 20"),
+    ("Flood, 1936", "(photo), 20"),
+    ("Dams, 19; see Route 66", "(map), 20"),
+    ("Dams, 19", "- (photo), 20"),
+    ("Dams, 19", "(Map) Room, 20"),
+    ("Dams, 19", "(old) mill, 20"),
+    ("Dams, 19", "(sketch), 20"),
+    ("Dams, 19", "(see also\n  Oaks)"),
+  )
+  text = "{above}\n{each("", "  ")}{line}"
+  expect read_as(text, with_marks()) == read_as(text, paged_volume())
+}
+
+test "wrapped parentheses that can't be read are refused as they are on one line" {
+  text = each(
+    "19|(photo, sketch)",
+    "19|(sketch,|photo)",
+    "19n|(photo)",
+    "19,|(photo)",
+    "19|(map) 3",
+    "19|(map",
+  )
+  found = read_as("Dams, {text.replace("|", "\n  ")}, 20", with_marks())
+  expect found.starts_with("f:1: ")
+  expect found == read_as("Dams, {text.replace("|", " ")}, 20", with_marks())
+}
+
+test "a parenthesis that's left open doesn't hide the mistakes below it" {
+  expect read_as("Dams, 19 (photo,\nOaks, 9-2", with_marks())
+      .lines()
+      .map(line => line.first_bytes(4))
+    == ["f:1:", "f:2:"]
+}
+
+test "a doubtful page is as doubtful with a mark before or after the break" {
+  (before, after) = (each("", " (map)", "n"), each("", " Photo", "*"))
+  expect read_as("Mills, 23{before}\n  -6{after}", with_marks()) == "f:2: {pages_or_heading}"
+  expect read_as("Mills, 1:1399{before}\n1400{after}; 2:1600", with_marks(Volume { number: 7 }))
+    == "f:2: {pages_or_heading}"
 }
