@@ -201,7 +201,7 @@ fn skip_word(text: Str, at: Size, word: Str) -> Size {
   if rest.get(0) is some(next) and not after_see.has(next) { at } else { at + word.size }
 }
 
-const piece_ends = ascii_set(",;")
+pub const piece_ends = ascii_set(",;")
 const word_ends = ascii_set(" ,;")
 
 // Returns where the pages begin. What's doubtful counts as a page, since that's refused if it can't

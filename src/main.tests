@@ -739,3 +739,10 @@ test "marks can wrap" with scenarios {
     expect ran.exit_code == 0 and ran.stdout == stdout
   })
 }
+
+test "a wrapped mark doesn't become a subentry" with scenarios {
+  why = "this could be a mark on the page above: join the lines, or add a dash for a subentry"
+  with_tool(() => {
+    expect run_with_marks("Volume 4\nDams, 1:19\n    photo, 1:20\n") == one_mistake("year:3: {why}")
+  })
+}

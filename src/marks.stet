@@ -19,6 +19,12 @@ fn key_of(spelling: Str) -> Text { unicode.fold_full(spelling.trim().trim_suffix
 
 pub fn Marks.find(self, spelling: Str) -> Mark? { @by_spelling.get(key_of(spelling)) }
 
+// True if a listed spelling has these words, and then more.
+pub fn Marks.has_longer(self, words: Str) -> Bool {
+  start = "{key_of(words)} "
+  @by_spelling.any((spelling, _) => spelling.starts_with(start))
+}
+
 // Reads all that follows a page: one bare mark, or several in parentheses. This is none unless each
 // of them is listed.
 pub fn Marks.parse(self, text: Str) -> List<Mark>? {

@@ -3,6 +3,7 @@ import unicode
 import ./citations { Volume }
 import ./entries { Entry, ends_with_digit, find_pages, find_see }
 import ./headings { Heading, loose_punctuation }
+import ./marks
 import ./source { Line, Mistake }
 import ./titles { names_volume, starts_like_title }
 
@@ -179,6 +180,8 @@ fn join_wrapped(
     is_wrapped = continues(open, line, margin, volume)
     doubt = if is_wrapped {
       doubt_about_joining(open, line, lines.get(at + 1), margin, volume)
+    } else if could_be_bare_mark(open, lines[at..], volume) {
+      mark_or_entry
     } else {
       doubt_about_entry(open.text, line, margin, volume) else doubt_about_level(line, margin)
     }
@@ -227,6 +230,9 @@ fn doubt_about_level(line: Line, margin: Int) -> Text? {
 const heading_or_subentry =
   "this is one column in: take out the space for a main heading, or add a dash for a subentry"
 
+const mark_or_entry =
+  "this could be a mark on the page above: join the lines, or add a dash for a subentry"
+
 const heading_or_pages =
   "this could be more of the pages above: join the lines, or put a heading in braces"
 
@@ -257,6 +263,38 @@ fn could_be_more_references(next: Line, margin: Int, volume: Volume) -> Bool {
   may_be_also = see.kind == :see_also or see.end == next.text.size
   (before.ends_with(";") or (before.ends_with(".") and may_be_also))
     and find_pages(next.text, volume) is none
+}
+
+// True if `below` seems to begin with an entry, but its words would give the last page of `open` a
+// bare mark. A mark of several words may begin in `open`, and may take more than one line.
+fn could_be_bare_mark(open: Line, below: [Line], volume: Volume) -> Bool {
+  if volume.marks.is_empty() { return false }
+  (cited, begun) = unicode.split_suffix_where(open.text, c => marks.is_in_words(c) or c == '-')
+  if not ends_with_digit(cited) { return false }
+
+  // If `open` is whole, a line that's no further in begins an entry.
+  is_whole = begun.is_empty() or volume.marks.find(begun) is not none
+  var words: Text = begun
+  for line in below {
+    if strip_dashes(line.text).0 > 0 or (is_whole and line.indent <= open.indent) { return false }
+    start = first_words(line.text)
+    if start.is_empty() { return false }
+    words = join_text(words, start, volume)
+    if volume.marks.find(words) is not none { return ends_in_pages(cited, volume) }
+    if start != line.text or not volume.marks.has_longer(words) { return false }
+  }
+
+  false
+}
+
+// Returns the text up to its first comma, semicolon or reference.
+fn first_words(text: Str) -> Str {
+  (piece, _) = text.cut_in(entries.piece_ends)
+  see = find_see(piece) else return piece
+  unicode.split_suffix_where(
+    piece[..see.start],
+    c => c is ' ' | '.' | ':' | '(' | '[' or source.is_dash(c),
+  ).0
 }
 
 // True if a comma joins the pages of `open` to a digit that begins `next`. The comma can be on

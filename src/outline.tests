@@ -454,3 +454,49 @@ test "a doubtful page is as doubtful with a mark before or after the break" {
   expect read_as("Mills, 1:1399{before}\n1400{after}; 2:1600", with_marks(Volume { number: 7 }))
     == "f:2: {pages_or_heading}"
 }
+
+test "a bare mark that's further in than an unmarked page is refused" {
+  above = each("Dams, 19", "Dams, 3 (map), 17-9", "Dams\n  - old, 19", "Dams, 3,\n      19")
+  for mark in ["photo", "Obit.", "*", "front cover"] {
+    for rest in ["", ", 20", "; 20", ". See also Oaks", " see Oaks", " (see Oaks)", " — see Oaks"] {
+      expect read_as(
+        "{above}\n    {mark}{rest.trim_prefix(if mark == "Obit." { "." } else { "" })}",
+        with_marks(),
+      ) == "f:{above.lines().size + 1}: {mark_or_entry}"
+    }
+  }
+}
+
+test "any other line with a mark's word begins an entry" {
+  (above, line) = each(
+    ("Dams, 19", "Maps, 20"),
+    ("Dams, 19", "  - photo, 20"),
+    ("Dams\n  old, 19", "  photo, 20"),
+    ("Dams, 19", "  photo albums, 20"),
+    ("Dams, 19", "  sketch, 20"),
+    ("Dams, 19", "  \{photo}, 20"),
+    ("Dams, 19", "  front\n    - cover, 20"),
+    ("Dams, 19,", "  photo, 20"),
+    ("Dams", "  photo, 20"),
+    ("Flood, 1936", "  photo, 20"),
+    ("Dams, 19; see Route 66", "  maps, 20"),
+  )
+  found = read_as("{above}\n{line}", with_marks())
+  expect found.ends_with("|7.1:20|") and found == read_as("{above}\n{line}", paged_volume())
+}
+
+test "a bare mark below a marked page begins a subentry" {
+  expect read_as("Dams, 19{each(" (map)", " map")}\n  photo, 20", with_marks())
+    == "Dams|7.1:19 (map)|\nDams -- photo|7.1:20|"
+}
+
+test "a bare mark that may have wrapped in its middle is refused" {
+  text = each(
+    "19 Front\n  Cover",
+    "19 Front\nCover",
+    "19 photo\n  essay",
+    "19 Pho-\n  to",
+    "19\n  full\n  page\n  view",
+  )
+  expect read_as("Dams, {text}, 20", with_marks()) == "f:2: {mark_or_entry}"
+}
