@@ -1,4 +1,5 @@
 // Compares the whole path from files to index with a slow model, which shares no code with it.
+import ./marks
 import ./periods
 import ./source { Mistake }
 import ./volumes { Shelf }
@@ -36,8 +37,16 @@ fn with_starts(names: Names) -> List<Names> {
 type Page = Int where 8 <= it <= 13
 type OneOrTwo = Int where 1 <= it <= 2
 
+// `names` are as they're printed. The sample list has photo before map.
+table Marking | typed: Str       | names: List<Text> {
+  plain       | ""               | []
+  starred     | "*"              | ["photo"]
+  bare        | " Maps"          | ["map"]
+  shared      | " (map, illus.)" | ["photo", "map"]
+}
+
 type Fact =
-  | cited(issue: OneOrTwo, from: Page, to: Page)
+  | cited(issue: OneOrTwo, from: Page, to: Page, marking: Marking)
   | referred(target: Name, is_also: Bool, wraps: Bool)
 
 data Statement { volume: OneOrTwo, name: Name, fact: Fact }
@@ -45,10 +54,10 @@ type Statements = List<Statement> where it.size <= 24
 
 fn Statement.typed_fact(self) -> Text {
   match @fact {
-    :cited(issue, from, to) => {
+    :cited(issue, from, to, marking) => {
       (first, last) = (min(from, to), max(from, to))
       ending = if first == last { "" } else if first >= 10 { "-{last % 10}" } else { "-{last}" }
-      "{if @volume == 1 { "{issue}:" } else { "" }}{first}{ending}"
+      "{if @volume == 1 { "{issue}:" } else { "" }}{first}{ending}{marking.typed}"
     }
     :referred(target, is_also, wraps) => "see{if is_also { " also" } else { "" }}{if wraps { "\n     " } else { "" }} {full(target.names())}"
   }
@@ -158,10 +167,42 @@ fn Model.renaming(self, names: Names) -> (Names, List<Joining>) {
 
 fn Model.renamed(self, names: Names) -> Names { @renaming(names).0 }
 
-fn Statement.has_page(self, volume: Int, issue: Int, page: Int) -> Bool {
-  :cited(named_issue, from, to) = @fact else return false
+fn Statement.unmarked(self) -> Statement {
+  :cited(issue, from, to, _) = @fact else return self
+  Statement { ..self, fact: :cited(issue, from, to, :plain) }
+}
+
+// `mark` is empty for a plain page.
+fn Statement.has_page(self, volume: Int, issue: Int, page: Int, mark: Text) -> Bool {
+  :cited(named_issue, from, to, marking) = @fact else return false
   real_issue = if @volume == 1 { named_issue } else if page <= 10 { 1 } else { 2 }
-  @volume == volume and real_issue == issue and min(from, to) <= page <= max(from, to)
+  has_mark = if mark == "" { marking == :plain } else { marking.names.has(mark) }
+  @volume == volume and real_issue == issue and min(from, to) <= page <= max(from, to) and has_mark
+}
+
+// Tries each range in the order of printing, to see whether it has just one stretch of pages.
+fn ranges_in(own: [Statement], volume: Int, issue: Int) -> List<Text> {
+  var ranges = List<Text>()
+  for first in 8..=13 {
+    for group in [[""][..], ["photo", "map"][..]] {
+      for last in first..=13 {
+        found = group.filter(
+          mark => List.filled_by(last - first + 3, at => first - 1 + at).all(page => {
+            own.any(other => other.has_page(volume, issue, page, mark)) == (first <= page <= last)
+          })
+        )
+
+        range = if first == last { "{first}" } else { "{first}-{last}" }
+        if found == [""] {
+          ranges.push(range)
+        } else if not found.is_empty() {
+          ranges.push("{range} ({found.join(", ")})")
+        }
+      }
+    }
+  }
+
+  ranges
 }
 
 fn Model.page_list(self, names: Names) -> Text {
@@ -169,17 +210,8 @@ fn Model.page_list(self, names: Names) -> Text {
   var issues = List<Text>()
   for volume in 1..=2 {
     for issue in 1..=2 {
-      var pages_text = ""
-      for page in 8..=13 {
-        if not own.any(other => other.has_page(volume, issue, page)) { continue }
-        if not own.any(other => other.has_page(volume, issue, page - 1)) {
-          pages_text.add(", {page}")
-        } else if not own.any(other => other.has_page(volume, issue, page + 1)) {
-          pages_text.add("-{page}")
-        }
-      }
-
-      if pages_text != "" { issues.push("{volume}.{issue}:{pages_text[2..]}") }
+      ranges = ranges_in(own, volume, issue)
+      if ranges != [] { issues.push("{volume}.{issue}:{ranges.join(", ")}") }
     }
   }
 
@@ -247,8 +279,8 @@ fn Model.broken_lines(self) -> List<Text> {
 }
 
 // Fails with the first mistake, if there's one.
-fn run_on(files: [List<u8>], listed: [u8]) -> Edition {
-  var shelf = Shelf {}, mistakes = List<Mistake>()
+fn run_on(files: [List<u8>], listed: [u8], listed_marks: Str = "") -> Edition {
+  var shelf = Shelf { marks: marks.list_of(listed_marks) }, mistakes = List<Mistake>()
   list = preferred.read("list", listed, edit mistakes)
   for at, file in files { shelf.add_file("v{at + 1}", file, edit mistakes) }
   if not mistakes.is_empty() { fail mistakes[0] }
@@ -261,9 +293,15 @@ test "the index is the model's, and each broken reference is reported" (
   joinings: Joinings,
   styles: [Style; 2],
 ) {
-  model = Model.new(statements, joinings, styles)
+  model = Model.new(statements.map(statement => statement.unmarked()), joinings, styles)
   made = run_on(model.files.map(file => copy file.bytes), typed_list(model.list))
   expect made.index == model.index_text()
+
+  // With marks, the index is the model's too, and the report is the same.
+  marked_model = Model.new(statements, joinings, styles)
+  files = marked_model.files.map(file => copy file.bytes)
+  expect run_on(files, typed_list(model.list), marks.sample)
+    == Edition { index: marked_model.index_text(), report: made.report }
 
   broken = model.broken_lines()
   expect made.report.left_out == broken.size
@@ -309,14 +347,27 @@ const scraps: List<Text> = [
   "iv",
   "Volume 2",
   "Issue 1: pages ",
+  "*",
+  "n",
+  " Photo",
+  "(map",
 ]
 
 test "jumbled input is read or refused, and never crashes" (picks: List<u8>, has_issues: Bool) {
+  listed_marks = each("", "{marks.sample}é = photo ß")
   jumble = picks.map(pick => scraps[Int(pick) % scraps.size]).join("")
   start = if has_issues { "Volume 1\nIssue 1: pages 1-99\n" } else { "Volume 1\n" }
-  _ = run_on([concat([start, jumble])], "") catch Mistake { .. } {}
-  _ = run_on([concat([start, "Mills, 1:2\nOaks", jumble])], "") catch Mistake { .. } {}
+  _ = run_on([concat([start, jumble])], "", listed_marks) catch Mistake { .. } {}
+  _ = run_on(
+    [concat([start, "Mills, 1:2\nOaks", jumble])],
+    "",
+    listed_marks,
+  ) catch Mistake { .. } {}
+  _ = run_on([concat([start, "Mills, 1:2", jumble])], "", listed_marks) catch Mistake { .. } {}
   _ = run_on([concat([start, "Mills, 1:2"])], jumble) catch Mistake { .. } {}
+
+  var ignored = List<Mistake>()
+  _ = marks.read("marks", jumble, edit ignored)
 }
 
 // A drawn line is a lead, a start and an ending. Each W in it becomes a word that's used nowhere
@@ -337,6 +388,10 @@ table Start      | text: Str {
   braced         | "\{W, N}"
   page           | "N"
   issue_and_page | "1:N"
+  marked_page    | "N Photo"
+  bare_mark      | "photo"
+  wrapped_mark   | "(photo)"
+  rest_of_marks  | "map)"
   see            | "see W"
   year           | "W, 1936"
   issue          | "Issue 2: pages N-N"
@@ -358,6 +413,7 @@ table Ending     | text: Str {
   see_aside      | " (see also W)"
   page_and_aside | ", 1:N (see also W)"
   page_and_note  | ", N (photo)"
+  open_marks     | ", 1:N (photo,"
 }
 
 type DrawnLines = List<(Lead, Start, Ending)> where it.size <= 16
@@ -404,11 +460,12 @@ test "all that an accepted file says is in the index or the report" (
   drawn: DrawnLines,
   has_issues: Bool,
 ) {
+  listed_marks = each("", marks.sample)
   top = if has_issues { "Volume 1\nIssue 1: pages 1-999\n" } else { "Volume 1\n" }
   var lines = marked(drawn)
   loop {
     file = top + lines.map(line => line.text).join("\n")
-    made = run_on([copy file.bytes], "") catch mistake {
+    made = run_on([copy file.bytes], "", listed_marks) catch mistake {
       // The editor takes out the line that's named, and tries again.
       _ = lines.remove(mistake.place.line - top.lines().size - 1)
       continue
@@ -451,4 +508,9 @@ test "ruled lines and the alphabet's letters change nothing" (
     """
   made = run_on([copy lines.join("\n").bytes], "")
   expect made.index == index and made.report.text == ""
+}
+
+test "marks don't decide which of two variants is suggested as the preferred one" {
+  file = "Volume 1\nSmith, 1:2, 4\nSmyth, 1:3-5, 4 (photo, map)"
+  expect run_on([copy file.bytes], "", marks.sample).report.text.contains("  Smith = Smyth\n")
 }

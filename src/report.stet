@@ -2,6 +2,7 @@
 import ./entries { Entry }
 import ./headings { Heading, describe }
 import ./index { Index }
+import ./pages { Run }
 import ./preferred { Preferred }
 import ./references { Link, Outcome }
 import ./source { Place }
@@ -187,9 +188,16 @@ fn signposts_of(list: Preferred, combined: Index) -> Set<(Heading, Heading)> {
   signposts
 }
 
-// The heading with the higher standing is suggested as the preferred one.
+// The heading with the higher standing is suggested as the preferred one. Its ranges are counted as
+// they would be without marks.
 fn standing(heading: Heading, list: Preferred, combined: Index) -> (Bool, Bool, Int) {
-  (list.chosen.has(heading), combined.real.has(heading), combined.runs.get(heading)?.size else 0)
+  ranges = if combined.runs.get(heading) is some(runs) { count_unmarked(runs) } else { 0 }
+  (list.chosen.has(heading), combined.real.has(heading), ranges)
+}
+
+fn count_unmarked(joined: [Run]) -> Int {
+  if joined.all(run => run.mark is none) { return joined.size }
+  pages.join(joined.map(run => Run { ..run, mark: none })).size
 }
 
 // A misspelled variant joins nothing, and the editor wouldn't otherwise know.
