@@ -500,3 +500,70 @@ test "a bare mark that may have wrapped in its middle is refused" {
   )
   expect read_as("Dams, {text}, 20", with_marks()) == "f:2: {mark_or_entry}"
 }
+
+// A line can end at a `|`, and at a `_`, which is otherwise a space. At a `~` it may end too, but
+// the entry is then refused.
+table MarkForm | typed: Str                | printed: Str {
+  plain        | ""                        | ""
+  starred      | "*"                       | " (photo)"
+  joined       | "N"                       | " (note)"
+  bare         | "~Obit."                  | " (obit.)"
+  words        | "~Front~Cover"            | " (front cover)"
+  enclosed     | "|(|Photo|)"              | " (photo)"
+  shared       | "_(map|,_front_cover,_*)" | " (map, front cover, photo)"
+}
+
+test "however marked pages wrap, they keep their marks, their heading and their issue" (
+  cited: [(Small, Bool, MarkForm); 3],
+  wraps: [Wrap; 24],
+  is_paged: Bool,
+  wraps_bare_marks: Bool,
+) {
+  var text = "", printed = ""
+  for at, (drawn, is_range, form) in cited {
+    first = drawn + 200 * at  // These runs aren't joined, so equal ones would share parentheses.
+    issue = if is_paged or at == 1 { "" } else { "{at + 1}:|" }
+    text.add("|,_{issue}{first}{if is_range { "-|{first + 2}" } else { "" }}{form.typed}")
+    printed.add(if at == 0 { "7.1:" } else if issue == "" { ", " } else { "; 7.3:" })
+    printed.add("{first}{if is_range { "-{first + 2}" } else { "" }}{form.printed}")
+  }
+
+  var wrapped = "", gaps = 0, is_doubtful = false
+  for c in text.chars {
+    wrap = wraps[gaps % 24]
+    if c is '|' | '_' | '~' { gaps += 1 }
+    match c {
+      '|' => wrapped.add(wrap.typed(""))
+      '_' => wrapped.add(wrap.typed(" "))
+      '~' if wraps_bare_marks and wrap == :deeper => {
+        wrapped.add(wrap.typed(" "))
+        is_doubtful = true
+      }
+      '~' => wrapped.add(" ")
+      else => wrapped.push_char(c)
+    }
+  }
+
+  volume = with_marks(if is_paged { paged_volume() } else { Volume { number: 7 } })
+  for (start, heading) in [
+    ("Oaks", "Oaks"),
+    ("  - saw", "Mills -- saw"),
+    ("  saw", "Mills -- saw"),
+  ] {
+    for see in [
+      "",
+      " See also Dams",
+      "; see also\nDams",
+      " (see also Dams)",
+      "\n      see also Dams",
+    ] {
+      found = read_as("Mills\n{start}{wrapped}{see}\nPines", volume)
+      if is_doubtful {
+        expect found.starts_with("f:") and found.contains(mark_or_entry)
+      } else {
+        expect found
+          == "Mills||\n{heading}|{printed}|{if see == "" { "" } else { "see_also Dams" }}\nPines||"
+      }
+    }
+  }
+}

@@ -1,10 +1,11 @@
 #!/bin/sh
 # Combines forty volumes of 5,000 headings each, and checks that every cited page comes out under
-# its heading. The last volume also has a chain of 20,000 references.
+# its heading. The last volume also has a chain of 20,000 references. A second run has marks on most
+# of the pages, and checks those too.
 set -eu
 
-python3 - <<'PYTHON'
-import os, random, subprocess
+cat > check.py <<'PYTHON'
+import os, random, re, subprocess, sys
 
 random.seed(1)
 def word():
@@ -16,12 +17,20 @@ preferred = dict(zip(names[0:4000:2], names[1:4000:2]))
 with open("preferred", "w") as file:
     file.writelines(f"{by} = {variant}\n" for variant, by in preferred.items())
 
+forms, options = [("", [""])], []
+if "marks" in sys.argv:
+    with open("marks", "w") as file:
+        file.write("photo = illus = *\nmap\nnote = n\n")
+    options = ["-m", "marks"]
+    forms += [("*", ["photo"]), ("n", ["note"]), (" Map", ["map"]), ("\n(map,\n illus.)", ["photo", "map"])]
+
 cited = set()
 def cite(volume, heading):
     first = random.randint(100, 390)
     last = first + random.randint(1, 6)
-    cited.update((heading, volume, page // 100, page) for page in range(first, last + 1))
-    return f"{first}-{str(last)[1:] if first // 100 == last // 100 else last}"
+    typed, marks = random.choice(forms) if options else forms[0]
+    cited.update((heading, volume, page // 100, page, mark) for page in range(first, last + 1) for mark in marks)
+    return f"{first}-{str(last)[1:] if first // 100 == last // 100 else last}{typed}"
 
 files = [f"volume{volume}" for volume in range(1, 41)]
 for volume, path in enumerate(files, 1):
@@ -37,7 +46,7 @@ for volume, path in enumerate(files, 1):
             file.writelines(f"{{Link {n}}}, see Link {n + 1}\n" for n in range(20000))
             file.write(f"Link 20000, {cite(volume, ('Link 20000',))}\n")
 
-subprocess.run([os.environ["PROGRAM"], *files, "-p", "preferred", "-o", "index", "-r", "report"], check=True)
+subprocess.run([os.environ["PROGRAM"], *files, *options, "-p", "preferred", "-o", "index", "-r", "report"], check=True)
 
 listed, links = set(), 0
 for line in open("index").read().splitlines():
@@ -54,10 +63,13 @@ for line in open("index").read().splitlines():
     for group in line[start + 2:].split("; see also ")[0].split("; "):
         issue, ranges = group.split(":")
         volume, number = map(int, issue.split("."))
-        for bounds in (text.split("-") for text in ranges.split(", ")):
-            pages = range(int(bounds[0]), int(bounds[-1]) + 1)
-            listed.update((heading, volume, number, page) for page in pages)
+        for first, last, marks in re.findall(r"(\d+)(?:-(\d+))?(?: \((.*?)\))?", ranges):
+            pages = range(int(first), int(last or first) + 1)
+            listed.update((heading, volume, number, page, mark) for page in pages for mark in marks.split(", "))
 
 assert listed == cited, sorted(listed ^ cited)[:5]
 assert links == 20000, links
 PYTHON
+
+python3 check.py
+python3 check.py marks
