@@ -66,6 +66,16 @@ fn printing_key(run: Run) -> (Int, Int, Int, Bool, Int, Int) {
   (run.issue.volume, run.issue.number, run.first, run.mark is not none, run.last, rank_of(run))
 }
 
+// True if the runs are in the order for joining, with a page between any two that are alike.
+spec fn are_spaced(runs: [Run]) -> Bool {
+  every later in 0..runs.size {
+    every earlier in 0..later {
+      joining_key(runs[earlier]) <= joining_key(runs[later])
+        and if are_alike(runs[earlier], runs[later]) { runs[earlier].last + 1 < runs[later].first }
+    }
+  }
+}
+
 // Extends the last run if the new one touches it, and otherwise adds the new one.
 fn add_last(edit joined: List<Run>, run: Run) {
   proved require every earlier in joined { joining_key(earlier) <= joining_key(run) }
@@ -73,6 +83,9 @@ fn add_last(edit joined: List<Run>, run: Run) {
     cites(joined, issue, page, mark)
       == (cites(old joined, issue, page, mark) or holds(run, issue, page, mark))
   }
+
+  claim every later in joined { joining_key(later) <= joining_key(run) }
+  claim if are_spaced(old joined) { are_spaced(joined) }
 
   if joined.last() is some(open) and are_alike(open, run) and run.first - 1 <= open.last {
     joined[joined.size - 1].last = max(open.last, run.last)
@@ -101,11 +114,20 @@ pub fn join(runs: [Run]) -> List<Run> {
       cites(joined, issue, page, mark) == cites(ordered[..done], issue, page, mark)
     }
 
+    invariant are_spaced(joined)
+
     add_last(edit joined, run)
   }
 
-  joined.sort_by(run => printing_key(run))
+  sort_for_printing(edit joined)
   joined
+}
+
+fn sort_for_printing(edit runs: List<Run>) {
+  claim is_permutation(runs, old runs)
+  claim if are_apart(old runs) { are_joined(runs) }
+
+  runs.sort_by(run => printing_key(run))
 }
 
 // Runs are written as in "12.1:3, 12-14; 12.2:5 (photo, map)": volume, issue, pages and marks.
@@ -121,10 +143,13 @@ spec fn left_open(runs: [Run]) -> [u8] {
 spec fn written_next(run: Run, previous: Run?) -> [u8] {
   cited = written_after(previous) + written_before(run, previous) + written_range(run)
   mark = run.mark else return cited
-  is_shared = previous is some(other)
+  if shares_parentheses(run, previous) { ", " + mark.name } else { cited + " (" + mark.name }
+}
+
+spec fn shares_parentheses(run: Run, previous: Run?) -> Bool {
+  previous is some(other)
     and other.mark is not none
     and (other.issue, other.first, other.last) == (run.issue, run.first, run.last)
-  if is_shared { ", " + mark.name } else { cited + " (" + mark.name }
 }
 
 spec fn written_after(last: Run?) -> [u8] {
