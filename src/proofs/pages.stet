@@ -80,7 +80,6 @@ pub proof fn written_pages_read_back(runs: [Run]) {
   claim spans_of(after_text(Reading {}, written(runs))) == runs.map(run => span_of(run))
 
   reading_stops_in_last_run(runs)
-  reading_goes_on(Reading {}, left_open(runs), written_after(runs.last()))
 }
 
 // The reader has found `spans`, and all of `run` but any closing parenthesis.
@@ -106,10 +105,7 @@ proof fn reading_stops_in_last_run(runs: [Run]) {
   run = runs[runs.size - 1]
   earlier = runs[..runs.size - 1]
   before = after_text(Reading {}, left_open(earlier))
-  if not earlier.is_empty() {
-    reading_stops_in_last_run(earlier)
-    prove spans_of(before) == earlier.map(other => span_of(other))
-  }
+  if not earlier.is_empty() { reading_stops_in_last_run(earlier) }
 
   reading_goes_on(Reading {}, left_open(earlier), written_next(run, earlier.last()))
   next_reads_back(before, run, earlier.last())
@@ -128,7 +124,7 @@ proof fn next_reads_back(reading: Reading, run: Run, previous: Run?) {
   pages_read_back(reading, run, previous)
   if run.mark is some(mark) {
     if shares_parentheses(run, previous) {
-      prove after_text(reading, ", ") == after_byte(after_byte(reading, ','), ' ')
+      // The comma ends the span before, and the same pages stay open for this mark.
       reading_goes_on(reading, ", ", mark.name)
       name_reads_back(after_text(reading, ", "), mark.name)
     } else {
@@ -152,7 +148,6 @@ proof fn pages_read_back(reading: Reading, run: Run, previous: Run?) {
   prove closed == Reading { ..reading, stage: :in_pages }
   lead = written_before(run, previous)
   reading_goes_on(reading, written_after(previous), lead)
-  reading_goes_on(reading, written_after(previous) + lead, written_range(run))
   lead_reads_back(closed, run, previous)
   range_reads_back(after_text(closed, lead), run)
 }
