@@ -1,6 +1,9 @@
 # Notes
 
 ## Open questions
+- **May an answer without `--marks` change, to keep rule 8?** Where entries are indented below the
+  alphabet's letters, a page that wraps to the margin makes them subentries of those letters. That's
+  older than marks, and stays because the ticket keeps every such answer. README.md lists it.
 - **Can a page have marks that don't share parentheses, as in `31n (photo)`?** The ticket gives no
   such form, so it's still refused. `31 (n, photo)` is read.
 - **Is `Ward 5 map, 12` a heading, if `map` is a mark and the volume has a page 5?** It's refused as
@@ -92,7 +95,7 @@ Marks
 - A bare mark of several words that may have wrapped, as in `19 Front / Cover`, is refused too.
 - An entry that ends with a comma, a semicolon or a period doesn't end in an unmarked page, so a
   bare mark below it begins a subentry.
-- Marks don't change the report, not even which of two variants it suggests as the preferred one.
+- Marks don't change which of two variants the report suggests as the preferred one.
 
 References
 - A chain stops at the first heading with pages of its own or in a subentry. It passes through any

@@ -7,4 +7,4 @@ Mills, 123-6
   - owners, 14
   - saw, 130-32, 133
 Smith, Ann, 40
-Smith, Anne, 41, 150
+Smith, Anne, 41, 150 obit.

@@ -16,7 +16,8 @@ echo "cumindex: won't overwrite v1" | diff - err
 # The example prints the index that README.md shows, and exits with 1 for its broken reference.
 project=$(dirname "$0")/..
 code=0
-"$PROGRAM" "$project"/example/19*.txt --preferred "$project/example/preferred.txt" > out 2> err || code=$?
+"$PROGRAM" "$project"/example/19*.txt --preferred "$project/example/preferred.txt" \
+  --marks "$project/example/marks.txt" > out 2> err || code=$?
 test "$code" = 1
 sed -n '/^That prints/,/^The report/s/^    //p' "$project/README.md" > shown
 grep . out | diff shown -

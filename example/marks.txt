@@ -1,0 +1,5 @@
+# Printed mark = spelling = spelling
+photo = photos = illus = *
+map = maps
+obit. = obituary
+note = n
