@@ -1,24 +1,24 @@
 # Notes
 
 ## Open questions
-- **May an answer without `--marks` change, to keep rule 8?** Where entries are indented below the
-  alphabet's letters, a page that wraps to the margin makes them subentries of those letters. That's
-  older than marks, and stays because the ticket keeps every such answer. README.md lists it.
-- **Can a page have marks that don't share parentheses, as in `31n (photo)`?** The ticket gives no
-  such form, so it's still refused. `31 (n, photo)` is read.
-- **Is `Ward 5 map, 12` a heading, if `map` is a mark and the volume has a page 5?** It's refused as
-  `Ward 5, 12` is, since it looks just like `Mills 5 map, 12`. Braces keep it a heading.
+- **With `--only`, what becomes of `Miller, Ann, see Smith, Ann` if Smith has no page with the mark?**
+  The ticket carries references over, but this one would end at nothing, against rule 4. So it's left
+  out and reported, as a broken one is. Unlike a broken one, it doesn't change the exit code.
 
 ## Rules that must always hold
 1. Every cited page is in the index under its heading, or the one that the editor prefers to it.
+   With `--only`, each heading has exactly the pages that have that mark under it in the full index.
 2. The index cites no page that a volunteer didn't cite for that heading.
 3. No range runs from one issue into another.
-4. Every see reference ends at an entry that has pages, or is reported.
+4. Every see reference ends at an entry that has pages, or is reported. With `--only`, that means
+   pages in the index that's printed, and a reference goes unreported if its own entry is left out.
 5. Similar names stay separate unless the editor has joined them.
 6. A line that can't be read is never skipped: I'm told where it is, and no index is written.
 7. My input files are never overwritten, and nor is a yearly file that I didn't give as an input.
 8. Wrapping an entry's pages onto further lines never changes which heading or issue a page is
-   under, whatever punctuation comes before its `see`.
+   under, whatever punctuation comes before its `see`. One break of this is left for a later ticket,
+   which may change answers without `--marks`: a page that wraps to the margin, where entries are
+   indented below the alphabet's letters. README.md lists it.
 9. Dropping a period never loses a page.
 10. A yearly file that I name on the command line is in the index, or no index is written.
 11. A line in a doubtful form is refused, and never guessed at. Those forms are an entry one column
@@ -26,7 +26,7 @@
     a heading that begins with a digit below pages and a comma, and a subentry that may be a
     wrapped mark.
 12. Under each heading, a page is printed with exactly the marks that were typed for it, and is
-    printed plain only if it was cited plain.
+    printed plain only if it was cited plain. With `--only`, it's printed with that mark alone.
 13. Marks never lose or add a page, or move one to another heading or issue, however the lines wrap.
 
 ## Other rules
@@ -77,7 +77,7 @@ Files that follow an option
   be retyped, such as `Volume XII`, counts if it cites a page as `1:14` or lists an issue's pages.
 - An earlier index or a preferred list whose first line reads as a title, such as a heading
   `Volume 2`, is taken for a yearly file. Remove that index, or put braces in the list.
-- An option that's repeated has its last value, but none of its values may be a yearly file.
+- A file's option that's repeated has its last value, but none of its values may be a yearly file.
 - An existing output that can't be read isn't replaced, since it may be a yearly file.
 
 The preferred list
@@ -90,12 +90,24 @@ Marks
   line's place in the order. `photo` and `Photo` on the left are two marks, so they're refused.
 - Mistakes in the yearly files are listed once the list of marks has none.
 - Marks that share parentheses are separated by commas, and all of them have to be listed.
+  Marks that don't share them, as in `31n (photo)`, are refused.
+- With `map` listed, `Ward 5 map, 12` is refused wherever `Ward 5, 12` is.
 - Parentheses with a listed mark, at the start of a line below pages, belong to those pages unless a
   word follows them, as in `(Map) Room`. So `Dams, 19, / (photo)` is refused as it is on one line.
 - A bare mark of several words that may have wrapped, as in `19 Front / Cover`, is refused too.
 - An entry that ends with a comma, a semicolon or a period doesn't end in an unmarked page, so a
   bare mark below it begins a subentry.
 - Marks don't change which of two variants the report suggests as the preferred one.
+
+Just one mark
+- `--only` takes any listed spelling of a mark. It's refused if that isn't listed, if there's no
+  `--marks`, or if it's given twice, even with the same mark.
+- A heading that loses all of its pages, counting its subentries', is left out with everything on
+  its line and under it. One that never had pages stays as long as it has a reference to print.
+- A reference keeps those of its ends in the full index that still have pages. It isn't sent on
+  through a heading that's left out, whose `see also` may be about someone else.
+- The report is the full index's, and then lists each reference on the other entries that lost an
+  end. The exit code is the full index's too.
 
 References
 - A chain stops at the first heading with pages of its own or in a subentry. It passes through any
