@@ -11,8 +11,9 @@ import ./report { Report }
 
 pub data Edition { index: Text, report: Report }
 
-pub fn make(all: [Entry], list: Preferred) -> Edition {
-  claim any rows: List<Row>, combined: Index {
+// With `only`, the index has just the pages with that mark.
+pub fn make(all: [Entry], list: Preferred, only: Mark?) -> Edition {
+  claim only is not none or any rows: List<Row>, combined: Index {
     result.index == rows.flat_map(row => layout.printed(row))
       and listing.shows(rows, combined)
       and index.has_pages_of(combined, all, list)
@@ -22,7 +23,9 @@ pub fn make(all: [Entry], list: Preferred) -> Edition {
   }
 
   combined = index.merge(all, list)
-  Edition { index: layout.lay_out(combined), report: report.write(all, list, combined) }
+  findings = report.write(all, list, combined)
+  mark = only else return Edition { index: layout.lay_out(combined), report: findings }
+  Edition { index: layout.lay_out(index.excerpt(combined, mark)), report: findings }
 }
 
 // The rest says what that means to someone who has only the printed rows.

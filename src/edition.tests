@@ -108,6 +108,7 @@ data Model {
   files: List<Text> = ["Volume 1\n", "Volume 2\nIssue 1: pages 8-10\nIssue 2: pages 11-13\n"],
   written: List<Names> = [],  // Each heading that a line gives.
   pointers: List<Pointer> = [],
+  only: Text? = none,  // The one mark that's wanted, as it's printed.
 }
 
 // Leaves out each joining that repeats or contradicts those before it.
@@ -181,10 +182,11 @@ fn Statement.has_page(self, volume: Int, issue: Int, page: Int, mark: Text) -> B
 }
 
 // Tries each range in the order of printing, to see whether it has just one stretch of pages.
-fn ranges_in(own: [Statement], volume: Int, issue: Int) -> List<Text> {
+fn ranges_in(own: [Statement], volume: Int, issue: Int, only: Text?) -> List<Text> {
+  groups: List<List<Text>> = if only is some(mark) { [[mark]] } else { [[""], ["photo", "map"]] }
   var ranges = List<Text>()
   for first in 8..=13 {
-    for group in [[""][..], ["photo", "map"][..]] {
+    for group in groups {
       for last in first..=13 {
         found = group.filter(
           mark => List.filled_by(last - first + 3, at => first - 1 + at).all(page => {
@@ -210,7 +212,7 @@ fn Model.page_list(self, names: Names) -> Text {
   var issues = List<Text>()
   for volume in 1..=2 {
     for issue in 1..=2 {
-      ranges = ranges_in(own, volume, issue)
+      ranges = ranges_in(own, volume, issue, @only)
       if ranges != [] { issues.push("{volume}.{issue}:{ranges.join(", ")}") }
     }
   }
@@ -222,7 +224,21 @@ fn Model.is_real(self, names: Names) -> Bool {
   @statements.any(other => other.fact is :cited(..) and starts(@renamed(other.name.names()), names))
 }
 
-// Returns the real entries that a reader reaches from these.
+// True if the heading or a subentry of it has pages that are wanted.
+fn Model.keeps_pages(self, names: Names) -> Bool {
+  mark = @only else return @is_real(names)
+  @statements.any(other => {
+    other.fact is :cited(_, _, _, marking)
+      and marking.names.has(mark)
+      and starts(@renamed(other.name.names()), names)
+  })
+}
+
+fn Model.is_left_out(self, names: Names) -> Bool {
+  with_starts(names).any(start => @is_real(start) and not @keeps_pages(start))
+}
+
+// Returns the real entries that a reader reaches from these, in the full index.
 fn Model.ends(self, targets: List<Names>) -> List<Names> {
   var reached = Set.of(targets).keys(), done = 0
   while done < reached.size {
@@ -238,8 +254,12 @@ fn Model.ends(self, targets: List<Names>) -> List<Names> {
 }
 
 fn Model.printed_targets(self, names: Names) -> Text {
+  if @is_left_out(names) { return "" }
   targets = @pointers.filter(pointer => pointer.from == names).map(pointer => pointer.target)
-  @ends(targets).filter(end => end != names).map(end => full(end)).join("; ")
+  @ends(targets)
+    .filter(end => end != names and not @is_left_out(end))
+    .map(end => full(end))
+    .join("; ")
 }
 
 fn Model.index_text(self) -> Text {
@@ -279,13 +299,13 @@ fn Model.broken_lines(self) -> List<Text> {
 }
 
 // Fails with the first mistake, if there's one.
-fn run_on(files: [List<u8>], listed: [u8], listed_marks: Str = "") -> Edition {
+fn run_on(files: [List<u8>], listed: [u8], listed_marks: Str = "", only: Str = "") -> Edition {
   var shelf = Shelf { marks: marks.list_of(listed_marks) }, mistakes = List<Mistake>()
   list = preferred.read("list", listed, edit mistakes)
   for at, file in files { shelf.add_file("v{at + 1}", file, edit mistakes) }
   if not mistakes.is_empty() { fail mistakes[0] }
   periods.settle(edit shelf.entries, list)
-  make(shelf.entries, list)
+  make(shelf.entries, list, shelf.marks.find(only))
 }
 
 test "the index is the model's, and each broken reference is reported" (
@@ -307,6 +327,19 @@ test "the index is the model's, and each broken reference is reported" (
   expect made.report.left_out == broken.size
   listed = "Broken references, which were left out ({broken.size}):\n{broken.join("")}"
   expect made.report.text.starts_with(listed) == (broken != [])
+}
+
+test "the index of one mark is the model's" (
+  statements: Statements,
+  joinings: Joinings,
+  styles: [Style; 2],
+) {
+  only = each("photo", "map")
+  model = Model { ..Model.new(statements, joinings, styles), only }
+  files = model.files.map(file => copy file.bytes)
+  made = run_on(files, typed_list(model.list), marks.sample, only)
+  expect made.index == model.index_text()
+  expect made.report == run_on(files, typed_list(model.list), marks.sample).report
 }
 
 test "a list is refused just if it contradicts itself" (joinings: Joinings) {
@@ -513,4 +546,30 @@ test "ruled lines and the alphabet's letters change nothing" (
 test "marks don't decide which of two variants is suggested as the preferred one" {
   file = "Volume 1\nSmith, 1:2, 4\nSmyth, 1:3-5, 4 (photo, map)"
   expect run_on([copy file.bytes], "", marks.sample).report.text.contains("  Smith = Smyth\n")
+}
+
+fn obituaries_in(text: Str) -> Edition {
+  run_on([concat(["Volume 1\n", text])], "", marks.sample, "obit")
+}
+
+test "a heading that loses its pages takes its references and its subentries' with it" {
+  text =
+    "Dams, 1:2; see also Oaks\n- old, see Oaks\nOaks, 1:3 obit.\n- red, 1:4\n  - bark, see Oaks"
+  expect obituaries_in(text).index == "Oaks, 1.1:3 (obit.)\n"
+}
+
+test "a heading that keeps pages only in a subentry keeps its references too" {
+  text = "Dams, 1:2; see also Oaks\n- new, 1:5 obit.\n- old, see Oaks\nOaks, 1:3 obit."
+  expect obituaries_in(text).index
+    == "Dams, see also Oaks\n  - new, 1.1:5 (obit.)\n  - old, see Oaks\n\nOaks, 1.1:3 (obit.)\n"
+}
+
+test "a reference doesn't end at a heading that's left out, or go on through it" {
+  text = "Miller, see Smith\nSmith, 1:2; see also Young\nYoung, 1:3 obit.; see also Smith"
+  expect obituaries_in(text).index == "Young, 1.1:3 (obit.)\n"
+}
+
+test "a chain keeps its end, even if it passed under a heading that's left out" {
+  text = "Ash, see Mills -- saw\nMills, 1:2\n- saw, see Oaks; Pines\nOaks, 1:3 obit.\nPines, 1:4"
+  expect obituaries_in(text).index == "Ash, see Oaks\n\nOaks, 1.1:3 (obit.)\n"
 }

@@ -4,7 +4,7 @@ import ./headings { Heading }
 import ./marks { Mark }
 import ./pages { Issue, Run, cites }
 import ./preferred { Preferred }
-import ./references { Outcome }
+import ./references { Link, Outcome }
 
 pub type Index {
   pub readonly runs: Map<Heading, List<Run>>,
@@ -134,4 +134,45 @@ fn join_each(gathered: Map<Heading, List<Run>>) -> Map<Heading, List<Run>> {
   var joined = Map<Heading, List<Run>>()
   for heading, runs in gathered { joined[heading] = pages.join(runs) }
   joined
+}
+
+// Returns the index of just the pages that have `mark`.
+pub fn excerpt(full: Index, mark: Mark) -> Index {
+  runs = keep_marked(full.runs, mark)
+  real = headings.with_parents(runs.keys())
+  Index { runs, real, outcomes: references.resolve(carry_over(full, real), real) }
+}
+
+fn keep_marked(all: Map<Heading, List<Run>>, mark: Mark) -> Map<Heading, List<Run>> {
+  var kept = Map<Heading, List<Run>>()
+  for heading, runs in all {
+    marked = runs.filter(run => run.mark == mark)
+    if not marked.is_empty() { kept[heading] = marked }
+  }
+
+  kept
+}
+
+// True if the heading, or one that it's under, has pages in the full index and none in an excerpt.
+// `kept` has the excerpt's real headings.
+pub fn is_left_out(heading: Heading, full: Index, kept: Set<Heading>) -> Bool {
+  for size in 1..heading.size + 1 {
+    if full.real.has(heading[..size]) and not kept.has(heading[..size]) { return true }
+  }
+
+  false
+}
+
+// Returns a link straight to each end that's kept. Following the chains again would take a reader
+// through a heading that's left out, and on by its "see also" to someone else.
+fn carry_over(full: Index, kept: Set<Heading>) -> List<Link> {
+  var links = List<Link>()
+  for outcome in full.outcomes {
+    if is_left_out(outcome.link.from, full, kept) { continue }
+    for end in outcome.ends {
+      if kept.has(end) { links.push(Link { ..outcome.link, target: end }) }
+    }
+  }
+
+  links
 }

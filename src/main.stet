@@ -166,7 +166,7 @@ fn run(options: Options) -> u8 {
   // Nothing is written but the index and the report of the inputs that were read.
   claim before write(_, text) {
     any read_inputs(_) returned inputs {
-      any edition.make(all, list) returned made {
+      any edition.make(all, list, _) returned made {
         all == inputs.0
           and identical(list, inputs.1)
           and (text == made.index or text == made.report.text)
@@ -176,7 +176,7 @@ fn run(options: Options) -> u8 {
 
   // Exit codes 0 and 1 mean that both were written, and 0 that the index leaves nothing out.
   claim if succeeds {
-    any edition.make(_, _) returned made {
+    any edition.make(_, _, _) returned made {
       (result == 0) == (made.report.left_out == 0)
         and was_written(options.out(), made.index)
         and if options.report() is none {
@@ -193,7 +193,7 @@ fn run(options: Options) -> u8 {
   check_none_is_yearly(options.lists, other_options)
   check_none_is_yearly(options.mark_lists, "--marks")
   (all, list) = read_inputs(options)
-  made = edition.make(all, list)
+  made = edition.make(all, list, none)
   findings = made.report
 
   // The report goes first, so that there's never an index that leaves something out unreported.
