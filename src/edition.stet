@@ -25,7 +25,11 @@ pub fn make(all: [Entry], list: Preferred, only: Mark?) -> Edition {
   combined = index.merge(all, list)
   findings = report.write(all, list, combined)
   mark = only else return Edition { index: layout.lay_out(combined), report: findings }
-  Edition { index: layout.lay_out(index.excerpt(combined, mark)), report: findings }
+  excerpt = index.excerpt(combined, mark)
+  Edition {
+    index: layout.lay_out(excerpt),
+    report: report.with_stranded(findings, combined, excerpt),
+  }
 }
 
 // The rest says what that means to someone who has only the printed rows.

@@ -298,6 +298,16 @@ fn Model.broken_lines(self) -> List<Text> {
   })
 }
 
+fn Model.stranded_lines(self) -> List<Text> {
+  @pointers.filter_map(pointer => {
+    ends = @ends([pointer.target]).filter(end => end != pointer.from)
+    kept = ends.filter(end => not @is_left_out(end))
+    if @is_left_out(pointer.from) or kept == ends { return none }
+    fate = if kept == [] { "left out" } else { "now just {kept.map(end => full(end)).join("; ")}" }
+    "  {pointer.described} ({fate})\n"
+  })
+}
+
 // Fails with the first mistake, if there's one.
 fn run_on(files: [List<u8>], listed: [u8], listed_marks: Str = "", only: Str = "") -> Edition {
   var shelf = Shelf { marks: marks.list_of(listed_marks) }, mistakes = List<Mistake>()
@@ -329,7 +339,7 @@ test "the index is the model's, and each broken reference is reported" (
   expect made.report.text.starts_with(listed) == (broken != [])
 }
 
-test "the index of one mark is the model's" (
+test "the index of one mark is the model's, and the report adds each reference that lost an end" (
   statements: Statements,
   joinings: Joinings,
   styles: [Style; 2],
@@ -339,7 +349,12 @@ test "the index of one mark is the model's" (
   files = model.files.map(file => copy file.bytes)
   made = run_on(files, typed_list(model.list), marks.sample, only)
   expect made.index == model.index_text()
-  expect made.report == run_on(files, typed_list(model.list), marks.sample).report
+
+  usual = run_on(files, typed_list(model.list), marks.sample).report
+  stranded = model.stranded_lines()
+  listed = "References to entries without the mark ({stranded.size}):\n{stranded.join("")}"
+  added = if stranded == [] { "" } else if usual.text == "" { listed } else { "\n{listed}" }
+  expect made.report == Report { text: usual.text + added, left_out: usual.left_out }
 }
 
 test "a list is refused just if it contradicts itself" (joinings: Joinings) {
@@ -572,4 +587,25 @@ test "a reference doesn't end at a heading that's left out, or go on through it"
 test "a chain keeps its end, even if it passed under a heading that's left out" {
   text = "Ash, see Mills -- saw\nMills, 1:2\n- saw, see Oaks; Pines\nOaks, 1:3 obit.\nPines, 1:4"
   expect obituaries_in(text).index == "Ash, see Oaks\n\nOaks, 1.1:3 (obit.)\n"
+}
+
+test "a reference that loses an end is reported, unless its own entry is left out" {
+  text = """
+    Ash, see Trees
+    Dams, 1:2; see also Pines
+    Oaks, 1:3 obit.; see also Pines
+    Pines, 1:4
+    Trees, see Oaks; Pines
+    """
+  findings = """
+    References that were repaired (1):
+      v1:2: Ash, see Trees (now Oaks; Pines)
+
+    References to entries without the mark (3):
+      v1:2: Ash, see Trees (now just Oaks)
+      v1:4: Oaks, see also Pines (left out)
+      v1:6: Trees, see Pines (left out)
+
+    """
+  expect obituaries_in(text).report == Report { text: findings, left_out: 0 }
 }

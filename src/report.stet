@@ -212,3 +212,25 @@ fn unused_variants(all: [Entry], list: Preferred) -> List<Text> {
     if used.has(variant) { none } else { at(replacement.place, describe(variant)) }
   })
 }
+
+const stranded_title = "References to entries without the mark"
+
+// Adds the references that an excerpt can't carry over whole. The editor asked for that, so they
+// don't count as left out.
+pub fn with_stranded(findings: Report, full: Index, excerpt: Index) -> Report {
+  stranded = section(stranded_title, stranded_references(full, excerpt))
+  Report { ..findings, text: spaced_out([findings.text, stranded]) }
+}
+
+fn stranded_references(full: Index, excerpt: Index) -> List<Text> {
+  full.outcomes.filter(outcome => is_stranded(outcome, full, excerpt)).map(outcome => {
+    kept = outcome.ends.filter(end => end != outcome.link.from and excerpt.real.has(end))
+    names = headings.in_filing_order(kept).map(end => describe(end)).join("; ")
+    "{as_written(outcome.link)} ({if kept.is_empty() { "left out" } else { "now just {names}" }})"
+  })
+}
+
+fn is_stranded(outcome: Outcome, full: Index, excerpt: Index) -> Bool {
+  outcome.ends.any(end => not excerpt.real.has(end))
+    and not index.is_left_out(outcome.link.from, full, excerpt.real)
+}
