@@ -5,7 +5,7 @@ import printf
 import system
 import ./edition
 import ./entries { Entry }
-import ./marks
+import ./marks { Mark }
 import ./periods
 import ./preferred { Preferred }
 import ./source { Mistake }
@@ -18,7 +18,8 @@ data Options {
   mark_lists: List<cli.File>,  // the last one is the list of marks on pages
   outs: List<cli.File>,        // the last one gets the index, in place of standard output
   reports: List<cli.File>,     // the last one gets the report, in place of standard error
-}
+  only: Text?,                 // print just the pages with this mark
+} where only is none or not mark_lists.is_empty(), "--only needs --marks"
 
 type Files = List<cli.File> where it.size > 0
 
@@ -26,11 +27,13 @@ Options is cli.Cli {
   files as "FILE",
   lists as "-p --preferred FILE",
   mark_lists as "-m --marks FILE",
+  only as "--only MARK",
   outs as "-o --out FILE",
   reports as "-r --report FILE"
 }
 
-// A repeated option has its last value. The others are kept, since one may be a yearly file.
+// A file's option that's repeated has its last value. The others are kept, since one may be a
+// yearly file.
 fn Options.preferred(self) -> cli.File? { @lists.last() }
 fn Options.marks(self) -> cli.File? { @mark_lists.last() }
 fn Options.out(self) -> cli.File? { @outs.last() }
@@ -40,6 +43,7 @@ type Failure =
   | mistakes(List<Mistake>)
   | would_overwrite(Text)
   | yearly_after_option(file: Text, option: Text)
+  | unlisted_mark(Text)
   | unwritten(io.Error)
   | unshown
 
@@ -108,8 +112,9 @@ fn read_unless_yearly(file: cli.File, option: Str) -> List<u8> {
   contents
 }
 
-// Returns every volume's entries and the preferred list, unless any line has a mistake.
-fn read_inputs(options: Options) -> (List<Entry>, Preferred) {
+// Returns every volume's entries, the preferred list and the mark that --only names, unless any
+// line has a mistake.
+fn read_inputs(options: Options) -> (List<Entry>, Preferred, Mark?) {
   var shelf = Shelf {}, mistakes = List<Mistake>()
   list = if options.preferred() is some(file) {
     preferred.read(file.text(), read_unless_yearly(file, other_options), edit mistakes)
@@ -125,6 +130,11 @@ fn read_inputs(options: Options) -> (List<Entry>, Preferred) {
     if mistakes.size > earlier { fail Failure.mistakes(mistakes) }
   }
 
+  var only: Mark? = none
+  if options.only is some(spelling) {
+    only = shelf.marks.find(source.as_in_line(spelling)) else fail Failure.unlisted_mark(spelling)
+  }
+
   for file in options.files {
     shelf.add_file(file.text(), io.read(file.path()), edit mistakes)
   }
@@ -132,7 +142,7 @@ fn read_inputs(options: Options) -> (List<Entry>, Preferred) {
   if not mistakes.is_empty() { fail Failure.mistakes(mistakes) }
 
   periods.settle(edit shelf.entries, list)
-  (shelf.entries, list)
+  (shelf.entries, list, only)
 }
 
 spec fn was_written(to: cli.File?, text: Str) -> Bool { write(to?.path(), text) returned _ }
@@ -166,9 +176,10 @@ fn run(options: Options) -> u8 {
   // Nothing is written but the index and the report of the inputs that were read.
   claim before write(_, text) {
     any read_inputs(_) returned inputs {
-      any edition.make(all, list, _) returned made {
+      any edition.make(all, list, only) returned made {
         all == inputs.0
           and identical(list, inputs.1)
+          and only == inputs.2
           and (text == made.index or text == made.report.text)
       }
     }
@@ -192,8 +203,8 @@ fn run(options: Options) -> u8 {
   check_none_is_yearly(options.reports, other_options)
   check_none_is_yearly(options.lists, other_options)
   check_none_is_yearly(options.mark_lists, "--marks")
-  (all, list) = read_inputs(options)
-  made = edition.make(all, list, none)
+  (all, list, only) = read_inputs(options)
+  made = edition.make(all, list, only)
   findings = made.report
 
   // The report goes first, so that there's never an index that leaves something out unreported.
@@ -228,7 +239,7 @@ fn main() -> u8 {
   // Once it has begun, a run that fails never gets exit code 0 or 1.
   claim if run called and result <= 1 { run returned result }
 
-  options = cli.read<Options>("cumindex") catch e { return cli.report(e) }
+  options = cli.read<Options>("cumindex", reject_repeats: true) catch e { return cli.report(e) }
   run(options) catch e {
     match e {
       io.Error(reason) => stop(2, "{reason}")
@@ -236,6 +247,7 @@ fn main() -> u8 {
       Failure(:yearly_after_option(file, option)) => {
         stop(2, "{file} begins like a yearly file, so it can't follow {option}")
       }
+      Failure(:unlisted_mark(spelling)) => stop(2, "\"{spelling}\" isn't in the list of marks")
       Failure(:unwritten(reason)) => stop(3, "couldn't write the output: {reason}")
       Failure(:unshown) => stop(3, "couldn't write the report")
       Failure(:mistakes(mistakes)) => {

@@ -35,7 +35,7 @@ pub fn lines(file: Str, contents: [u8], edit mistakes: List<Mistake>) -> List<Li
 
     // A text editor doesn't count these breaks, so the parts keep the line's number.
     for part in as_seen(typed).split('\n') {
-      text = unicode.nfc(unicode.words(part).join(" "))
+      text = tidied(part)
       if text.has_controls() {
         mistakes.push(Mistake { place, why: "the line has a control character" })
       } else if not text.is_empty() and not is_comment(text) and not is_ruled(text) {
@@ -64,6 +64,11 @@ pub fn find_legible_line(contents: [u8], is_wanted: fn(Str) -> Bool) -> Text? {
 
   none
 }
+
+// Returns an argument as a line of a file would have it, so that the two can be compared.
+pub fn as_in_line(typed: Str) -> Text { tidied(as_seen(typed)) }
+
+fn tidied(seen: Str) -> Text { unicode.nfc(unicode.words(seen).join(" ")) }
 
 // Gives each dash and line break its usual form, and drops what's invisible, such as a byte-order
 // mark.
