@@ -13,14 +13,24 @@ pub data Edition { index: Text, report: Report }
 
 // With `only`, the index has just the pages with that mark.
 pub fn make(all: [Entry], list: Preferred, only: Mark?) -> Edition {
-  claim only is not none or any rows: List<Row>, combined: Index {
+  claim any rows: List<Row>, combined: Index, shown: Index {
     result.index == rows.flat_map(row => layout.printed(row))
-      and listing.shows(rows, combined)
+      and listing.shows(rows, shown)
+      and (if only is some(mark) {
+        index.is_excerpt(shown, combined, mark)
+          and report.lists_stranded(result.report.text, combined, shown)
+      } else {
+        identical(shown, combined)
+      })
       and index.has_pages_of(combined, all, list)
       and index.has_references_of(combined, all, list)
       and report.lists_broken(result.report.text, combined.outcomes)
       and result.report.left_out >= combined.outcomes.count(outcome => outcome.ends.is_empty())
   }
+
+  // The report says all that the full index's does, and counts just as much as left out.
+  claim result.report.text.starts_with(report.write(all, list, index.merge(all, list)).text)
+  claim result.report.left_out == report.write(all, list, index.merge(all, list)).left_out
 
   combined = index.merge(all, list)
   findings = report.write(all, list, combined)
@@ -50,6 +60,51 @@ pub proof fn just_the_cited_pages_are_printed(
   }
 
   claim every row in rows { pages.are_joined(row.runs) }
+}
+
+// With --only, a heading's row has exactly the pages that have the mark on its row in the full
+// index, and they have no other mark.
+pub proof fn just_the_marked_pages_are_printed(
+  rows: [Row],
+  excerpt: Index,
+  full_rows: [Row],
+  full: Index,
+  mark: Mark,
+) {
+  require listing.shows(rows, excerpt),
+    listing.shows(full_rows, full),
+    index.is_excerpt(excerpt, full, mark)
+  claim every heading: Heading, issue: Issue, page: Int, other: Mark? {
+    (any row in rows {
+      row.heading == heading and pages.cites(row.runs, issue, page, other)
+    })
+      == (other == mark and any row in full_rows {
+        row.heading == heading and pages.cites(row.runs, issue, page, other)
+      })
+  }
+
+  claim every row in rows { pages.are_joined(row.runs) }
+}
+
+// Nothing is printed on the row of a heading that has lost its pages, or under it.
+pub proof fn left_out_headings_have_no_rows(rows: [Row], excerpt: Index, full: Index, mark: Mark) {
+  require listing.shows(rows, excerpt), index.is_excerpt(excerpt, full, mark)
+  claim every row in rows { not index.has_lost_pages(row.heading, full, excerpt.real) }
+
+  prove every row in rows { not index.has_lost_pages(row.heading, full, excerpt.real) } by {
+    prove listing.is_shown(row.heading, excerpt)
+    prove if excerpt.real.has(row.heading) {
+      every size in 1..=row.heading.size { excerpt.real.has(row.heading[..size]) }
+    }
+
+    prove every outcome in excerpt.outcomes {
+      every end in outcome.ends {
+        not index.has_lost_pages(outcome.link.from, full, excerpt.real)
+      }
+    } by {
+      prove index.sends(excerpt.outcomes, outcome.link.from, end)
+    }
+  }
 }
 
 // Whoever follows a printed reference finds that row, with pages on it or on one of its subentries.

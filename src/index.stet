@@ -136,26 +136,73 @@ fn join_each(gathered: Map<Heading, List<Run>>) -> Map<Heading, List<Run>> {
   joined
 }
 
+// True if each heading has exactly the pages that have `mark` in `full`, with that mark alone.
+pub spec fn has_just(
+  runs: Map<Heading, List<Run>>,
+  full: Map<Heading, List<Run>>,
+  mark: Mark,
+) -> Bool {
+  every heading: Heading, issue: Issue, page: Int, other: Mark? {
+    lists(runs, heading, issue, page, other)
+      == (other == mark and lists(full, heading, issue, page, other))
+  }
+}
+
+// True if the heading, or one that it's under, has pages in the full index and none in an excerpt.
+// `kept` has the excerpt's real headings.
+pub spec fn has_lost_pages(heading: Heading, full: Index, kept: Set<Heading>) -> Bool {
+  any size in 1..=heading.size {
+    full.real.has(heading[..size]) and not kept.has(heading[..size])
+  }
+}
+
+pub spec fn sends(outcomes: [Outcome], from: Heading, end: Heading) -> Bool {
+  any outcome in outcomes { outcome.link.from == from and outcome.ends.has(end) }
+}
+
+// An excerpt has just the references of `full` whose entry and end both stay.
+pub spec fn is_excerpt(shown: Index, full: Index, mark: Mark) -> Bool {
+  has_just(shown.runs, full.runs, mark) and every from: Heading, end: Heading {
+    sends(shown.outcomes, from, end)
+      == (sends(full.outcomes, from, end)
+        and not has_lost_pages(from, full, shown.real)
+        and shown.real.has(end))
+  }
+}
+
 // Returns the index of just the pages that have `mark`.
 pub fn excerpt(full: Index, mark: Mark) -> Index {
+  claim is_excerpt(result, full, mark)
+
   runs = keep_marked(full.runs, mark)
   real = headings.with_parents(runs.keys())
   Index { runs, real, outcomes: references.resolve(carry_over(full, real), real) }
 }
 
 fn keep_marked(all: Map<Heading, List<Run>>, mark: Mark) -> Map<Heading, List<Run>> {
+  proved require every heading, runs in all { heading.size > 0 and pages.are_joined(runs) }
+  claim has_just(result, all, mark)
+  claim every heading, runs in result {
+    heading.size > 0 and not runs.is_empty() and pages.are_joined(runs)
+  }
+
   var kept = Map<Heading, List<Run>>()
   for heading, runs in all {
-    marked = runs.filter(run => run.mark == mark)
+    invariant every key: Heading, issue: Issue, page: Int, other: Mark? {
+      lists(kept, key, issue, page, other)
+        == (not _rest.has(key) and other == mark and lists(all, key, issue, page, other))
+    }
+
+    marked = pages.with_mark(runs, mark)
     if not marked.is_empty() { kept[heading] = marked }
   }
 
   kept
 }
 
-// True if the heading, or one that it's under, has pages in the full index and none in an excerpt.
-// `kept` has the excerpt's real headings.
 pub fn is_left_out(heading: Heading, full: Index, kept: Set<Heading>) -> Bool {
+  claim result == has_lost_pages(heading, full, kept)
+
   for size in 1..heading.size + 1 {
     if full.real.has(heading[..size]) and not kept.has(heading[..size]) { return true }
   }
@@ -163,16 +210,44 @@ pub fn is_left_out(heading: Heading, full: Index, kept: Set<Heading>) -> Bool {
   false
 }
 
+spec fn joins(links: [Link], from: Heading, end: Heading) -> Bool {
+  any link in links { link.from == from and link.target == end }
+}
+
 // Returns a link straight to each end that's kept. Following the chains again would take a reader
 // through a heading that's left out, and on by its "see also" to someone else.
 fn carry_over(full: Index, kept: Set<Heading>) -> List<Link> {
+  claim every link in result { kept.has(link.target) }
+  claim every from: Heading, end: Heading {
+    joins(result, from, end)
+      == (sends(full.outcomes, from, end)
+        and not has_lost_pages(from, full, kept)
+        and kept.has(end))
+  }
+
   var links = List<Link>()
-  for outcome in full.outcomes {
-    if is_left_out(outcome.link.from, full, kept) { continue }
-    for end in outcome.ends {
-      if kept.has(end) { links.push(Link { ..outcome.link, target: end }) }
+  for done, outcome in full.outcomes {
+    invariant every from: Heading, end: Heading {
+      joins(links, from, end)
+        == (sends(full.outcomes[..done], from, end)
+          and not has_lost_pages(from, full, kept)
+          and kept.has(end))
     }
+
+    if not is_left_out(outcome.link.from, full, kept) { add_links(edit links, outcome, kept) }
   }
 
   links
+}
+
+fn add_links(edit links: List<Link>, outcome: Outcome, kept: Set<Heading>) {
+  claim every from: Heading, end: Heading {
+    joins(links, from, end)
+      == (joins(old links, from, end)
+        or (from == outcome.link.from and outcome.ends.has(end) and kept.has(end)))
+  }
+
+  for end in outcome.ends {
+    if kept.has(end) { links.push(Link { ..outcome.link, target: end }) }
+  }
 }

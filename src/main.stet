@@ -115,6 +115,8 @@ fn read_unless_yearly(file: cli.File, option: Str) -> List<u8> {
 // Returns every volume's entries, the preferred list and the mark that --only names, unless any
 // line has a mistake.
 fn read_inputs(options: Options) -> (List<Entry>, Preferred, Mark?) {
+  claim if succeeds { (result.2 is none) == (options.only is none) }
+
   var shelf = Shelf {}, mistakes = List<Mistake>()
   list = if options.preferred() is some(file) {
     preferred.read(file.text(), read_unless_yearly(file, other_options), edit mistakes)

@@ -130,6 +130,16 @@ fn sort_for_printing(edit runs: List<Run>) {
   runs.sort_by(run => printing_key(run))
 }
 
+pub fn with_mark(runs: [Run], mark: Mark) -> List<Run> {
+  claim every issue: Issue, page: Int, other: Mark? {
+    cites(result, issue, page, other) == (other == mark and cites(runs, issue, page, other))
+  }
+
+  claim if are_joined(runs) { are_joined(result) }
+
+  runs.filter(run => run.mark == mark)
+}
+
 // Runs are written as in "12.1:3, 12-14; 12.2:5 (photo, map)": volume, issue, pages and marks.
 pub spec fn written(runs: [Run]) -> [u8] { left_open(runs) + written_after(runs.last()) }
 

@@ -27,9 +27,9 @@ pub spec fn lists_broken(text: [u8], outcomes: [Outcome]) -> Bool {
   }
 }
 
-spec fn names_each(lines: [Text], broken: [Outcome]) -> Bool {
-  lines.size == broken.size
-    and every at, line in lines { line.starts_with(naming(broken[at].link) + " (") }
+spec fn names_each(lines: [Text], named: [Outcome]) -> Bool {
+  lines.size == named.size
+    and every at, line in lines { line.starts_with(naming(named[at].link) + " (") }
 }
 
 spec fn titled(title: [u8], lines: [Text]) -> [u8] {
@@ -63,6 +63,7 @@ pub fn write(all: [Entry], list: Preferred, combined: Index) -> Report {
 // Puts a blank line between the sections that aren't empty.
 fn spaced_out(sections: [Text]) -> Text {
   claim if sections.first() is some(first) { result.starts_with(first) }
+  claim if sections.last() is some(last) { result.ends_with(last) }
 
   var text = ""
   for part in sections {
@@ -215,14 +216,33 @@ fn unused_variants(all: [Entry], list: Preferred) -> List<Text> {
 
 const stranded_title = "References to entries without the mark"
 
+// True if the reference's entry stays in the excerpt, and one of its ends doesn't.
+spec fn loses_an_end(outcome: Outcome, full: Index, excerpt: Index) -> Bool {
+  not index.has_lost_pages(outcome.link.from, full, excerpt.real)
+    and any end in outcome.ends { not excerpt.real.has(end) }
+}
+
+// True if `text` ends with a list of those references, with a line that names each.
+pub spec fn lists_stranded(text: [u8], full: Index, excerpt: Index) -> Bool {
+  stranded = full.outcomes.filter(outcome => loses_an_end(outcome, full, excerpt))
+  stranded.is_empty() or any lines: List<Text> {
+    names_each(lines, stranded) and text.ends_with(titled(stranded_title, lines))
+  }
+}
+
 // Adds the references that an excerpt can't carry over whole. The editor asked for that, so they
 // don't count as left out.
 pub fn with_stranded(findings: Report, full: Index, excerpt: Index) -> Report {
+  claim result.text.starts_with(findings.text) and result.left_out == findings.left_out
+  claim lists_stranded(result.text, full, excerpt)
+
   stranded = section(stranded_title, stranded_references(full, excerpt))
   Report { ..findings, text: spaced_out([findings.text, stranded]) }
 }
 
 fn stranded_references(full: Index, excerpt: Index) -> List<Text> {
+  claim names_each(result, full.outcomes.filter(outcome => loses_an_end(outcome, full, excerpt)))
+
   full.outcomes.filter(outcome => is_stranded(outcome, full, excerpt)).map(outcome => {
     kept = outcome.ends.filter(end => end != outcome.link.from and excerpt.real.has(end))
     names = headings.in_filing_order(kept).map(end => describe(end)).join("; ")
@@ -231,6 +251,8 @@ fn stranded_references(full: Index, excerpt: Index) -> List<Text> {
 }
 
 fn is_stranded(outcome: Outcome, full: Index, excerpt: Index) -> Bool {
+  claim result == loses_an_end(outcome, full, excerpt)
+
   outcome.ends.any(end => not excerpt.real.has(end))
     and not index.is_left_out(outcome.link.from, full, excerpt.real)
 }
