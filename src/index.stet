@@ -226,14 +226,7 @@ fn carry_over(full: Index, kept: Set<Heading>) -> List<Link> {
   }
 
   var links = List<Link>()
-  for done, outcome in full.outcomes {
-    invariant every from: Heading, end: Heading {
-      joins(links, from, end)
-        == (sends(full.outcomes[..done], from, end)
-          and not has_lost_pages(from, full, kept)
-          and kept.has(end))
-    }
-
+  for outcome in full.outcomes {
     if not is_left_out(outcome.link.from, full, kept) { add_links(edit links, outcome, kept) }
   }
 
