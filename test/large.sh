@@ -1,12 +1,13 @@
 #!/bin/sh
 # Combines forty volumes of 5,000 headings each, and checks that every cited page comes out under
 # its heading. The last volume also has a chain of 20,000 references. A second run has marks on most
-# of the pages, and checks those too.
+# of the pages, and checks those too, in the full index and in that of one mark.
 set -eu
 
 cat > check.py <<'PYTHON'
-import os, random, re, subprocess, sys
+import gc, os, random, re, subprocess, sys
 
+gc.disable()  # It would keep scanning the millions of pages below.
 random.seed(1)
 def word():
     return "".join(random.choice("bcdfghlmnprstw") + random.choice("aeiou") for _ in range(3)).title()
@@ -46,29 +47,41 @@ for volume, path in enumerate(files, 1):
             file.writelines(f"{{Link {n}}}, see Link {n + 1}\n" for n in range(20000))
             file.write(f"Link 20000, {cite(volume, ('Link 20000',))}\n")
 
-subprocess.run([os.environ["PROGRAM"], *files, *options, "-p", "preferred", "-o", "index", "-r", "report"], check=True)
+def check(more, expected):
+    subprocess.run([os.environ["PROGRAM"], *files, *options, *more, "-p", "preferred", "-o", "index", "-r", "report"], check=True)
 
-listed, links = set(), 0
-for line in open("index").read().splitlines():
-    links += line.endswith(", see Link 20000")
-    if ":" not in line:
-        main = line
-        continue
-    start = line.rindex(", ", 0, line.index(":"))
-    if line.startswith("  - "):
-        heading = (main, line[4:start])
-    else:
-        main = line[:start]
-        heading = (main,)
-    for group in line[start + 2:].split("; see also ")[0].split("; "):
-        issue, ranges = group.split(":")
-        volume, number = map(int, issue.split("."))
-        for first, last, marks in re.findall(r"(\d+)(?:-(\d+))?(?: \((.*?)\))?", ranges):
-            pages = range(int(first), int(last or first) + 1)
-            listed.update((heading, volume, number, page, mark) for page in pages for mark in marks.split(", "))
+    listed, links = set(), 0
+    for line in open("index").read().splitlines():
+        links += line.endswith(", see Link 20000")
+        if ":" not in line:
+            main = line
+            continue
+        start = line.rindex(", ", 0, line.index(":"))
+        if line.startswith("  - "):
+            heading = (main, line[4:start])
+        else:
+            main = line[:start]
+            heading = (main,)
+        for group in line[start + 2:].split("; see also ")[0].split("; "):
+            issue, ranges = group.split(":")
+            volume, number = map(int, issue.split("."))
+            for first, last, marks in re.findall(r"(\d+)(?:-(\d+))?(?: \((.*?)\))?", ranges):
+                pages = range(int(first), int(last or first) + 1)
+                listed.update((heading, volume, number, page, mark) for page in pages for mark in marks.split(", "))
 
-assert listed == cited, sorted(listed ^ cited)[:5]
-assert links == 20000, links
+    assert listed == expected, sorted(listed ^ expected)[:5]
+    report = open("report").read()
+
+    # The chain is printed if its end keeps a page, and is reported if it doesn't.
+    is_kept = any(page[0] == ("Link 20000",) for page in expected)
+    stranded = len(re.findall(r", see Link \d+ \(left out\)", report))
+    assert (links, stranded) == ((20000, 0) if is_kept else (0, 20000)), (links, stranded)
+    return report
+
+full_report = check([], cited)
+if options:
+    photos = {page for page in cited if page[4] == "photo"}
+    assert check(["--only", "photo"], photos).startswith(full_report)
 PYTHON
 
 python3 check.py
