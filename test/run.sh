@@ -23,6 +23,14 @@ sed -n '/^That prints/,/^The report/s/^    //p' "$project/README.md" > shown
 grep . out | diff shown -
 grep -qF 'Mills, see also Dams ("Dams" isn'"'"'t a heading)' err
 
+# So does its index of obituaries.
+code=0
+"$PROGRAM" "$project"/example/19*.txt -p "$project/example/preferred.txt" \
+  -m "$project/example/marks.txt" --only obit > out 2> err || code=$?
+test "$code" = 1
+sed -n '/^With `--only MARK`/,/^- /s/^    //p' "$project/README.md" | diff - out
+grep -qF 'Flour, see Gristmills (left out)' err
+
 # A report that can't be written stops the run, wherever it was going.
 printf 'Volume 2\nSmith, 1:2\nSmyth, 1:3\n' > v2
 code=0
