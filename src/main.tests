@@ -901,3 +901,26 @@ test "a mistake on a line without the mark still stops the run" with scenarios {
       == one_mistake("1996.txt:3: the range \"198-2\" doesn't run forward, so write it in full")
   })
 }
+
+test "typing -o for -p doesn't cost the preferred list" with scenarios {
+  list = "# Decided at the spring meeting\nMills = Gristmills\nSmith, Anne = Smyth, Anne\n"
+  stdout = """
+    Gristmills, see Mills
+
+    Mills, 1.1:3-4
+
+    Smith, Anne, 1.2:7
+    Smyth, Anne, see Smith, Anne
+
+    """
+  with_tool(() => {
+    write_file("preferred.txt", list)
+    write_file("1985.txt", "Volume 1 (1985)\nGristmills, 1:3\nMills, 1:4\nSmyth, Anne, 2:7\n")
+    expect run_command("-o preferred.txt 1985.txt") == replacing_refusal("preferred.txt")
+    expect run_command("-p preferred.txt 1985.txt") == CommandResult { stdout }
+  })
+}
+
+fn replacing_refusal(file: Str) -> CommandResult {
+  refusal(2, "{file} doesn't look like an index or a report, so it won't be replaced")
+}
