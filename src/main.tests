@@ -33,8 +33,10 @@ const combined = """
 
   """
 
+const old_index = "Mills, 1.1:3\n"
+
 fn with_tool(scene: fn()) {
-  files = [("v1", first_volume), ("v2", second_volume), ("old", "last year's index")]
+  files = [("v1", first_volume), ("v2", second_volume), ("old", old_index)]
   scenarios.run(main, autostart: false, files: files.map(x => (x.0, x.1.bytes)), scene)
 }
 
@@ -217,7 +219,7 @@ test "every unreadable line is listed, and the old index is kept" with scenarios
 
       """
     expect run_command("v1 bad -o old") == CommandResult { exit_code: 2, stderr }
-    expect read_file("old") == "last year's index"
+    expect read_file("old") == old_index
   })
 }
 
@@ -317,7 +319,7 @@ test "just the bad lines are named, wherever they are, and nothing is written" (
 
     expect ran.exit_code == 2 and ran.stdout == ""
     expect ran.stderr.lines().map(line => "{line.cut_text(": ").0}") == places + ["cumindex"]
-    expect read_file("old") == "last year's index" and read_file("findings") is none
+    expect read_file("old") == old_index and read_file("findings") is none
   })
 }
 
@@ -426,7 +428,7 @@ test "a yearly file after any option stops the run, whatever mistakes it has" (
     for options in ["-o year -r old", "-o old -r year", "-p year -o old -r new"] {
       expect run_command("v1 {options}") == yearly_refusal("year")
       expect read_file_bytes("year") == year
-      expect read_file("old") == "last year's index" and read_file("new") is none
+      expect read_file("old") == old_index and read_file("new") is none
     }
   })
 }
@@ -458,7 +460,7 @@ test "a yearly file isn't left out because its option is given again" with scena
   option = each("-o", "-r", "-p")
   with_tool(() => {
     expect run_command("{option} v1 v2 {option} old") == yearly_refusal("v1")
-    expect read_file("old") == "last year's index"
+    expect read_file("old") == old_index
   })
 }
 
@@ -483,7 +485,7 @@ test "each yearly file that's named is in the index, or nothing is written" with
       )
     } else {
       expect ran.exit_code == 2 and ran.stdout == ""
-      expect read_file("old") == "last year's index"
+      expect read_file("old") == old_index
       expect read_file("index") is none and read_file("new") is none
     }
 
@@ -494,7 +496,7 @@ test "each yearly file that's named is in the index, or nothing is written" with
 test "a repeated option has its last value" with scenarios {
   with_tool(() => {
     expect run_command("v1 v2 -o old -o new -p missing -p old") == CommandResult {}
-    expect read_file("old") == "last year's index" and read_file("new") == combined
+    expect read_file("old") == old_index and read_file("new") == combined
   })
 }
 
@@ -690,7 +692,7 @@ test "a mistake in the list of marks is named, and no page is blamed for it" wit
     write_file("year", "Volume 5\nMills, 1:2{each("", " (sketch)")}\n")
     expect run_command("year -m marks.txt -o old")
       == one_mistake("marks.txt:2: \"Illus.\" is already a spelling of \"photo\"")
-    expect read_file("old") == "last year's index"
+    expect read_file("old") == old_index
   })
 }
 
@@ -709,7 +711,7 @@ test "a yearly file isn't taken for the list of marks, even if another list foll
     write_file("marks.txt", marks.sample)
     expect run_command("-m v1 v2{each("", " -m marks.txt")} -o old")
       == refusal(2, "v1 begins like a yearly file, so it can't follow --marks")
-    expect read_file("old") == "last year's index"
+    expect read_file("old") == old_index
   })
 }
 
@@ -880,7 +882,7 @@ test "--only needs one listed mark, or nothing is written" with scenarios {
   with_tool(() => {
     write_file("marks.txt", marks.sample)
     expect run_command("v1 {options}{each("", " -o old -r new")}") == refusal(2, message)
-    expect read_file("old") == "last year's index" and read_file("new") is none
+    expect read_file("old") == old_index and read_file("new") is none
   })
 }
 
@@ -923,4 +925,71 @@ test "typing -o for -p doesn't cost the preferred list" with scenarios {
 
 fn replacing_refusal(file: Str) -> CommandResult {
   refusal(2, "{file} doesn't look like an index or a report, so it won't be replaced")
+}
+
+// What the editor or a volunteer may have typed, including lines that were copied from a run.
+table KeptLine | text: Str {
+  joining      | "Mills = Gristmills"
+  more         | "  = Grist mills"
+  preferred    | "Hill, John"
+  marks        | "photo = illus = *"
+  page_comment | "# Mills, 1.1:3 is the gristmill"
+  comment      | "# Possible variants, kept separate: they differ by one letter (1):"
+  own_title    | "Decided in the spring (1):"
+  above_title  | "Newsletter index"
+  entry        | "Mills, 1:3"
+  reference    | "Gristmills, see Mills"
+  not_utf8     | "L~ger = Leger"
+}
+
+type KeptLines = List<KeptLine> where it.size <= 4
+
+test "no list or yearly file is replaced, whichever output it follows" (
+  lines: KeptLines,
+  last: KeptLine,
+  end: LineEnd,
+) with scenarios {
+  copied = "Possible variants, kept separate: they differ by one letter (1):\n  Smith = Smyth"
+  with_tool(() => {
+    for top in ["# Decisions", "Mills", "Newsletter index\nVolume 3", copied, "Mills, 1.1:3"] {
+      typed = (lines + [last]).map(line => line.text) + ["Oaks = Oakes"]
+      _ = plant("kept", top, typed.map(text => (text, false)), end)
+      before = read_file_bytes("kept")
+      for options in ["-o kept -r new", "-o old -r kept", "-p kept -p old -o kept"] {
+        expect run_command("v1 {options}") == replacing_refusal("kept")
+        expect read_file_bytes("kept") == before
+        expect read_file("old") == old_index and read_file("new") is none
+      }
+    }
+  })
+}
+
+test "nor is a file with just a comment and one such line" with scenarios {
+  line = each(KeptLine.all)
+  with_tool(() => {
+    _ = plant("kept", "# Decisions", [(line.text, false)], :unix)
+    expect run_command("v1 {each("-o", "-r")} kept") == replacing_refusal("kept")
+  })
+}
+
+test "either output replaces an empty file, or any index or report that a run wrote"
+    with scenarios {
+  entries = each(
+    "",
+    "\{# 1 Engine}, 1:2",
+    "\{- saw}, 1:2\n\{--}, 1:3",
+    "\{A = B}\n- old\n-- older, see Zinc\nZinc, 1:2",
+    "Dams, see Oaks\nElms\nSmith, 1:2\nSmyth, 1:3; see Flour\nFlour, see Smith",
+  )
+  with_tool(() => {
+    write_file("v3", "Volume 3\n{entries}")
+    ran = run_command("v3 -r report")
+    for earlier in [ran.stdout, read_file("report") else "", run_command("v3").stderr] {
+      for end in ["\n", "\r\n"] {
+        for name in ["index", "report"] { write_file(name, earlier.replace("\n", end)) }
+        expect run_command("v1 v2 -o index -r report") == CommandResult {}
+        expect read_file("index") == combined and read_file("report") == ""
+      }
+    }
+  })
 }
