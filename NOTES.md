@@ -14,7 +14,8 @@
    pages in the index that's printed, and a reference goes unreported if its own entry is left out.
 5. Similar names stay separate unless the editor has joined them.
 6. A line that can't be read is never skipped: I'm told where it is, and no index is written.
-7. My input files are never overwritten, and nor is a yearly file that I didn't give as an input.
+7. My lists and yearly files are never overwritten, whichever option I type before them. README.md
+   gives the limit: a list that's only a copy of an index or a report is safe just while it's in use.
 8. Wrapping an entry's pages onto further lines never changes which heading or issue a page is
    under, whatever punctuation comes before its `see`. One break of this is left for a later ticket,
    which may change answers without `--marks`: a page that wraps to the margin, where entries are
@@ -78,7 +79,9 @@ Files that follow an option
 - An earlier index or a preferred list whose first line reads as a title, such as a heading
   `Volume 2`, is taken for a yearly file. Remove that index, or put braces in the list.
 - A file's option that's repeated has its last value, but none of its values may be a yearly file.
-- An existing output that can't be read isn't replaced, since it may be a yearly file.
+- An existing output that can't be read isn't replaced, since it may be a list or a yearly file.
+- `--out` may replace a report, and `--report` an index. `/dev/stdout` and `/dev/stderr` are only
+  added to, so a file that they lead to needn't look like either.
 
 The preferred list
 - A variant has one preferred heading, which can't be a variant itself or be under one.

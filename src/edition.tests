@@ -1,5 +1,6 @@
 // Compares the whole path from files to index with a slow model, which shares no code with it.
 import ./marks
+import ./outputs
 import ./periods
 import ./source { Mistake }
 import ./volumes { Shelf }
@@ -318,6 +319,11 @@ fn run_on(files: [List<u8>], listed: [u8], listed_marks: Str = "", only: Str = "
   make(shelf.entries, list, shelf.marks.find(only))
 }
 
+// The next run has to be able to save over both.
+fn expect_replaceable(made: Edition) {
+  expect outputs.is_replaceable(made.index) and outputs.is_replaceable(made.report.text)
+}
+
 test "the index is the model's, and each broken reference is reported" (
   statements: Statements,
   joinings: Joinings,
@@ -326,6 +332,7 @@ test "the index is the model's, and each broken reference is reported" (
   model = Model.new(statements.map(statement => statement.unmarked()), joinings, styles)
   made = run_on(model.files.map(file => copy file.bytes), typed_list(model.list))
   expect made.index == model.index_text()
+  expect_replaceable(made)
 
   // With marks, the index is the model's too, and the report is the same.
   marked_model = Model.new(statements, joinings, styles)
@@ -349,6 +356,7 @@ test "the index of one mark is the model's, and the report adds each reference t
   files = model.files.map(file => copy file.bytes)
   made = run_on(files, typed_list(model.list), marks.sample, only)
   expect made.index == model.index_text()
+  expect_replaceable(made)
 
   usual = run_on(files, typed_list(model.list), marks.sample).report
   stranded = model.stranded_lines()
@@ -519,6 +527,7 @@ test "all that an accepted file says is in the index or the report" (
       continue
     }
 
+    expect_replaceable(made)
     shown = made.index + made.report.text
     expect owed_marks(lines).filter(mark => not shown.contains(mark)) == []
     return

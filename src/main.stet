@@ -6,6 +6,7 @@ import system
 import ./edition
 import ./entries { Entry }
 import ./marks { Mark }
+import ./outputs
 import ./periods
 import ./preferred { Preferred }
 import ./source { Mistake }
@@ -43,6 +44,7 @@ type Failure =
   | mistakes(List<Mistake>)
   | would_overwrite(Text)
   | yearly_after_option(file: Text, option: Text)
+  | not_an_output(Text)
   | unlisted_mark(Text)
   | unwritten(io.Error)
   | unshown
@@ -112,6 +114,32 @@ fn read_unless_yearly(file: cli.File, option: Str) -> List<u8> {
   contents
 }
 
+// A standard stream is only added to, even if it leads to a regular file.
+fn is_stream(file: cli.File) -> Bool {
+  file.text() is "/dev/stdout" | "/dev/stderr" | "/dev/fd/1" | "/dev/fd/2"
+}
+
+// True if the path was found to have no regular file, or one that an earlier run could have
+// written.
+spec fn holds_nothing_typed(path: Path) -> Bool {
+  (any io.stat(asked) returned found { asked == path and found?.kind != :file })
+    or any io.read(asked, _) returned contents {
+      asked == path and outputs.is_replaceable(contents)
+    }
+}
+
+spec fn may_write(output: cli.File?) -> Bool {
+  if output is some(file) { is_stream(file) or holds_nothing_typed(file.path()) }
+}
+
+fn check_replaceable(output: cli.File?) {
+  claim if succeeds { may_write(output) }
+
+  file = output else return
+  if is_stream(file) or io.stat(file.path())?.kind != :file { return }
+  if not outputs.is_replaceable(io.read(file.path())) { fail Failure.not_an_output(file.text()) }
+}
+
 // Returns every volume's entries, the preferred list and the mark that --only names, unless any
 // line has a mistake.
 fn read_inputs(options: Options) -> (List<Entry>, Preferred, Mark?) {
@@ -171,6 +199,14 @@ fn run(options: Options) -> u8 {
       and every file in options.mark_lists { holds_no_year(file.path()) }
   }
 
+  // Nor is a list replaced, or anything else but an index or a report. Only the two outputs are
+  // written, and neither until both have been looked at.
+  claim before io.save_or_print(out, _) {
+    (out == options.out()?.path() or out == options.report()?.path())
+      and may_write(options.out())
+      and may_write(options.report())
+  }
+
   // No yearly file is taken for the preferred list, or for the list of marks.
   claim before preferred.read(_, contents, _) { not volumes.is_yearly_file(contents) }
   claim before marks.read(_, contents, _) { not volumes.is_yearly_file(contents) }
@@ -205,6 +241,8 @@ fn run(options: Options) -> u8 {
   check_none_is_yearly(options.reports, other_options)
   check_none_is_yearly(options.lists, other_options)
   check_none_is_yearly(options.mark_lists, "--marks")
+  check_replaceable(options.out())
+  check_replaceable(options.report())
   (all, list, only) = read_inputs(options)
   made = edition.make(all, list, only)
   findings = made.report
@@ -248,6 +286,9 @@ fn main() -> u8 {
       Failure(:would_overwrite(file)) => stop(2, "won't overwrite {file}")
       Failure(:yearly_after_option(file, option)) => {
         stop(2, "{file} begins like a yearly file, so it can't follow {option}")
+      }
+      Failure(:not_an_output(file)) => {
+        stop(2, "{file} doesn't look like an index or a report, so it won't be replaced")
       }
       Failure(:unlisted_mark(spelling)) => stop(2, "\"{spelling}\" isn't in the list of marks")
       Failure(:unwritten(reason)) => stop(3, "couldn't write the output: {reason}")

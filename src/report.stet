@@ -37,6 +37,28 @@ spec fn titled(title: [u8], lines: [Text]) -> [u8] {
 }
 
 const broken_title = "Broken references, which were left out"
+const bare_title = "Headings with nothing under them"
+const softened_title = "References from headings that have pages, which became \"see also\""
+const repaired_title = "References that were repaired"
+const unused_title = "Listed variants that no volume uses"
+const stranded_title = "References to entries without the mark"
+
+fn variants_title(likeness: Likeness) -> Text {
+  "Possible variants, kept separate: {likeness.description}"
+}
+
+// An earlier report is known by these.
+pub fn titles() -> List<Text> {
+  fixed: List<Text> = [
+    broken_title,
+    bare_title,
+    softened_title,
+    repaired_title,
+    unused_title,
+    stranded_title,
+  ]
+  fixed + Likeness.all.map(likeness => variants_title(likeness))
+}
 
 pub fn write(all: [Entry], list: Preferred, combined: Index) -> Report {
   claim lists_broken(result.text, combined.outcomes)
@@ -46,13 +68,10 @@ pub fn write(all: [Entry], list: Preferred, combined: Index) -> Report {
   bare = bare_headings(all)
   var sections: List<Text> = [
     section(broken_title, broken),
-    section("Headings with nothing under them", bare),
-    section(
-      "References from headings that have pages, which became \"see also\"",
-      softened_references(combined),
-    ),
-    section("References that were repaired", repaired_references(combined.outcomes)),
-    section("Listed variants that no volume uses", unused_variants(all, list)),
+    section(bare_title, bare),
+    section(softened_title, softened_references(combined)),
+    section(repaired_title, repaired_references(combined.outcomes)),
+    section(unused_title, unused_variants(all, list)),
   ]
 
   sections.append(possible_variants(list, combined))
@@ -172,7 +191,7 @@ fn possible_variants(list: Preferred, combined: Index) -> List<Text> {
       }
     })
 
-    section("Possible variants, kept separate: {likeness.description}", lines)
+    section(variants_title(likeness), lines)
   })
 }
 
@@ -213,8 +232,6 @@ fn unused_variants(all: [Entry], list: Preferred) -> List<Text> {
     if used.has(variant) { none } else { at(replacement.place, describe(variant)) }
   })
 }
-
-const stranded_title = "References to entries without the mark"
 
 // True if the reference's entry stays in the excerpt, and one of its ends doesn't.
 spec fn loses_an_end(outcome: Outcome, full: Index, excerpt: Index) -> Bool {

@@ -59,8 +59,19 @@ grep -qx 'Water mills, 1.1:3-4' piped
 grep -qx 'Water mills, 1.1:3-4' piped
 grep -qx 'Smyth, 2.1:3' piped
 grep -q 'Smith = Smyth' err
+echo 'A log of my own' > log
+"$PROGRAM" v2 -o /dev/stdout >> log 2> err
+"$PROGRAM" v2 -r /dev/stderr > out 2>> log
+test "$(grep -c -e 'of my own' -e 'Smith = Smyth' -e 'Smyth, 2.1:3' log)" = 3
 "$PROGRAM" v1 -o /dev/fd/3 3> out
 diff index out
 echo 'Water mills = Mills' > list
 "$PROGRAM" v1 -p /dev/stdin < list > out
 grep -qx 'Water mills, 1.1:3-4' out
+
+# A list is kept through a link too.
+ln -s list list-link
+code=0
+"$PROGRAM" v1 -o list-link 2> err || code=$?
+test "$code" = 2
+echo 'Water mills = Mills' | diff - list
