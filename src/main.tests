@@ -993,3 +993,37 @@ test "either output replaces an empty file, or any index or report that a run wr
     }
   })
 }
+
+const two_issues = "Volume 1 (1985)\nIssue 1: pages 1-24\nIssue 2: pages 25-48"
+
+test "a page before \"Also see\" is kept" with scenarios {
+  file = """
+    {two_issues}
+    Dams, 2; also see Oaks
+    Mills, 14. Also see Dams
+      - saw, 30
+          Also see Oaks
+    Oaks, 15
+    ALSO SEE Mills
+      - white, 16
+    Weirs. Also see Dams
+
+    """
+  index = """
+    Dams, 1.1:2; see also Oaks
+
+    Mills, 1.1:14; see also Dams
+      - saw, 1.2:30; see also Oaks
+
+    Oaks, 1.1:15; see also Mills
+      - white, 1.1:16
+
+    Weirs, see Dams
+
+    """
+  expect_index(file, index)
+}
+
+test "a page before \"But see\" isn't taken into a heading" with scenarios {
+  expect_refused("{two_issues}\nDams, 2\nMills, 14. But see Dams\n", 5)
+}
