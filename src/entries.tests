@@ -257,3 +257,24 @@ test "a Roman page is refused with a listed mark, as it is without one" {
   expect read_with_marks("Mills, {text}{each("", ", 20", ". See Oaks")}")
     == "\"{text}\" isn't a page or a range of pages"
 }
+
+test "a period that isn't a page's can come before more words and a see" {
+  name = each(
+    "Hall, John, 1820-1890. Farm",
+    "School No. 5. Teachers",
+    "Hall, 12 N. Main Street",
+    "Radio, 98.5 FM",
+    "Churches, 1st. Baptist",
+    "\{Mills, 14. But}",
+    "Mills, \{14. But}",
+  )
+  expect read_as("{name}, see Dams", page_count: 99)
+    == "{name.replace("\{", "").replace("}", "")}||see Dams"
+}
+
+test "\"also\" can be part of a name" {
+  expect read_as("The Sun Also Rises, 1:4; see also See family")
+    == "The Sun Also Rises|7.1:4|see_also See family"
+  name = each("Also,", "\{Also}", "Smith-also", "Valso")
+  expect read_as("{name} see Dams") == "{name.trim_chars(ascii_set("\{},"))}||see Dams"
+}

@@ -567,3 +567,86 @@ test "however marked pages wrap, they keep their marks, their heading and their 
     }
   }
 }
+
+// Types `text` with a break at each `|` or `_`, as `wraps` says. A `_` is otherwise a space.
+fn broken(text: Str, wraps: [Wrap]) -> Text {
+  var wrapped = "", gaps = 0
+  for c in text.chars {
+    wrapped.add(
+      if c is '|' | '_' {
+        wraps[gaps % wraps.size].typed(if c == '_' { " " } else { "" })
+      } else {
+        "{c}"
+      }
+    )
+    if c is '|' | '_' { gaps += 1 }
+  }
+
+  wrapped
+}
+
+// Mistakes are compared by their places, since they quote what was typed.
+fn outcome_of(text: Str, volume: Volume) -> Text {
+  found = read_as(text, volume)
+  if not found.starts_with("f:") { return found }
+  found.lines().map(line => "{line.cut_text(": ").0}").join("\n")
+}
+
+test "\"also see\" is read just as \"see also\" is" (wraps: [Wrap; 5], is_paged: Bool) {
+  volume = with_marks(if is_paged { paged_volume() } else { Volume { number: 7 } })
+  for before in [
+    "Oaks",
+    "Route 66",
+    "Oaks, 1:3,_14",
+    "Oaks, 1:3,_14 Photo",
+    "  - saw, 1:12-|4 (map)",
+    "  -",
+    "Oaks, see Elms",
+    "Oaks, 1:3\n  photo",
+  ] {
+    for lead in ["._", ";_", ",_", "_", "_(", " —_", "."] {
+      for (usual, turned) in [
+        ("see_also", "also_see"),
+        ("See_also", "Also_see"),
+        ("SEE_ALSO", "ALSO_SEE"),
+      ] {
+        for after in ["_Dams", ":_Dams;_Weirs", "_under Dams", " \{Also see}"] {
+          closing = if lead == "_(" { ")" } else { "" }
+          [meant, found] = [usual, turned].map(words => {
+            typed = broken("{before}{lead}{words}{after}{closing}", wraps)
+            outcome_of("Mills\n{typed}\n- last, 1:9", volume)
+          }) else panic("there are two forms")
+
+          // A second see needs a period or a semicolon before it, or it's part of a broken target.
+          if before != "Oaks, see Elms" or lead is "._" | ";_" { expect found == meant }
+        }
+      }
+    }
+  }
+}
+
+test "whatever comes between a page's period and a see, the page is kept or the line is refused" (
+  wraps: [Wrap; 5],
+) {
+  for start in ["Mills,_", "Mills ", "Mills, 3;_", "Mills\n  - saw,_", "Mills\n  - "] {
+    for page in ["14", "14-|6", "1:14", "14*", "14n", "14 Obit", "14 (photo)"] {
+      for words in ["But", "but", "For_the_rest,", "N.B.", "Voir_à", "Also,", "In_1936,", "Also"] {
+        for space in [" ", ""] {
+          text = broken("{start}{page}.{space}{words}_see Dams", wraps)
+          found = read_as(text, with_marks())
+          expect found.starts_with("f:")
+            or (words == "Also"
+              and found.contains(if start.has('3') { "|7.1:3, 14" } else { "|7.1:14" }))
+        }
+      }
+    }
+  }
+}
+
+test "below a page's period, \"But see\" is refused, and an entry with a see isn't" {
+  indent = each("", "  ")
+  expect read_as("Mills, 14.\n{indent}But{each(" ", "\n")}see Dams", paged_volume())
+    .starts_with("f:2: only \"also\"")
+  expect read_as("Mills, 14.\n{indent}Saw{each("", ",", ".")} see Dams", paged_volume())
+    .ends_with("||see Dams")
+}
