@@ -29,6 +29,7 @@
 12. Under each heading, a page is printed with exactly the marks that were typed for it, and is
     printed plain only if it was cited plain. With `--only`, it's printed with that mark alone.
 13. Marks never lose or add a page, or move one to another heading or issue, however the lines wrap.
+14. "Also see" gives the same index as "see also".
 
 ## Other rules
 Reading
@@ -57,6 +58,9 @@ Reading
 - An indented line without a dash continues a reference above it, unless it has pages or a `see` of
   its own. It's refused if it could as well be the heading of the line below, or if it's like
   `Brothers. See also Oaks`, which could be either.
+- Words before a `see` are refused after the period of anything that would be read or refused as a
+  page without them, so `Mills 14. But see Dams` is too. They aren't if the entry has pages after
+  them. If a line breaks just after the period, only `But` is refused.
 - A name that's elsewhere both with a final period and without one keeps the period that it has.
 - A file may hold several volumes, but no volume may be given twice. A line such as `Volume 2, 1986`
   begins one at any indent, unless it has pages or a `see`, which make it an entry.

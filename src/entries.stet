@@ -46,6 +46,9 @@ pub fn parse(text: Str, parent: Heading, volume: Volume, place: Place) -> Entry 
     .trim_chars(loose_punctuation)
   check_no_split_number(cited[..pages_at], cited[pages_at..])
   check_no_stray_page(name, cited[pages_at..], volume)
+  if pages_at == cited.size and not referred.is_empty() and has_words_after_page(name, volume) {
+    fail Unreadable { why: words_before_see }
+  }
 
   Entry {
     place,
@@ -106,6 +109,29 @@ fn check_end_is_no_page(text: Str, volume: Volume) {
   }
 }
 
+pub const words_before_see = "only \"also\" can come between a page and \"see\": take the words out, or put a heading in braces"
+
+// True of "Mills, 14. But", whose last word makes the page look like part of a heading.
+pub fn has_words_after_page(name: Str, volume: Volume) -> Bool {
+  hidden = hide_braced(name)
+  for at, byte in hidden.bytes {
+    if byte != '.' or hidden.get(at + 1) is some('0'..='9') { continue }
+    if hidden[at..].chars.any(unicode.is_letter) and may_end_in_page(hidden[..at], volume) {
+      return true
+    }
+  }
+
+  false
+}
+
+// An initial that isn't a listed mark is part of a name, as in "Hall, 12 N. Main Street".
+fn may_end_in_page(text: Str, volume: Volume) -> Bool {
+  word = text.cut_last(' ').1 else text
+  if word.size == 1 and word[0] is 'A'..='Z' and volume.marks.find(word) is none { return false }
+  check_no_stray_page(text, "", volume) catch _ { return true }
+  find_pages(text, volume) is not none
+}
+
 fn is_in_range(c: Char) -> Bool { c.is_digit() or source.is_dash(c) }
 
 // Returns the number or range that ends `text`, as in "Mills 14-6ff.", and all that's before it.
@@ -149,20 +175,22 @@ fn parse_references(text: Str, volume: Volume) -> List<Reference> {
   references
 }
 
-// Splits before each "see" that follows a period.
+// Splits before each "see" or "also see" that follows a period.
 fn sentences(text: Str) -> List<Text> {
   var found = List<Text>(), start = 0
   hidden = hide_braced(text).lower_ascii()
-  while hidden[start..].find_bytes(". see ") is some(size) {
-    found.push(text[start..start + size + 1])
-    start += size + 2
+  for at in 0..hidden.size {
+    if hidden.bytes[at..].starts_with(". see ") or skip_word(hidden, at, ". also see") > at {
+      found.push(text[start..at + 1])
+      start = at + 2
+    }
   }
 
   found.push(text[start..])
   found
 }
 
-// Where "see", "see also" or "see under" is in an entry.
+// Where "see", "see also", "also see" or "see under" is in an entry.
 pub data See { start: Size, end: Size, kind: Kind }
 
 const before_see = ascii_set(" ,;:.([")
@@ -173,16 +201,16 @@ pub fn find_see(text: Str) -> See? {
   hidden = hide_braced(text)
   lower = hidden.lower_ascii()
   for start in 0..lower.size {
-    if not lower.bytes[start..].starts_with("see") { continue }
-    if ends_in_word(hidden[..start]) { continue }
-    is_word = match lower.get(start + 3) {
-      some(next) => next is ' ' | ':'
+    see_end = max(skip_word(lower, start, "see"), skip_word(lower, start, "also see"))
+    if see_end == start or ends_in_word(hidden[..start]) { continue }
+    is_word = see_end > start + 3 or match lower.get(see_end) {
+      some(next) => next != ','
       none => hidden[start] == 's' or not ends_in_word(hidden[..start].trim_end())
     }
 
     if not is_word { continue }
 
-    after_also = skip_word(lower, start + 3, " also")
+    after_also = skip_word(lower, see_end, " also")
     kind: Kind = if after_also > start + 3 { :see_also } else { :see }
     return See { start, end: skip_word(lower, after_also, " under"), kind }
   }
@@ -197,7 +225,7 @@ fn ends_in_word(text: Str) -> Bool {
 }
 
 fn skip_word(text: Str, at: Size, word: Str) -> Size {
-  rest = text[at..].strip_prefix(word) else return at
+  rest = text.bytes[at..].strip_prefix(word) else return at
   if rest.get(0) is some(next) and not after_see.has(next) { at } else { at + word.size }
 }
 

@@ -58,9 +58,15 @@ pub fn Marks.skip(self, text: Str) -> Str? {
   }
 
   (words, _) = unicode.split_prefix_where(text, is_in_words)
-  before_see = words.split(' ').list().split_where(word => is_see(word))[0].join(" ")
-  size = if text.starts_with("*") { 1 } else { before_see.size }
+  size = if text.starts_with("*") { 1 } else { before_see(words).size }
   if @find(text[..size]) is none { none } else { text[size..] }
+}
+
+// The first word of "also see" belongs to the reference.
+fn before_see(text: Str) -> Text {
+  words = text.split(' ').list()
+  at = words.find_where(word => is_see(word)) else return text
+  words[..if at > 0 and words[at - 1].equals_no_case_ascii("also") { at - 1 } else { at }].join(" ")
 }
 
 pub fn is_in_words(c: Char) -> Bool { c == ' ' or unicode.is_letter(c) }

@@ -17,12 +17,7 @@ const level_width = 2
 pub fn read(lines: [Line], volume: Volume, edit mistakes: List<Mistake>) -> List<Entry> {
   claim every entry in result { citations.fit_in(entry.runs, volume) }
 
-  written = if volume.marks.is_empty() {
-    without_alphabet(lines)
-  } else {
-    without_alphabet(join_marks(lines, volume))
-  }
-
+  written = without_alphabet(join_marks(join_see_also(lines, volume), volume))
   margin = margin_of(written)
   joined = join_wrapped(written, margin, volume, edit mistakes)
   var found = List<Entry>(), parents = List<Parent>(), possible_titles = List<Size>()
@@ -127,6 +122,29 @@ fn strip_dashes(text: Str) -> (Int, Str) {
   (dashes, rest)
 }
 
+// Puts "also see" on one line, since its first word can't be told from a name's by itself.
+fn join_see_also(lines: [Line], volume: Volume) -> List<Line> {
+  var joined = List<Line>()
+  for line in lines {
+    if joined.last() is some(open) and splits_see_also(open.text, line.text, volume) {
+      joined[joined.size - 1].text.add(" {line.text}")
+    } else {
+      joined.push(line)
+    }
+  }
+
+  joined
+}
+
+// True if the break is between "see" and "also", in either order.
+fn splits_see_also(open: Str, next: Str, volume: Volume) -> Bool {
+  last = open.cut_last(' ').1 else open
+  find_see("{last} {next}") is some(see)
+    and see.kind == :see_also
+    and see.start < last.size < see.end
+    and find_pages(next, volume) is none
+}
+
 // Puts a mark's parentheses back on their page's line. That's done first, so that their indent
 // means nothing, and the other rules see a page with all of its marks.
 fn join_marks(lines: [Line], volume: Volume) -> List<Line> {
@@ -144,7 +162,7 @@ fn join_marks(lines: [Line], volume: Volume) -> List<Line> {
 
 // Parentheses that are still open may hold any mark, and are refused later if it isn't listed.
 fn continues_mark(open: Str, next: Str, volume: Volume) -> Bool {
-  if strip_dashes(next).0 > 0 { return false }
+  if volume.marks.is_empty() or strip_dashes(next).0 > 0 { return false }
   if open.cut_last('(') is (before, some(inside)) and not inside.has(')') {
     return not has_digit(next.cut(')').0)
       and find_see(open) is none
@@ -182,6 +200,8 @@ fn join_wrapped(
       doubt_about_joining(open, line, lines.get(at + 1), margin, volume)
     } else if could_be_bare_mark(open, lines[at..], volume) {
       mark_or_entry
+    } else if could_be_words_before_see(open.text, lines[at..], volume) {
+      entries.words_before_see
     } else {
       doubt_about_entry(open.text, line, margin, volume) else doubt_about_level(line, margin)
     }
@@ -282,6 +302,25 @@ fn could_be_bare_mark(open: Line, below: [Line], volume: Volume) -> Bool {
     words = join_text(words, start, volume)
     if volume.marks.find(words) is not none { return ends_in_pages(cited, volume) }
     if start != line.text or not volume.marks.has_longer(words) { return false }
+  }
+
+  false
+}
+
+// True if `below` may have the rest of an entry such as "Mills, 14. But see Dams". After the period
+// itself, any word but that one may as well begin an entry.
+fn could_be_words_before_see(open: Str, below: [Line], volume: Volume) -> Bool {
+  if not open.has('.') or find_see(open) is not none { return false }
+  is_begun = if ends_in_pages(open, volume) {
+    open.ends_with(".") and first_words(below[0].text).equals_no_case_ascii("but")
+  } else {
+    entries.has_words_after_page(strip_dashes(open).1, volume)
+  }
+
+  if not is_begun { return false }
+  for line in below {
+    if strip_dashes(line.text).0 > 0 or find_pages(line.text, volume) is not none { return false }
+    if find_see(line.text) is not none { return true }
   }
 
   false
