@@ -1027,3 +1027,46 @@ test "a page before \"Also see\" is kept" with scenarios {
 test "a page before \"But see\" isn't taken into a heading" with scenarios {
   expect_refused("{two_issues}\nDams, 2\nMills, 14. But see Dams\n", 5)
 }
+
+test "a page below open dates isn't taken for the rest of them" with scenarios {
+  expect_refused("{two_issues}\nDams, 2\nHall, John, 1920-\n    14, 15\n", 6)
+}
+
+test "a reference that ends in open dates doesn't swallow the next line" with scenarios {
+  file = """
+    Volume 1
+    H
+    Hall family
+      Jack, see Hall, John, 1920-
+      Jim, see also Mills
+        farm, 1:14
+    Hall, John, 1820-1890, 1:2
+    Hall, John, 1920-,
+        1:3, 4
+    J
+    Jack, see Hall, John, 1820-
+        1890
+    Junior, see Hall, John, 1920-
+    M
+    Mills, 1:4
+
+    """
+  stdout = """
+    Hall, John, 1820-1890, 1.1:2
+    Hall, John, 1920-, 1.1:3-4
+    Hall family
+      - Jack, see Hall, John, 1920-
+      - Jim, see also Mills
+        - farm, 1.1:14
+
+    Jack, see Hall, John, 1820-1890
+    Junior, see Hall, John, 1920-
+
+    Mills, 1.1:4
+
+    """
+  with_tool(() => {
+    write_file("year", file)
+    expect run_command("year -r report") == CommandResult { stdout }
+  })
+}
