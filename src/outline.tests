@@ -650,3 +650,31 @@ test "below a page's period, \"But see\" is refused, and an entry with a see isn
   expect read_as("Mills, 14.\n{indent}Saw{each("", ",", ".")} see Dams", paged_volume())
     .ends_with("||see Dams")
 }
+
+test "however a heading ends, the pages that wrap below it are its own, or are refused at a dash" {
+  (volume, first) =
+    each((with_marks(), "14"), (with_marks(), "1:14"), (with_marks(Volume { number: 7 }), "1:14"))
+  (mark, printed) = each(("", ""), ("*", " (photo)"), ("\n(map)", " (map)"))
+  for start in ["", "Top\n  - ", "Top\n  "] {
+    for name in ["Mills", "Hall, John, 1920", "Hall (b. 1920", "Plan B"] {
+      for end in ["", ",", ";", ".", "-", "–", "—", " -", " --", "-,", " -,"] {
+        for indent in ["", "  ", "      "] {
+          found = read_as("{start}{name}{end}\n{indent}{first}{mark}, 1:20\nPines", volume)
+          if end.chars.any(source.is_dash) and not end.ends_with(",") {
+            expect found.starts_with("f:{start.count("\n") + 2}: this could be a page or the rest")
+            expect found.lines().size == 1
+          } else {
+            expect found.ends_with("|7.1:14{printed}, 20|\nPines||")
+          }
+        }
+      }
+    }
+  }
+}
+
+test "a reference can still wrap after a dash that ends no dates" {
+  expect read_as("Clubs, see 4-\n  H Club") == "Clubs||see 4-H Club"
+  expect read_as("Ruin, see Flood, 1936 {each("--", "—")}\ndamage")
+    == "Ruin||see Flood, 1936 -- damage"
+  expect read_as("Ruin, see Flood of 1936—\n  A History") == "Ruin||see Flood of 1936—A History"
+}

@@ -207,3 +207,31 @@ test "a title at the margin isn't taken for the rest of a reference" {
   expect read_as("{start}{each("  ", "see ")}Index to Volume 2")
     == "Mills||see Dams; see Index to Volume 2"
 }
+
+// None of these begins with a digit.
+table NextLine | text: Str {
+  letter       | "K"
+  name         | "Jim"
+  word         | "farmer"
+  cited        | "Jim, 1:5"
+  referred     | "Jim, see also Mills"
+  sentence     | "Jim. See also Mills"
+  see          | "see also Mills"
+  aside        | "(mayor)"
+  dashed       | "- farm, 1:6"
+  title        | "Volume 2"
+  later_title  | "Index to Volume 2"
+}
+
+type Columns = Int where 0 <= it <= 6
+type NextLines = List<(Columns, NextLine)> where 1 <= it.size <= 3
+
+test "below a reference, open dates are read just as closed ones are" (below: NextLines) {
+  rest = below.map(((columns, line)) => " ".repeat(columns) + line.text).join("\n")
+  for above in ["Jack, see ", "Halls\n  Jack, 1:2; see also Oaks; ", "Halls\n- Jack, see\n    "] {
+    for dates in ["1920-", "1920–", "1920 -"] {
+      closed = read_as("Volume 1\n{above}Hall, John, {dates}1990\n{rest}")
+      expect read_as("Volume 1\n{above}Hall, John, {dates}\n{rest}") == closed.replace("1990", "")
+    }
+  }
+}
