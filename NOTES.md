@@ -58,6 +58,8 @@ Reading
 - An indented line without a dash continues a reference above it, unless it has pages or a `see` of
   its own. It's refused if it could as well be the heading of the line below, or if it's like
   `Brothers. See also Oaks`, which could be either.
+- Open dates are a year with a dash after it, other than the ` -- ` or ` — ` that names a subentry.
+  After any other dash a reference goes on to the next line, as in `see 4- / H Club`.
 - Words before a `see` are refused after the period of anything that would be read or refused as a
   page without them, so `Mills 14. But see Dams` is too. They aren't if the entry has pages after
   them. If a line breaks just after the period, only `But` is refused.

@@ -226,7 +226,15 @@ fn doubt_about_joining(open: Line, line: Line, next: Line?, margin: Int, volume:
     return heading_or_reference
   }
 
-  none
+  if is_page_below_dash(open.text, line.text, volume) { page_or_dates } else { none }
+}
+
+// The 14 of "Hall, John, 1920-" and "14, 15" may be a page or the end of the dates.
+fn is_page_below_dash(open: Str, next: Str, volume: Volume) -> Bool {
+  not unicode.split_suffix_where(open, source.is_dash).1.is_empty()
+    and find_pages(next, volume) == 0
+    and find_see(open) is none
+    and not ends_in_pages(open, volume)
 }
 
 // Says why `line`, which seems to begin an entry, may continue `open` after all.
@@ -256,6 +264,8 @@ const mark_or_entry =
 const heading_or_pages =
   "this could be more of the pages above: join the lines, or put a heading in braces"
 
+const page_or_dates = "this could be a page or the rest of the heading above: put a comma after the dash for a page, or join the lines"
+
 const heading_or_reference =
   "this could be a heading or the rest of the reference above, so retype the two"
 
@@ -269,7 +279,7 @@ fn could_be_parent(open: Line, line: Line, next: Line, margin: Int, volume: Volu
 
   has_dash = strip_dashes(next.text).0 > 0
   if line.indent == margin { return has_dash or next.indent > margin }
-  not is_unfinished(open.text)
+  not runs_on(open.text, line.text)
     and next.indent > line.indent
     and (has_dash or find_pages(next.text, volume) is not none)
 }
@@ -372,14 +382,17 @@ fn has_word(piece: Str) -> Bool {
 fn continues(open: Line, next: Line, margin: Int, volume: Volume) -> Bool {
   if strip_dashes(next.text).0 > 0 { return false }
   if is_more_pages(next.text, volume) or ends_with_see(open.text) { return true }
-  if starts_with_see(next.text) { return is_unfinished(open.text) or next.indent > open.indent }
+  if starts_with_see(next.text) {
+    return runs_on(open.text, next.text) or next.indent > open.indent
+  }
+
   if find_see(open.text) is none or find_pages(next.text, volume) is not none { return false }
 
   is_indented = next.indent > margin
   if find_see(next.text) is none {
-    is_indented or is_unfinished(open.text)
+    is_indented or runs_on(open.text, next.text)
   } else {
-    is_indented and is_unfinished(open.text)
+    is_indented and runs_on(open.text, next.text)
   }
 }
 
@@ -393,6 +406,24 @@ pub fn is_unfinished(text: Str) -> Bool {
   [",", ";", ":", "-", "–", "—"].any(mark => text.ends_with(mark))
 }
 
+// True if the punctuation at the end of `open` says that `next` is more of it.
+fn runs_on(open: Str, next: Str) -> Bool {
+  is_unfinished(open) and not leaves_dates_open(open, next)
+}
+
+// True if `open` has a reference that ends in open dates, and `next` can't be the rest of them.
+fn leaves_dates_open(open: Str, next: Str) -> Bool {
+  ends_in_open_dates(open) and not next[0].is_digit() and find_see(open) is not none
+}
+
+// True of "Hall, 1920-" and "Hall, 1920 -", but not of "Flood, 1936 --", which leads to a subentry.
+pub fn ends_in_open_dates(text: Str) -> Bool {
+  (stem, dash) = unicode.split_suffix_where(text, source.is_dash)
+  dated = if dash is "-" | "–" { stem.trim_end() } else { stem }
+  (_, number) = unicode.split_suffix_where(dated, c => c.is_digit())
+  not dash.is_empty() and number.to_int() is some(year) and entries.is_year(year)
+}
+
 fn starts_with_see(text: Str) -> Bool { find_see(text.trim_prefix("("))?.start == 0 }
 
 fn ends_with_see(text: Str) -> Bool {
@@ -401,14 +432,18 @@ fn ends_with_see(text: Str) -> Bool {
 }
 
 fn join_text(open: Str, next: Str, volume: Volume) -> Text {
+  // That's refused, and the comma keeps the entry from being refused again.
+  if is_page_below_dash(open, next, volume) { return "{open}, {next}" }
+
   (stem, dash) = unicode.split_suffix_where(open, source.is_dash)
-  if dash.char_count() == 1 and not stem.ends_with(" ") and not starts_with_see(next) {
+  is_joining = dash == "—" or (dash is "-" | "–" and not leaves_dates_open(open, next))
+  if is_joining and not stem.ends_with(" ") and not starts_with_see(next) {
     is_broken_word = dash == "-" and next[0] is 'a'..='z' and stem.bytes.last() is some('a'..='z')
     return if is_broken_word { "{stem}{next}" } else { "{open}{next}" }
   }
 
   if splits_citation(open, next, volume) { return "{open}{next}" }
-  if is_unfinished(open) or ends_with_see(open) or next.starts_with("(") { return "{open} {next}" }
+  if runs_on(open, next) or ends_with_see(open) or next.starts_with("(") { return "{open} {next}" }
   if starts_with_see(next) {
     return "{open}{if open.ends_with(".") { "" } else { ";" }} {next}"
   }

@@ -68,7 +68,9 @@ fn has_issue_and_page(text: Str) -> Bool {
 // A title that's indented no more than the one before it is only laid out that way.
 fn seems_wrapped(title: Line, above: [Line], earlier_title: Line) -> Bool {
   title.indent > max(earlier_title.indent, outline.margin_of(above))
-    or (above.last() is some(line) and outline.is_unfinished(line.text))
+    or (above.last() is some(line)
+      and outline.is_unfinished(line.text)
+      and not outline.ends_in_open_dates(line.text))
 }
 
 fn Shelf.read_volume(
