@@ -1070,3 +1070,29 @@ test "a reference that ends in open dates doesn't swallow the next line" with sc
     expect run_command("year -r report") == CommandResult { stdout }
   })
 }
+
+test "a page that wraps to the alphabet's margin doesn't file entries under letters"
+    with scenarios {
+  file = """
+    Volume 1
+    A
+      Abbott, 1:3,
+    4
+      Adams, 1:5;
+    see also Bridges
+        - farm, 1:7
+    B
+      Bridges, 1:6
+    (photo), 9
+
+    """
+  stdout = """
+    Abbott, 1.1:3-4
+    Adams, 1.1:5; see also Bridges
+      - farm, 1.1:7
+
+    Bridges, 1.1:6 (photo), 9
+
+    """
+  with_tool(() => { expect run_with_marks(file) == CommandResult { stdout } })
+}
