@@ -17,9 +17,7 @@
 7. My lists and yearly files are never overwritten, whichever option I type before them. README.md
    gives the limit: a list that's only a copy of an index or a report is safe just while it's in use.
 8. Wrapping an entry's pages onto further lines never changes which heading or issue a page is
-   under, whatever punctuation comes before its `see`. One break of this is left for a later ticket,
-   which may change answers without `--marks`: a page that wraps to the margin, where entries are
-   indented below the alphabet's letters. README.md lists it.
+   under, whatever punctuation comes before its `see`.
 9. Dropping a period never loses a page.
 10. A yearly file that I name on the command line is in the index, or no index is written.
 11. A line in a doubtful form is refused, and never guessed at. Those forms are an entry one column
@@ -77,7 +75,10 @@ Reading
   refused for that. Mistakes in its entries are listed once that's mended.
 - A mistake in a wrapped entry is listed at the entry's first line.
 - Ruled lines of dashes are ignored. So are single letters that mark the alphabet, if they stand at
-  the entries' margin or to the left of it.
+  the entries' margin or to the left of it. A letter with a dash or pages just below it is a heading.
+- A line that has wrapped to the left of the entries is read as if it were further in than any of
+  them. So a `see` out there belongs to the line above, even if that's a subentry, and a bare mark is
+  refused. Below a reference, a line at the letters' margin with no pages is more of that reference.
 
 Files that follow an option
 - A file counts as yearly even if it isn't UTF-8 or has control characters. One whose title has to

@@ -17,7 +17,8 @@ const level_width = 2
 pub fn read(lines: [Line], volume: Volume, edit mistakes: List<Mistake>) -> List<Entry> {
   claim every entry in result { citations.fit_in(entry.runs, volume) }
 
-  written = without_alphabet(join_marks(join_see_also(lines, volume), volume))
+  whole = join_marks(join_see_also(lines, volume), volume)
+  written = without_alphabet(indent_wrapped(whole, volume), volume)
   margin = margin_of(written)
   joined = join_wrapped(written, margin, volume, edit mistakes)
   var found = List<Entry>(), parents = List<Parent>(), possible_titles = List<Size>()
@@ -92,16 +93,88 @@ fn depth_of(line: Line, margin: Int) -> Int? {
 pub fn margin_of(lines: [Line]) -> Int { lines.map(line => line.indent).min() else 0 }
 
 // If only single letters stand at the margin, the lines below them are main entries.
-fn without_alphabet(lines: [Line]) -> List<Line> {
+fn without_alphabet(lines: [Line], volume: Volume) -> List<Line> {
   margin = margin_of(lines)
   for at, line in lines {
-    has_subentry = lines.get(at + 1) is some(next) and strip_dashes(next.text).0 > 0
-    if line.indent == margin and (has_subentry or not headings.is_letter(line.text)) {
-      return lines
-    }
+    if line.indent == margin and not may_mark_alphabet(lines[at..], volume) { return lines }
   }
 
   lines.filter(line => line.indent > margin)
+}
+
+// True if `lines` begins with a single letter, and the next line doesn't make that a heading.
+fn may_mark_alphabet(lines: [Line], volume: Volume) -> Bool {
+  if not headings.is_letter(lines[0].text) { return false }
+  next = lines.get(1) else return true
+  strip_dashes(next.text).0 == 0
+    and not is_more_pages(next.text, volume)
+    and not (starts_with_see(next.text) and next.indent <= lines[0].indent)
+}
+
+// Indents each line that has wrapped to the left of the first entry, so that it doesn't move the
+// margin. If a heading stands out there with the letters, they're headings too, and nothing
+// changes.
+fn indent_wrapped(lines: [Line], volume: Volume) -> List<Line> {
+  first = find_first_entry(lines, volume) else return lines
+  margin = lines[first].indent
+  if margin == margin_of(lines) { return lines }
+  letters_margin = lines
+    .filter_map(line => if headings.is_letter(line.text) and line.indent < margin {
+      line.indent
+    } else {
+      none
+    })
+    .min()
+  deepest = lines.map(line => line.indent).max() else margin
+
+  var placed: List<Line> = copy lines, open = lines[first]
+  for at in first + 1..lines.size {
+    line = lines[at]
+    is_moved = line.indent < margin
+      and (is_surely_wrapped(open.text, line, margin, volume)
+        or (letters_margin is not none and may_be_wrapped(open, lines[at..], margin, volume)))
+    if is_moved {
+      placed[at].indent = deepest + level_width
+    } else if letters_margin is some(edge)
+        and line.indent <= edge
+        and not may_mark_alphabet(lines[at..], volume) {
+      return lines
+    }
+
+    if is_moved or continues(open, placed[at], margin, volume) {
+      open.text = join_text(open.text, line.text, volume)
+    } else {
+      open = line
+    }
+  }
+
+  placed
+}
+
+fn find_first_entry(lines: [Line], volume: Volume) -> Size? {
+  for at, line in lines {
+    if line.indent > lines[0].indent or not may_mark_alphabet(lines[at..], volume) { return at }
+  }
+
+  none
+}
+
+// True if `line` can't begin an entry below `open`, wherever it stands.
+fn is_surely_wrapped(open: Str, line: Line, margin: Int, volume: Volume) -> Bool {
+  strip_dashes(line.text).0 == 0
+    and (is_more_pages(line.text, volume)
+      or starts_with_see(line.text)
+      or ends_with_see(open)
+      or doubt_about_entry(open, line, margin, volume) is not none)
+}
+
+// True if `below` may begin with a mark on the last page of `open`, or with more of its reference.
+fn may_be_wrapped(open: Line, below: [Line], margin: Int, volume: Volume) -> Bool {
+  text = below[0].text
+  if headings.is_letter(text) or names_volume(text) { return false }
+  continues(open, Line { ..below[0], indent: open.indent + level_width }, margin, volume)
+    or could_be_bare_mark(Line { ..open, indent: -1 }, below, volume)
+    or (text.starts_with("(") and ends_in_pages(open.text, volume))
 }
 
 fn is_under(depth: Int?, parent_depth: Int?) -> Bool {
