@@ -1096,3 +1096,12 @@ test "a page that wraps to the alphabet's margin doesn't file entries under lett
     """
   with_tool(() => { expect run_with_marks(file) == CommandResult { stdout } })
 }
+
+test "a page in an issue called Spring doesn't become a heading" with scenarios {
+  expect_refused("Volume 1\nDams, 1:2\nMills, 2:3;\n    Spring:14; 3:4\n", 4)
+  expect_refused("Volume 1\nMills, II:14; 3:3\n", 2)
+}
+
+test "a year isn't taken for an issue" with scenarios {
+  expect_refused("Volume 1\nMills, Spring 1985:14\n", 2)
+}
