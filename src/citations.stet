@@ -74,11 +74,12 @@ spec fn lies_within(piece: Run, issues: [Run]) -> Bool {
   }
 }
 
-// True if each run is inside one of the volume's issues, or in that volume if it lists none.
+// True if each run is inside one of the volume's issues. If it lists none, each is in that volume,
+// and in an issue whose number isn't a year.
 pub spec fn fit_in(runs: [Run], volume: Volume) -> Bool {
   every run in runs {
     if volume.issues.is_empty() {
-      run.issue.volume == volume.number
+      run.issue.volume == volume.number and not (1400 <= run.issue.number <= 2099)
     } else {
       lies_within(run, volume.issues)
     }

@@ -101,3 +101,11 @@ test "what isn't a page and its listed marks is refused, and quoted" {
 test "without a list, a comma in parentheses still ends a page" {
   expect read_as("1:8 (map, photo)") == "\"8 (map\" isn't a page or a range of pages"
 }
+
+test "an issue that looks like a year has to be listed" {
+  for number in [1399, 2100] { expect read_as("{number}:3") == "7.{number}:3" }
+  number: Number = each(1400, 1985, 2099)
+  expect read_as("1:2; {number}:3").starts_with("{number} looks like a year")
+  listed = Run { issue: Issue { volume: 7, number }, first: 1, last: 24 }
+  expect read_as("{number}:3, 5", Volume { number: 7, issues: [listed] }) == "7.{number}:3, 5"
+}

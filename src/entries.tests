@@ -278,3 +278,9 @@ test "\"also\" can be part of a name" {
   name = each("Also,", "\{Also}", "Smith-also", "Valso")
   expect read_as("{name} see Dams") == "{name.trim_chars(ascii_set("\{},"))}||see Dams"
 }
+
+test "a colon is part of a name if it's in braces, or has no letter before it or digit after it" {
+  name = each("\{Spring:14}", "\{Spring}:14", "Spring:\{14}", "Census: 1850", "Ohio:A History")
+  heading = name.replace("\{", "").replace("}", "")
+  expect read_as("{name}, 1:3; see also {name}") == "{heading}|7.1:3|see_also {heading}"
+}

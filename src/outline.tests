@@ -736,3 +736,25 @@ test "a heading or a title that's left of the entries isn't taken for the rest o
   expect read_as("  Dams, see Oaks\nMills\n  saw, 1:3").starts_with("f:1: there's no main heading")
   expect read_as("D\n  Dams, see Oaks\nIndex to Volume 2\n  Oaks, 1:3") == "f:3: {title_or_heading}"
 }
+
+test "a page that can't be read is refused, wherever it stands and however the entry wraps" (
+  wraps: [Wrap; 5],
+) {
+  volume = each(with_marks(), with_marks(Volume { number: 7 }))
+  for start in ["Mills", "Top\n  - saw", "Top, see also Oaks\n  saw"] {
+    for before in ["", ",_1:3", ",_1:3 (map)"] {
+      for page in [
+        "Spring:|14", "II:|14", "Spr.:|14", "Été:|14-6", "May-June:|14", "Spring 1985:|14",
+        "1985:|14", "iv-vi", "iv–vi", "ix—xii", "iv–vi (photo)",
+      ] {
+        // A reference can wrap after a colon of its own, as in "see Ward: 5".
+        cited = if start.contains("see") { page.replace("|", "") } else { page }
+        for after in ["", ";_1:20", "._See Oaks"] {
+          text =
+            broken("{start}{before}{if before == "" { "," } else { ";" }}_{cited}{after}", wraps)
+          expect read_as(text, volume).starts_with("f:")
+        }
+      }
+    }
+  }
+}
