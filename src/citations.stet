@@ -9,6 +9,12 @@ pub data Volume { number: Number, issues: List<Run> = [], marks: Marks = Marks.e
 
 pub data Range { first: Number, last: Number } where first <= last
 
+// The years that a heading such as "Flood, 1936" is taken to have.
+const first_year = 1400
+const last_year = 2099
+
+pub fn is_year(number: Int) -> Bool { first_year <= number <= last_year }
+
 pub fn parse_number(text: Str) -> Number? {
   Number.of(try Int.of(try text.trim().parse_digits(10)))
 }
@@ -102,6 +108,12 @@ pub fn parse(text: Str, volume: Volume) -> List<Run> {
     if volume.issues.is_empty() {
       some(number) = current else fail Unreadable {
         why: "page {range.first} has no issue: write ISSUE:PAGE, or list the issues' pages",
+      }
+
+      if is_year(number) {
+        fail Unreadable {
+          why: "{number} looks like a year: cite the issue by its number, or list the issues' pages",
+        }
       }
 
       issue = Issue { volume: volume.number, number }

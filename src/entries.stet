@@ -1,6 +1,6 @@
 // Takes one entry apart into its heading, its pages and its references.
 import unicode
-import ./citations { Volume }
+import ./citations { Volume, is_year }
 import ./headings { Heading, hide_braced, loose_punctuation }
 import ./marks { Marks }
 import ./pages { Run }
@@ -49,6 +49,8 @@ pub fn parse(text: Str, parent: Heading, volume: Volume, place: Place) -> Entry 
   if pages_at == cited.size and not referred.is_empty() and has_words_after_page(name, volume) {
     fail Unreadable { why: words_before_see }
   }
+
+  check_no_named_issue(name)
 
   Entry {
     place,
@@ -107,6 +109,26 @@ fn check_end_is_no_page(text: Str, volume: Volume) {
   if is_page or has_issue {
     fail Unreadable { why: "\"{range}\" may be a page: put a comma before it, or {braces_hint}" }
   }
+}
+
+fn check_no_named_issue(name: Str) {
+  if has_named_issue(name) {
+    fail Unreadable {
+      why: "\"{name}\" may have an issue and a page: cite the issue by its number, or {braces_hint}",
+    }
+  }
+}
+
+// True of "Spring:14", "II:14" and "Spr.:14", outside braces.
+pub fn has_named_issue(text: Str) -> Bool {
+  var before = ' ', follows_name = false
+  for c in hide_braced(text).chars {
+    if follows_name and c.is_digit() { return true }
+    follows_name = c == ':' and (before == '.' or unicode.is_letter(before))
+    before = c
+  }
+
+  false
 }
 
 pub const words_before_see = "only \"also\" can come between a page and \"see\": take the words out, or put a heading in braces"
@@ -169,6 +191,7 @@ fn parse_references(text: Str, volume: Volume) -> List<Reference> {
       }
     }
 
+    check_no_named_issue(target)
     references.push(Reference { kind, target: headings.parse(target) })
   }
 
@@ -258,9 +281,11 @@ const letters = ascii_set_where(c => c.is_letter())
 
 // Returns the text up to the next comma or semicolon. A number also ends at a "see" that follows
 // it, whatever punctuation is between them, as in "8. See also Dams". One that has a listed mark is
-// returned without it, so that it's a page just where the bare number would be.
+// returned without it, so that it's a page just where the bare number would be. A Roman numeral is
+// returned without a period that ends the text.
 pub fn first_piece(text: Str, list: Marks) -> Str {
   if marked_number(text, list) is some(number) { return number }
+  if text.strip_suffix(".") is some(stem) and roman_start(stem) == stem { return stem }
   piece = text.cut_in(piece_ends).0
   if piece.get(0) is not some('0'..='9') { return piece }
   (number, _) = piece.cut_in(letters)
@@ -278,14 +303,21 @@ fn marked_number(text: Str, list: Marks) -> Str? {
     c => not unicode.is_letter(c) and c is not '(' | '*' | ',' | ';',
   )
   arabic = start.trim_end()
-  roman = text[..text.skip(0, roman_range)]
+  roman = roman_start(text)
   is_roman = not roman.is_empty() and text.get(roman.size) is some(next) and mark_starts.has(next)
   if not is_roman and not (ends_with_digit(arabic) and arabic[0].is_digit()) { return none }
   number = if is_roman { roman } else { arabic }
   if starts_with_mark(text[number.size..].trim_start(), list) { number } else { none }
 }
 
-const roman_range = ascii_set("ivx-")
+// Returns the Roman numeral or range that begins `text`. A long dash by itself is only punctuation.
+fn roman_start(text: Str) -> Str {
+  has_numeral = text.get(0) is some('i' | 'v' | 'x')
+  unicode.split_prefix_where(
+    text,
+    c => c is 'i' | 'v' | 'x' | '-' or (has_numeral and source.is_dash(c)),
+  ).0
+}
 
 // False of "Photo Row" and "(Map) Room", since no word but "see" can follow a mark.
 pub fn starts_with_mark(text: Str, list: Marks) -> Bool {
@@ -305,16 +337,10 @@ pub fn starts_with_issue_and_page(text: Str) -> Bool {
 
 pub const digits = ascii_set("0123456789")
 
-// The years that a heading such as "Flood, 1936" is taken to have.
-const first_year = 1400
-const last_year = 2099
-
-pub fn is_year(number: Int) -> Bool { first_year <= number <= last_year }
-
 // True unless the text between two commas is plainly part of a heading, as "1820-1890",
 // "5th Regiment" and "12 Main Street" are. With `years_too`, a year may be a page as well.
 pub fn looks_like_page(piece: Str, volume: Volume, years_too: Bool = false) -> Bool {
-  if piece.trim_chars(ascii_set("ivx- ")).is_empty() { return true }
+  if piece[roman_start(piece).size..].trim_chars(ascii_set("ivx- ")).is_empty() { return true }
   rest = piece.trim_start_chars(digits)
   if rest.size == piece.size { return false }
 

@@ -316,6 +316,8 @@ fn doubt_about_entry(open: Str, line: Line, margin: Int, volume: Volume) -> Text
     is_doubtful =
       is_digit_after_pages(open, line.text, volume) or could_be_more_pages(open, line, volume)
     if is_doubtful { heading_or_pages } else { none }
+  } else if open.ends_with(",") and could_be_more_pages(open, line, volume) {
+    heading_or_pages  // What seemed to end the reference may be a subentry with no dash.
   } else {
     if could_be_more_references(line, margin, volume) { heading_or_reference } else { none }
   }
@@ -430,7 +432,8 @@ fn is_digit_after_pages(open: Str, next: Str, volume: Volume) -> Bool {
 fn could_be_more_pages(open: Str, next: Line, volume: Volume) -> Bool {
   (dashes, undashed) = strip_dashes(next.text)
   text = undashed.trim_start_chars(loose_punctuation)
-  piece = entries.first_piece(text, volume.marks)
+  before_see = text[..find_see(text)?.start else text.size].trim_end_chars(ascii_set(" .("))
+  piece = entries.first_piece(before_see, volume.marks)
   if piece.is_empty() or not entries.looks_like_page(piece, volume, years_too: true) {
     return false
   }
@@ -494,7 +497,7 @@ pub fn ends_in_open_dates(text: Str) -> Bool {
   (stem, dash) = unicode.split_suffix_where(text, source.is_dash)
   dated = if dash is "-" | "–" { stem.trim_end() } else { stem }
   (_, number) = unicode.split_suffix_where(dated, c => c.is_digit())
-  not dash.is_empty() and number.to_int() is some(year) and entries.is_year(year)
+  not dash.is_empty() and number.to_int() is some(year) and citations.is_year(year)
 }
 
 fn starts_with_see(text: Str) -> Bool { find_see(text.trim_prefix("("))?.start == 0 }
@@ -528,10 +531,11 @@ fn join_text(open: Str, next: Str, volume: Volume) -> Text {
   if begins_pages { "{open}, {next}" } else { "{open} {next}" }
 }
 
-// True if `open` ends with an issue, as "Mills 1:" does, and `next` begins with a page that needs
-// it.
+// True if `open` ends with an issue, as "Mills 1:" and "Mills, Spring:" do, and `next` begins with
+// a page that needs it.
 fn splits_citation(open: Str, next: Str, volume: Volume) -> Bool {
-  ends_with_issue(open)
+  is_named = open.ends_with(":") and find_see(open) is none and entries.has_named_issue(open + next)
+  (ends_with_issue(open) or is_named)
     and volume.issues.is_empty()
     and find_pages(next, volume) == 0
     and not entries.starts_with_issue_and_page(next)

@@ -222,6 +222,9 @@ test "a wrapped page doesn't become a heading" {
     "Mills, 1:3,\n  14ff; 2:5",
     "Mills, 1:3,\n14 (photo); 2:5",
     "Mills, 1:3,\n  iv; 2:5",
+    "Mills, 1:3,\n  iv.",
+    "Mills, 1:3;\n  iv. See Oaks",
+    "Mills, 1:3;\n  14ff. See Oaks",
   )
   expect read_as(text) == "f:2: {pages_or_heading}"
 }

@@ -1,5 +1,5 @@
 // Tells which text may have been meant as a volume's title, though it can't be read as one.
-import ./entries
+import ./citations
 import ./headings { Word, hide_braced }
 
 pub fn starts_like_title(text: Str) -> Bool {
@@ -27,5 +27,5 @@ pub fn is_only_years(text: Str) -> Bool {
     and 1 <= numbers.size <= 2
     and numbers.all(word => word.is_number())
     and numbers[0].text.to_int() is some(first)
-    and entries.is_year(first)
+    and citations.is_year(first)
 }
