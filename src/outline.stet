@@ -534,7 +534,10 @@ fn join_text(open: Str, next: Str, volume: Volume) -> Text {
 // True if `open` ends with an issue, as "Mills 1:" and "Mills, Spring:" do, and `next` begins with
 // a page that needs it.
 fn splits_citation(open: Str, next: Str, volume: Volume) -> Bool {
-  is_named = open.ends_with(":") and find_see(open) is none and entries.has_named_issue(open + next)
+  is_named = open.ends_with(":")
+    and find_see(open) is none
+    and entries.has_named_issue(open + next)
+    and not ends_with_issue(next)
   (ends_with_issue(open) or is_named)
     and volume.issues.is_empty()
     and find_pages(next, volume) == 0

@@ -77,6 +77,7 @@ test "pages can wrap before a comma" {
 
 test "a first page can wrap after its issue, with no comma after the heading" {
   expect read_as("Mills 1:\n  3; 2:5") == "Mills|7.1:3; 7.2:5|"
+  expect read_as("Mills:\n  1:\n  3") == "Mills|7.1:3|"
   expect read_as("Route 66:\n  1:3") == "Route 66|7.1:3|"
   expect read_as("School No. 1:\n  3", paged_volume()).starts_with("f:1: \"3\" may be a page")
 }
