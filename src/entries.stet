@@ -121,6 +121,7 @@ fn check_no_named_issue(name: Str) {
 
 // True of "Spring:14", "II:14" and "Spr.:14", outside braces.
 pub fn has_named_issue(text: Str) -> Bool {
+  if not text.has(':') { return false }
   var before = ' ', follows_name = false
   for c in hide_braced(text).chars {
     if follows_name and c.is_digit() { return true }
@@ -224,6 +225,8 @@ pub fn find_see(text: Str) -> See? {
   hidden = hide_braced(text)
   lower = hidden.lower_ascii()
   for start in 0..lower.size {
+    rest = lower.bytes[start..]
+    if not rest.starts_with("see") and not rest.starts_with("also") { continue }
     see_end = max(skip_word(lower, start, "see"), skip_word(lower, start, "also see"))
     if see_end == start or ends_in_word(hidden[..start]) { continue }
     is_word = see_end > start + 3 or match lower.get(see_end) {
@@ -285,7 +288,10 @@ const letters = ascii_set_where(c => c.is_letter())
 // returned without a period that ends the text.
 pub fn first_piece(text: Str, list: Marks) -> Str {
   if marked_number(text, list) is some(number) { return number }
-  if text.strip_suffix(".") is some(stem) and roman_start(stem) == stem { return stem }
+  if text.strip_suffix(".") is some(stem) and not stem.is_empty() and roman_start(stem) == stem {
+    return stem
+  }
+
   piece = text.cut_in(piece_ends).0
   if piece.get(0) is not some('0'..='9') { return piece }
   (number, _) = piece.cut_in(letters)

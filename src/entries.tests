@@ -265,6 +265,7 @@ test "a period that isn't a page's can come before more words and a see" {
     "Hall, 12 N. Main Street",
     "Radio, 98.5 FM",
     "Churches, 1st. Baptist",
+    "Once, ... and again",
     "\{Mills, 14. But}",
     "Mills, \{14. But}",
   )

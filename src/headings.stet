@@ -35,6 +35,7 @@ pub fn with_parents(all: [Heading]) -> Set<Heading> {
 // Text in braces is part of a name, whatever it looks like. This blanks it out and keeps its size,
 // so that a position that's found in the result holds for `text` too.
 pub fn hide_braced(text: Str) -> Text {
+  if not text.has('{') { return text }
   var hidden = "", is_inside = false
   for c in text.chars {
     if c == '{' { is_inside = true }

@@ -93,7 +93,7 @@ fn depth_of(line: Line, margin: Int) -> Int? {
 pub fn margin_of(lines: [Line]) -> Int { lines.map(line => line.indent).min() else 0 }
 
 // If only single letters stand at the margin, the lines below them are main entries.
-fn without_alphabet(lines: [Line], volume: Volume) -> List<Line> {
+fn without_alphabet(take lines: List<Line>, volume: Volume) -> List<Line> {
   margin = margin_of(lines)
   for at, line in lines {
     if line.indent == margin and not may_mark_alphabet(lines[at..], volume) { return lines }
@@ -114,29 +114,24 @@ fn may_mark_alphabet(lines: [Line], volume: Volume) -> Bool {
 // Indents each line that has wrapped to the left of the first entry, so that it doesn't move the
 // margin. If a heading stands out there with the letters, they're headings too, and nothing
 // changes.
-fn indent_wrapped(lines: [Line], volume: Volume) -> List<Line> {
+fn indent_wrapped(take lines: List<Line>, volume: Volume) -> List<Line> {
   first = find_first_entry(lines, volume) else return lines
   margin = lines[first].indent
-  if margin == margin_of(lines) { return lines }
-  letters_margin = lines
-    .filter_map(line => if headings.is_letter(line.text) and line.indent < margin {
-      line.indent
-    } else {
-      none
-    })
-    .min()
+  if not may_wrap_left_of(lines, margin) { return lines }
+  letters = lines.filter(line => line.indent < margin and headings.is_letter(line.text))
+  letters_margin = margin_of(letters)
   deepest = lines.map(line => line.indent).max() else margin
 
-  var placed: List<Line> = copy lines, open = lines[first]
+  var placed: List<Line> = copy lines, open = copy lines[first]
   for at in first + 1..lines.size {
     line = lines[at]
     is_moved = line.indent < margin
       and (is_surely_wrapped(open.text, line, margin, volume)
-        or (letters_margin is not none and may_be_wrapped(open, lines[at..], margin, volume)))
+        or (not letters.is_empty() and may_be_wrapped(open, lines[at..], margin, volume)))
     if is_moved {
       placed[at].indent = deepest + level_width
-    } else if letters_margin is some(edge)
-        and line.indent <= edge
+    } else if not letters.is_empty()
+        and line.indent <= letters_margin
         and not may_mark_alphabet(lines[at..], volume) {
       return lines
     }
@@ -144,11 +139,25 @@ fn indent_wrapped(lines: [Line], volume: Volume) -> List<Line> {
     if is_moved or continues(open, placed[at], margin, volume) {
       open.text = join_text(open.text, line.text, volume)
     } else {
-      open = line
+      open = copy line
     }
   }
 
   placed
+}
+
+// This is a quick test, which most volumes fail. A letter may have wrapped if the line above is
+// open.
+fn may_wrap_left_of(lines: [Line], margin: Int) -> Bool {
+  for at in 1..lines.size {
+    if lines[at].indent >= margin { continue }
+    above = lines[at - 1].text
+    if not headings.is_letter(lines[at].text) or is_unfinished(above) or ends_with_see(above) {
+      return true
+    }
+  }
+
+  false
 }
 
 fn find_first_entry(lines: [Line], volume: Volume) -> Size? {
@@ -172,6 +181,8 @@ fn is_surely_wrapped(open: Str, line: Line, margin: Int, volume: Volume) -> Bool
 fn may_be_wrapped(open: Line, below: [Line], margin: Int, volume: Volume) -> Bool {
   text = below[0].text
   if headings.is_letter(text) or names_volume(text) { return false }
+
+  // Each question is asked as if the lines below were further in than `open`.
   continues(open, Line { ..below[0], indent: open.indent + level_width }, margin, volume)
     or could_be_bare_mark(Line { ..open, indent: -1 }, below, volume)
     or (text.starts_with("(") and ends_in_pages(open.text, volume))
@@ -211,6 +222,10 @@ fn join_see_also(lines: [Line], volume: Volume) -> List<Line> {
 
 // True if the break is between "see" and "also", in either order.
 fn splits_see_also(open: Str, next: Str, volume: Volume) -> Bool {
+  if not ["see", "also"].any(word => next.first_bytes(word.size).equals_no_case_ascii(word)) {
+    return false
+  }
+
   last = open.cut_last(' ').1 else open
   find_see("{last} {next}") is some(see)
     and see.kind == :see_also
@@ -220,9 +235,10 @@ fn splits_see_also(open: Str, next: Str, volume: Volume) -> Bool {
 
 // Puts a mark's parentheses back on their page's line. That's done first, so that their indent
 // means nothing, and the other rules see a page with all of its marks.
-fn join_marks(lines: [Line], volume: Volume) -> List<Line> {
+fn join_marks(take lines: List<Line>, volume: Volume) -> List<Line> {
+  if volume.marks.is_empty() { return lines }
   var joined = List<Line>()
-  for line in lines {
+  for line in take lines {
     if joined.last() is some(open) and continues_mark(open.text, line.text, volume) {
       joined[joined.size - 1].text = join_text(open.text, line.text, volume)
     } else {
@@ -235,7 +251,7 @@ fn join_marks(lines: [Line], volume: Volume) -> List<Line> {
 
 // Parentheses that are still open may hold any mark, and are refused later if it isn't listed.
 fn continues_mark(open: Str, next: Str, volume: Volume) -> Bool {
-  if volume.marks.is_empty() or strip_dashes(next).0 > 0 { return false }
+  if strip_dashes(next).0 > 0 { return false }
   if open.cut_last('(') is (before, some(inside)) and not inside.has(')') {
     return not has_digit(next.cut(')').0)
       and find_see(open) is none
@@ -339,7 +355,7 @@ const mark_or_entry =
 const heading_or_pages =
   "this could be more of the pages above: join the lines, or put a heading in braces"
 
-const page_or_dates = "this could be a page or the rest of the heading above: put a comma after the dash for a page, or join the lines"
+const page_or_dates = "this could be a page or the rest of the heading above: join the lines, or end that one with a comma, as in \"1920-,\""
 
 const heading_or_reference =
   "this could be a heading or the rest of the reference above, so retype the two"
@@ -432,6 +448,7 @@ fn is_digit_after_pages(open: Str, next: Str, volume: Volume) -> Bool {
 fn could_be_more_pages(open: Str, next: Line, volume: Volume) -> Bool {
   (dashes, undashed) = strip_dashes(next.text)
   text = undashed.trim_start_chars(loose_punctuation)
+  if text.get(0) is not some('0'..='9' | 'i' | 'v' | 'x' | '-') { return false }
   before_see = text[..find_see(text)?.start else text.size].trim_end_chars(ascii_set(" .("))
   piece = entries.first_piece(before_see, volume.marks)
   if piece.is_empty() or not entries.looks_like_page(piece, volume, years_too: true) {
@@ -508,7 +525,7 @@ fn ends_with_see(text: Str) -> Bool {
 }
 
 fn join_text(open: Str, next: Str, volume: Volume) -> Text {
-  // That's refused, and the comma keeps the entry from being refused again.
+  // Such a line is refused, and the comma keeps its entry from being refused a second time.
   if is_page_below_dash(open, next, volume) { return "{open}, {next}" }
 
   (stem, dash) = unicode.split_suffix_where(open, source.is_dash)
