@@ -1,11 +1,18 @@
 # Notes
 
 ## Open questions
-- **With `--only`, what becomes of `Miller, Ann, see Smith, Ann` if Smith has no page with the mark?**
-  The ticket carries references over, but this one would end at nothing, against rule 4. So it's left
-  out and reported, as a broken one is. Unlike a broken one, it doesn't change the exit code.
+- **Should a wrapped word that isn't a page be refused, though it looks like a new entry?** Wrapping
+  must never move a page. But `Dams, 19 / photo, 20` at the margin, and `Mills, 3, / cover, 20`,
+  can't be told from `Dams, 19 / Maps, 20` and `Mills, 3, / saw, 20`, whose answers have to stay. So
+  they still begin entries, README.md lists them, and rule 8 leaves them out.
+- **Should the rest of a reference be refused at the entries' margin?** `Dams, see Water / mills`
+  makes a heading `mills`, which takes the subentries of Dams. It looks just like a new heading, so
+  it stays as it was, and README.md lists it.
 
 ## Rules that must always hold
+These are about lines as they're read. README.md lists the forms that are still misread, which
+can break a rule about pages, marks or references without a warning.
+
 1. Every cited page is in the index under its heading, or the one that the editor prefers to it.
    With `--only`, each heading has exactly the pages that have that mark under it in the full index.
 2. The index cites no page that a volunteer didn't cite for that heading.
@@ -16,25 +23,32 @@
 6. A line that can't be read is never skipped: I'm told where it is, and no index is written.
 7. My lists and yearly files are never overwritten, whichever option I type before them. README.md
    gives the limit: a list that's only a copy of an index or a report is safe just while it's in use.
-8. Wrapping an entry's pages onto further lines never changes which heading or issue a page is
-   under, whatever punctuation comes before its `see`.
+8. Wrapping an entry's pages onto further lines never loses one or changes which heading or issue
+   it's under, whatever punctuation comes before its `see`. At worst the line is refused. That's for
+   pages in the forms that README.md gives, and not for a break before a bare mark that's no further
+   in than its entry.
 9. Dropping a period never loses a page.
-10. A yearly file that I name on the command line is in the index, or no index is written.
+10. A yearly file that I name on the command line is in the index, or no index is written. After
+    `--preferred`, that's only so if it begins with its title.
 11. A line in a doubtful form is refused, and never guessed at. Those forms are an entry one column
     in, a heading that may be a later title, a heading that would end inside a number such as 1,200,
-    a heading that begins with a digit below pages and a comma, and a subentry that may be a
-    wrapped mark.
+    a heading that begins with a digit below pages and a comma, a subentry that may be a wrapped
+    mark, words between a page's period and a `see`, a page below a heading's dash, and an issue
+    that's a word or an unlisted year.
 12. Under each heading, a page is printed with exactly the marks that were typed for it, and is
     printed plain only if it was cited plain. With `--only`, it's printed with that mark alone.
-13. Marks never lose or add a page, or move one to another heading or issue, however the lines wrap.
+13. Marks never lose or add a page, or move one to another heading or issue, wherever rule 8 lets the
+    lines wrap.
 14. "Also see" gives the same index as "see also".
 
 ## Other rules
 Reading
 - Spacing, invisible characters, dashes that look alike, and whether an accent was typed as one
   character or two never make two headings. A form feed or a manual line break ends a line.
-- A page in a form that README.md doesn't give, such as `14ff`, `iv` or one in an issue called
-  Spring, is refused. With `ff` in the list of marks, `14ff` is just page 14.
+- A page such as `14ff`, `iv` or `iv–vi` is refused, though one that looks like a name, such as
+  `cover` or `IV`, is only refused after another page on its line. With `ff` in the list of marks,
+  `14ff` is just page 14.
+- `Spring:14` is refused in a reference too, and if the line breaks after a heading's colon.
 - After a comma, a number is part of the heading if it's an ordinal, comes with a capitalized word,
   or is from 1400 to 2099 and above the volume's last listed page. Otherwise it begins the pages.
   A listed mark makes no ordinal or capitalized word, so with `d` listed, `2d` by itself is a page.
@@ -75,7 +89,8 @@ Reading
   refused for that. Mistakes in its entries are listed once that's mended.
 - A mistake in a wrapped entry is listed at the entry's first line.
 - Ruled lines of dashes are ignored. So are single letters that mark the alphabet, if they stand at
-  the entries' margin or to the left of it. A letter with a dash or pages just below it is a heading.
+  the entries' margin or to the left of it. A letter with a dash or pages just below it is a heading,
+  and one below an unfinished reference may be taken for more of it.
 - A line that has wrapped to the left of the entries is read as if it were further in than any of
   them. So a `see` out there belongs to the line above, even if that's a subentry, and a bare mark is
   refused. Below a reference, a line at the letters' margin with no pages is more of that reference.
@@ -116,8 +131,8 @@ Just one mark
   its line and under it. One that never had pages stays as long as it has a reference to print.
 - A reference keeps those of its ends in the full index that still have pages. It isn't sent on
   through a heading that's left out, whose `see also` may be about someone else.
-- The report is the full index's, and then lists each reference on the other entries that lost an
-  end. The exit code is the full index's too.
+- A reference to a heading that's left out is dropped. The report is the full index's, and then lists
+  each reference on the other entries that lost an end. The exit code is the full index's too.
 
 References
 - A chain stops at the first heading with pages of its own or in a subentry. It passes through any
