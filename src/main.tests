@@ -1105,3 +1105,218 @@ test "a page in an issue called Spring doesn't become a heading" with scenarios 
 test "a year isn't taken for an issue" with scenarios {
   expect_refused("Volume 1\nMills, Spring 1985:14\n", 2)
 }
+
+test "headings are filed word by word, with numbers first" with scenarios {
+  file = """
+    Volume 1
+    The Gazette, 1:1
+    Smithy, 1:2
+    Smith Brothers, 1:3
+    Smith, John, 1:4
+    Newark, 1:5
+    New York, 1:6
+    Elms, 1:7
+    École Street, 1:8
+    100 years ago, 1:9
+    20 Mile Creek, 1:10
+    de Witt, Ann, 1:11
+
+    """
+  index = """
+    20 Mile Creek, 1.1:10
+    100 years ago, 1.1:9
+
+    de Witt, Ann, 1.1:11
+
+    École Street, 1.1:8
+    Elms, 1.1:7
+
+    New York, 1.1:6
+    Newark, 1.1:5
+
+    Smith, John, 1.1:4
+    Smith Brothers, 1.1:3
+    Smithy, 1.1:2
+
+    The Gazette, 1.1:1
+
+    """
+  expect_index(file, index)
+}
+
+test "the report lists broken references, empty headings and repairs" with scenarios {
+  file = """
+    Volume 1
+    Creeks, see Rivers
+    Flour, see Gristmills
+    Gristmills, see Mills
+    Mills, 1:3; see also Dams
+    Orchards
+    Rivers, see Creeks
+
+    """
+  findings = """
+    Broken references, which were left out (3):
+      year.txt:2: Creeks, see Rivers ("Rivers" leads to no pages)
+      year.txt:5: Mills, see also Dams ("Dams" isn't a heading)
+      year.txt:7: Rivers, see Creeks ("Creeks" leads to no pages)
+
+    Headings with nothing under them (1):
+      year.txt:6: Orchards
+
+    References that were repaired (1):
+      year.txt:3: Flour, see Gristmills (now Mills)
+
+    """
+  stdout = """
+    Flour, see Mills
+
+    Gristmills, see Mills
+
+    Mills, 1.1:3
+
+    """
+  stderr = "cumindex: the index leaves out 4 items, as the report says\n"
+  with_tool(() => {
+    write_file("year.txt", file)
+    expect run_command("year.txt -r report") == CommandResult { exit_code: 1, stdout, stderr }
+    expect read_file("report") == findings
+  })
+}
+
+test "the editor's list can make a heading a subentry, and keep similar names apart"
+    with scenarios {
+  file = """
+    Volume 2
+    Gristmills, 1:3
+      - owners, 1:5
+    Haller, John, 1:7
+    Hiller, John, 1:8
+    Mills
+      - grist, 1:4
+    Smith, Anne, 2:1, 5
+    Smyth, Anne, 2:2
+
+    """
+  stderr = """
+    Listed variants that no volume uses (1):
+      list.txt:2: Grist mills
+
+    Possible variants, kept separate: they differ by one letter (1):
+      Smith, Anne = Smyth, Anne
+
+    """
+  stdout = """
+    Gristmills, see Mills -- grist
+
+    Haller, John, 2.1:7
+    Hiller, John, 2.1:8
+
+    Mills
+      - grist, 2.1:3-4
+        - owners, 2.1:5
+
+    Smith, Anne, 2.2:1, 5
+    Smyth, Anne, 2.2:2
+
+    """
+  with_tool(() => {
+    write_file(
+      "list.txt",
+      "Mills -- grist = Gristmills\n  = Grist mills\nHaller, John\nHiller, John\n",
+    )
+    write_file("year.txt", file)
+    expect run_command("year.txt -p list.txt") == CommandResult { stdout, stderr }
+  })
+}
+
+test "a file can hold volumes in any order, each typed in its own way" with scenarios {
+  file = """
+    Vol. 10 (1994)
+    ----------
+    Issue 1: pages 1-100
+    Issue 2: pages 101-120
+    Issue 3: pages 121-140
+    Mills, 99–123
+    \tsaw, 118-9, 120, 121
+    Volume 9, 1993
+    Mills, 2:1; 1:24
+    -saw
+    --owners, 3:12-4
+
+    """
+  index = """
+    Mills, 9.1:24; 9.2:1; 10.1:99-100; 10.2:101-120; 10.3:121-123
+      - saw, 10.2:118-120; 10.3:121
+        - owners, 9.3:12-14
+
+    """
+  expect_index(file.replace("\n", "\r\n"), index)
+}
+
+test "--only keeps those of a reference's targets that have the mark" with scenarios {
+  file = """
+    Volume 3
+    Cole, Eliza, 1:2 obit.; see also Young, Amos
+    Miller, Ann, see Cole, Eliza; Young, Amos
+    Young, Amos, 1:3 (photo)
+
+    """
+  stderr = """
+    References to entries without the mark (2):
+      year.txt:2: Cole, Eliza, see also Young, Amos (left out)
+      year.txt:3: Miller, Ann, see Young, Amos (left out)
+
+    """
+  stdout = """
+    Cole, Eliza, 3.1:2 (obit.)
+
+    Miller, Ann, see Cole, Eliza
+
+    """
+  with_tool(() => {
+    write_file("two-marks", "photo\nobit.\n")
+    write_file("year.txt", file)
+    expect run_command("year.txt -m two-marks --only obit") == CommandResult { stdout, stderr }
+  })
+}
+
+test "an index and a report that are out of date are replaced" with scenarios {
+  with_tool(() => {
+    write_file("year.txt", "Volume 1\nMills, 1:3, 4\n")
+    write_file("index", "Flour, see Mills\n\nMills\n  - saw, 1.1:3\n")
+    write_file("report", "Headings with nothing under them (1):\n  year.txt:6: Orchards\n")
+    expect run_command("year.txt -o index -r report") == CommandResult {}
+    expect read_file("index") == "Mills, 1.1:3-4\n" and read_file("report") == ""
+  })
+}
+
+test "mistakes in the editor's list and in the yearly files are listed together" with scenarios {
+  stderr = """
+    1986.txt:1: volume 1 also begins at 1985.txt:1
+    list.txt:1: "Mills" is a variant on line 2, so it can't be preferred too
+    cumindex: 2 mistakes, so no index was written
+
+    """
+  with_tool(() => {
+    write_file("list.txt", "Mills = Gristmills\nFactories = Mills\n")
+    write_file("1985.txt", "Volume 1 (1985)\nMills, 1:3\n")
+    write_file("1986.txt", "Volume 1 (1986)\nOaks, 1:4\n")
+    expect run_command("1985.txt 1986.txt -p list.txt") == CommandResult { exit_code: 2, stderr }
+  })
+}
+
+test "a name that ends in See needs braces before a reference in parentheses" with scenarios {
+  rest = " (see also Rome)\n  - envoys, 1:3\nRome, 1:2\n"
+  expect_index(
+    "Volume 1\n\{Holy See}{rest}",
+    "Holy See, see also Rome\n  - envoys, 1.1:3\n\nRome, 1.1:2\n",
+  )
+
+  // README.md lists this among the misreadings.
+  with_tool(() => {
+    write_file("year", "Volume 1\nHoly See{rest}")
+    ran = run_command("year")
+    expect ran.exit_code == 1 and ran.stdout == "Holy\n  - envoys, 1.1:3\n\nRome, 1.1:2\n"
+  })
+}
