@@ -3,6 +3,10 @@ import unicode
 import ./citations { Volume }
 import ./entries { Entry, ends_with_digit, find_pages, find_see }
 import ./headings { Heading, loose_punctuation }
+import ./line_ends {
+  ends_in_pages, ends_with_issue, ends_with_see, is_more_pages, is_unfinished, runs_on,
+  starts_with_dash, starts_with_see, without_dashes,
+}
 import ./marks
 import ./source { Line, Mistake }
 import ./titles { names_volume, starts_like_title }
@@ -23,7 +27,7 @@ pub fn read(lines: [Line], volume: Volume, edit mistakes: List<Mistake>) -> List
   joined = join_wrapped(written, margin, volume, edit mistakes)
   var found = List<Entry>(), parents = List<Parent>(), possible_titles = List<Size>()
   for at, line in joined {
-    (_, text) = strip_dashes(line.text)
+    text = without_dashes(line.text)
     depth = depth_of(line, margin)
     while parents.last() is some(parent) and not is_under(depth, parent.depth) { _ = parents.pop() }
 
@@ -67,11 +71,11 @@ fn is_bare(entry: Entry) -> Bool { entry.runs.is_empty() and entry.references.is
 // `line` has no pages and no reference. "Volume II" above a dash stays a heading, since no volume
 // begins with one.
 fn could_be_title(line: Line, next: Line?, margin: Int) -> Bool {
-  (_, text) = strip_dashes(line.text)
+  text = without_dashes(line.text)
   depth = depth_of(line, margin)
   is_main = depth is none
   if next is some(below) and is_under(depth_of(below, margin), depth) {
-    return is_main and names_volume(text, roman_too: strip_dashes(below.text).0 == 0)
+    return is_main and names_volume(text, roman_too: not starts_with_dash(below.text))
   }
 
   starts_like_title(text) or (is_main and (names_volume(text) or titles.is_only_years(text)))
@@ -85,8 +89,8 @@ fn is_cited_below(entry: Entry, later: [Entry]) -> Bool {
 
 // A main entry has no depth.
 fn depth_of(line: Line, margin: Int) -> Int? {
-  (dashes, text) = strip_dashes(line.text)
-  is_main = dashes == 0 and line.indent == margin and not starts_with_see(text)
+  dashes = line_ends.dash_count(line.text)
+  is_main = dashes == 0 and line.indent == margin and not starts_with_see(line.text)
   if is_main { none } else { line.indent + level_width * max(dashes - 1, 0) }
 }
 
@@ -106,7 +110,7 @@ fn without_alphabet(take lines: List<Line>, volume: Volume) -> List<Line> {
 fn may_mark_alphabet(lines: [Line], volume: Volume) -> Bool {
   if not headings.is_letter(lines[0].text) { return false }
   next = lines.get(1) else return true
-  strip_dashes(next.text).0 == 0
+  not starts_with_dash(next.text)
     and not is_more_pages(next.text, volume)
     and not (starts_with_see(next.text) and next.indent <= lines[0].indent)
 }
@@ -170,7 +174,7 @@ fn find_first_entry(lines: [Line], volume: Volume) -> Size? {
 
 // True if `line` can't begin an entry below `open`, wherever it stands.
 fn is_surely_wrapped(open: Str, line: Line, margin: Int, volume: Volume) -> Bool {
-  strip_dashes(line.text).0 == 0
+  not starts_with_dash(line.text)
     and (is_more_pages(line.text, volume)
       or starts_with_see(line.text)
       or ends_with_see(open)
@@ -192,18 +196,6 @@ fn is_under(depth: Int?, parent_depth: Int?) -> Bool {
   own = depth else return false
   above = parent_depth else return true
   own >= above + level_width
-}
-
-// Returns how many dashes the line begins with, and the rest of it.
-fn strip_dashes(text: Str) -> (Int, Str) {
-  var rest = text, dashes = 0
-  while (rest.strip_prefix("-") else rest.strip_prefix("–") else rest.strip_prefix("—"))
-      is some(after) {
-    rest = after.trim_start()
-    dashes += 1
-  }
-
-  (dashes, rest)
 }
 
 // Puts "also see" on one line, since its first word can't be told from a name's by itself.
@@ -251,7 +243,7 @@ fn join_marks(take lines: List<Line>, volume: Volume) -> List<Line> {
 
 // Parentheses that are still open may hold any mark, and are refused later if it isn't listed.
 fn continues_mark(open: Str, next: Str, volume: Volume) -> Bool {
-  if strip_dashes(next).0 > 0 { return false }
+  if starts_with_dash(next) { return false }
   if open.cut_last('(') is (before, some(inside)) and not inside.has(')') {
     return not has_digit(next.cut(')').0)
       and find_see(open) is none
@@ -264,10 +256,6 @@ fn continues_mark(open: Str, next: Str, volume: Volume) -> Bool {
 }
 
 fn has_digit(text: Str) -> Bool { text.bytes.any(byte => byte.is_digit()) }
-
-fn ends_in_pages(text: Str, volume: Volume) -> Bool {
-  find_see(text) is none and find_pages(strip_dashes(text).1, volume) is not none
-}
 
 // Returns one line for each entry.
 fn join_wrapped(
@@ -342,7 +330,7 @@ fn doubt_about_entry(open: Str, line: Line, margin: Int, volume: Volume) -> Text
 // Says why `line`, which seems to begin a subentry, may be a main heading. A reference by itself is
 // neither.
 fn doubt_about_level(line: Line, margin: Int) -> Text? {
-  is_named = strip_dashes(line.text).0 == 0 and not starts_with_see(line.text)
+  is_named = not starts_with_dash(line.text) and not starts_with_see(line.text)
   if is_named and line.indent == margin + 1 { heading_or_subentry } else { none }
 }
 
@@ -368,7 +356,7 @@ fn could_be_parent(open: Line, line: Line, next: Line, margin: Int, volume: Volu
   if starts_with_see(line.text) or ends_with_see(open.text) { return false }
   if find_see(open.text) is none { return false }
 
-  has_dash = strip_dashes(next.text).0 > 0
+  has_dash = starts_with_dash(next.text)
   if line.indent == margin { return has_dash or next.indent > margin }
   not runs_on(open.text, line.text)
     and next.indent > line.indent
@@ -378,7 +366,7 @@ fn could_be_parent(open: Line, line: Line, next: Line, margin: Int, volume: Volu
 // True of "Brothers. See also Oaks", whose first word may end the name above. A subentry without
 // pages has a plain "see", or no period or semicolon before it.
 fn could_be_more_references(next: Line, margin: Int, volume: Volume) -> Bool {
-  if next.indent == margin or strip_dashes(next.text).0 > 0 { return false }
+  if next.indent == margin or starts_with_dash(next.text) { return false }
   see = find_see(next.text) else return false
   before = next.text[..see.start].trim_end()
   may_be_also = see.kind == :see_also or see.end == next.text.size
@@ -397,7 +385,7 @@ fn could_be_bare_mark(open: Line, below: [Line], volume: Volume) -> Bool {
   is_whole = begun.is_empty() or volume.marks.find(begun) is not none
   var words: Text = begun
   for line in below {
-    if strip_dashes(line.text).0 > 0 or (is_whole and line.indent <= open.indent) { return false }
+    if starts_with_dash(line.text) or (is_whole and line.indent <= open.indent) { return false }
     start = first_words(line.text)
     if start.is_empty() { return false }
     words = join_text(words, start, volume)
@@ -415,12 +403,12 @@ fn could_be_words_before_see(open: Str, below: [Line], volume: Volume) -> Bool {
   is_begun = if ends_in_pages(open, volume) {
     open.ends_with(".") and first_words(below[0].text).equals_no_case_ascii("but")
   } else {
-    entries.has_words_after_page(strip_dashes(open).1, volume)
+    entries.has_words_after_page(without_dashes(open), volume)
   }
 
   if not is_begun { return false }
   for line in below {
-    if strip_dashes(line.text).0 > 0 or find_pages(line.text, volume) is not none { return false }
+    if starts_with_dash(line.text) or find_pages(line.text, volume) is not none { return false }
     if find_see(line.text) is not none { return true }
   }
 
@@ -442,11 +430,11 @@ fn first_words(text: Str) -> Str {
 fn is_digit_after_pages(open: Str, next: Str, volume: Volume) -> Bool {
   (open.ends_with(",") or next.starts_with(","))
     and next.trim_start_chars(loose_punctuation).get(0) is some('0'..='9')
-    and find_pages(strip_dashes(open).1, volume) is not none
+    and find_pages(without_dashes(open), volume) is not none
 }
 
 fn could_be_more_pages(open: Str, next: Line, volume: Volume) -> Bool {
-  (dashes, undashed) = strip_dashes(next.text)
+  undashed = without_dashes(next.text)
   text = undashed.trim_start_chars(loose_punctuation)
   if text.get(0) is not some('0'..='9' | 'i' | 'v' | 'x' | '-') { return false }
   before_see = text[..find_see(text)?.start else text.size].trim_end_chars(ascii_set(" .("))
@@ -460,7 +448,9 @@ fn could_be_more_pages(open: Str, next: Line, volume: Volume) -> Bool {
   years_too = volume.issues.is_empty() and (has_long_page or ends_with_issue(open))
   if not entries.looks_like_page(piece, volume, years_too) { return false }
 
-  if dashes == 0 and (is_unfinished(open) or text != undashed) { return not has_word(piece) }
+  if not starts_with_dash(next.text) and (is_unfinished(open) or text != undashed) {
+    return not has_word(piece)
+  }
 
   // A comma may be missing between two pages, or a dash may be the middle of a range.
   ends_with_digit(cited) and text[0].is_digit() and not piece.has(':') and not has_word(piece)
@@ -473,7 +463,7 @@ fn has_word(piece: Str) -> Bool {
 
 // Pages and references wrap, but headings don't. So any other indented line is a subentry.
 fn continues(open: Line, next: Line, margin: Int, volume: Volume) -> Bool {
-  if strip_dashes(next.text).0 > 0 { return false }
+  if starts_with_dash(next.text) { return false }
   if is_more_pages(next.text, volume) or ends_with_see(open.text) { return true }
   if starts_with_see(next.text) {
     return runs_on(open.text, next.text) or next.indent > open.indent
@@ -489,47 +479,12 @@ fn continues(open: Line, next: Line, margin: Int, volume: Volume) -> Bool {
   }
 }
 
-// A line can break before a comma as well as after one.
-fn is_more_pages(text: Str, volume: Volume) -> Bool {
-  rest = text.trim_start_chars(loose_punctuation)
-  rest.is_empty() or find_pages(rest, volume) == 0
-}
-
-pub fn is_unfinished(text: Str) -> Bool {
-  [",", ";", ":", "-", "–", "—"].any(mark => text.ends_with(mark))
-}
-
-// True if the punctuation at the end of `open` says that `next` is more of it.
-fn runs_on(open: Str, next: Str) -> Bool {
-  is_unfinished(open) and not leaves_dates_open(open, next)
-}
-
-// True if `open` has a reference that ends in open dates, and `next` can't be the rest of them.
-fn leaves_dates_open(open: Str, next: Str) -> Bool {
-  ends_in_open_dates(open) and not next[0].is_digit() and find_see(open) is not none
-}
-
-// True of "Hall, 1920-" and "Hall, 1920 -", but not of "Flood, 1936 --", which leads to a subentry.
-pub fn ends_in_open_dates(text: Str) -> Bool {
-  (stem, dash) = unicode.split_suffix_where(text, source.is_dash)
-  dated = if dash is "-" | "–" { stem.trim_end() } else { stem }
-  (_, number) = unicode.split_suffix_where(dated, c => c.is_digit())
-  not dash.is_empty() and number.to_int() is some(year) and citations.is_year(year)
-}
-
-fn starts_with_see(text: Str) -> Bool { find_see(text.trim_prefix("("))?.start == 0 }
-
-fn ends_with_see(text: Str) -> Bool {
-  (_, last_piece) = unicode.split_suffix_where(text.trim_suffix(":"), c => c is not ';' | '.')
-  find_see(last_piece)?.end == last_piece.size
-}
-
 fn join_text(open: Str, next: Str, volume: Volume) -> Text {
   // Such a line is refused, and the comma keeps its entry from being refused a second time.
   if is_page_below_dash(open, next, volume) { return "{open}, {next}" }
 
   (stem, dash) = unicode.split_suffix_where(open, source.is_dash)
-  is_joining = dash == "—" or (dash is "-" | "–" and not leaves_dates_open(open, next))
+  is_joining = dash == "—" or (dash is "-" | "–" and runs_on(open, next))
   if is_joining and not stem.ends_with(" ") and not starts_with_see(next) {
     is_broken_word = dash == "-" and next[0] is 'a'..='z' and stem.bytes.last() is some('a'..='z')
     return if is_broken_word { "{stem}{next}" } else { "{open}{next}" }
@@ -559,8 +514,4 @@ fn splits_citation(open: Str, next: Str, volume: Volume) -> Bool {
     and volume.issues.is_empty()
     and find_pages(next, volume) == 0
     and not entries.starts_with_issue_and_page(next)
-}
-
-fn ends_with_issue(text: Str) -> Bool {
-  text.strip_suffix(":") is some(rest) and ends_with_digit(rest)
 }

@@ -1,6 +1,7 @@
 // Reads the yearly files, each of which says which volume it indexes.
 import ./citations { Volume }
 import ./entries { Entry }
+import ./line_ends
 import ./marks { Marks }
 import ./outline
 import ./pages { Issue, Number, Run }
@@ -68,9 +69,7 @@ fn has_issue_and_page(text: Str) -> Bool {
 // A title that's indented no more than the one before it is only laid out that way.
 fn seems_wrapped(title: Line, above: [Line], earlier_title: Line) -> Bool {
   title.indent > max(earlier_title.indent, outline.margin_of(above))
-    or (above.last() is some(line)
-      and outline.is_unfinished(line.text)
-      and not outline.ends_in_open_dates(line.text))
+    or (above.last() is some(line) and line_ends.reference_runs_on(line.text, title.text))
 }
 
 fn Shelf.read_volume(
