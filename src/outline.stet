@@ -1,13 +1,13 @@
 // Reads a volume's entries from its lines: which lines wrap, and which entry each one is under.
 import unicode
 import ./citations { Volume }
-import ./entries { Entry, ends_with_digit, find_pages, find_see }
-import ./headings { Heading, loose_punctuation }
+import ./doubts
+import ./entries { Entry, find_pages, find_see }
+import ./headings { Heading }
 import ./line_ends {
   ends_in_pages, ends_with_issue, ends_with_see, is_more_pages, is_unfinished, runs_on,
   starts_with_dash, starts_with_see, without_dashes,
 }
-import ./marks
 import ./source { Line, Mistake }
 import ./titles { names_volume, starts_like_title }
 
@@ -178,7 +178,8 @@ fn is_surely_wrapped(open: Str, line: Line, margin: Int, volume: Volume) -> Bool
     and (is_more_pages(line.text, volume)
       or starts_with_see(line.text)
       or ends_with_see(open)
-      or doubt_about_entry(open, line, margin, volume) is not none)
+      or doubts.refuses_pages(open, line.text, volume)
+      or doubts.refuses_second_see(open, line, margin, volume))
 }
 
 // True if `below` may begin with a mark on the last page of `open`, or with more of its reference.
@@ -188,7 +189,7 @@ fn may_be_wrapped(open: Line, below: [Line], margin: Int, volume: Volume) -> Boo
 
   // Each question is asked as if the lines below were further in than `open`.
   continues(open, Line { ..below[0], indent: open.indent + level_width }, margin, volume)
-    or could_be_bare_mark(Line { ..open, indent: -1 }, below, volume)
+    or doubts.refuses_bare_mark(open, below, volume, at_any_indent: true)
     or (text.starts_with("(") and ends_in_pages(open.text, volume))
 }
 
@@ -273,17 +274,13 @@ fn join_wrapped(
 
     open = joined[joined.size - 1]
     is_wrapped = continues(open, line, margin, volume)
-    doubt = if is_wrapped {
-      doubt_about_joining(open, line, lines.get(at + 1), margin, volume)
-    } else if could_be_bare_mark(open, lines[at..], volume) {
-      mark_or_entry
-    } else if could_be_words_before_see(open.text, lines[at..], volume) {
-      entries.words_before_see
+    refusal = if is_wrapped {
+      doubts.refusal_of_wrap(open.text, lines[at..], margin, volume)
     } else {
-      doubt_about_entry(open.text, line, margin, volume) else doubt_about_level(line, margin)
+      doubts.refusal_of_entry(open, lines[at..], margin, volume)
     }
 
-    if doubt is some(why) { mistakes.push(Mistake { place: line.place, why }) }
+    if refusal is some(why) { mistakes.push(Mistake { place: line.place, why }) }
     if is_wrapped {
       joined[joined.size - 1].text = join_text(open.text, line.text, volume)
     } else {
@@ -292,173 +289,6 @@ fn join_wrapped(
   }
 
   joined
-}
-
-// Says why `line`, which seems to continue `open`, may not.
-fn doubt_about_joining(open: Line, line: Line, next: Line?, margin: Int, volume: Volume) -> Text? {
-  is_like_title = starts_like_title(line.text)
-    or (line.indent == margin and find_see(line.text) is none and names_volume(line.text))
-  if is_like_title and not ends_with_see(open.text) { return title_or_reference }
-  if next is some(below) and could_be_parent(open, line, below, margin, volume) {
-    return heading_or_reference
-  }
-
-  if is_page_below_dash(open.text, line.text, volume) { page_or_dates } else { none }
-}
-
-// The 14 of "Hall, John, 1920-" and "14, 15" may be a page or the end of the dates.
-fn is_page_below_dash(open: Str, next: Str, volume: Volume) -> Bool {
-  not unicode.split_suffix_where(open, source.is_dash).1.is_empty()
-    and find_pages(next, volume) == 0
-    and find_see(open) is none
-    and not ends_in_pages(open, volume)
-}
-
-// Says why `line`, which seems to begin an entry, may continue `open` after all.
-fn doubt_about_entry(open: Str, line: Line, margin: Int, volume: Volume) -> Text? {
-  if find_see(open) is none {
-    is_doubtful =
-      is_digit_after_pages(open, line.text, volume) or could_be_more_pages(open, line, volume)
-    if is_doubtful { heading_or_pages } else { none }
-  } else if open.ends_with(",") and could_be_more_pages(open, line, volume) {
-    heading_or_pages  // What seemed to end the reference may be a subentry with no dash.
-  } else {
-    if could_be_more_references(line, margin, volume) { heading_or_reference } else { none }
-  }
-}
-
-// Says why `line`, which seems to begin a subentry, may be a main heading. A reference by itself is
-// neither.
-fn doubt_about_level(line: Line, margin: Int) -> Text? {
-  is_named = not starts_with_dash(line.text) and not starts_with_see(line.text)
-  if is_named and line.indent == margin + 1 { heading_or_subentry } else { none }
-}
-
-const heading_or_subentry =
-  "this is one column in: take out the space for a main heading, or add a dash for a subentry"
-
-const mark_or_entry =
-  "this could be a mark on the page above: join the lines, or add a dash for a subentry"
-
-const heading_or_pages =
-  "this could be more of the pages above: join the lines, or put a heading in braces"
-
-const page_or_dates = "this could be a page or the rest of the heading above: join the lines, or end that one with a comma, as in \"1920-,\""
-
-const heading_or_reference =
-  "this could be a heading or the rest of the reference above, so retype the two"
-
-pub const title_or_reference =
-  "this could begin a volume or be the rest of the reference above, so retype the two"
-
-// True if `line`, which seems to continue a reference, may be the heading that `next` is under.
-fn could_be_parent(open: Line, line: Line, next: Line, margin: Int, volume: Volume) -> Bool {
-  if starts_with_see(line.text) or ends_with_see(open.text) { return false }
-  if find_see(open.text) is none { return false }
-
-  has_dash = starts_with_dash(next.text)
-  if line.indent == margin { return has_dash or next.indent > margin }
-  not runs_on(open.text, line.text)
-    and next.indent > line.indent
-    and (has_dash or find_pages(next.text, volume) is not none)
-}
-
-// True of "Brothers. See also Oaks", whose first word may end the name above. A subentry without
-// pages has a plain "see", or no period or semicolon before it.
-fn could_be_more_references(next: Line, margin: Int, volume: Volume) -> Bool {
-  if next.indent == margin or starts_with_dash(next.text) { return false }
-  see = find_see(next.text) else return false
-  before = next.text[..see.start].trim_end()
-  may_be_also = see.kind == :see_also or see.end == next.text.size
-  (before.ends_with(";") or (before.ends_with(".") and may_be_also))
-    and find_pages(next.text, volume) is none
-}
-
-// True if `below` seems to begin with an entry, but its words would give the last page of `open` a
-// bare mark. A mark of several words may begin in `open`, and may take more than one line.
-fn could_be_bare_mark(open: Line, below: [Line], volume: Volume) -> Bool {
-  if volume.marks.is_empty() { return false }
-  (cited, begun) = unicode.split_suffix_where(open.text, c => marks.is_in_words(c) or c == '-')
-  if not ends_with_digit(cited) { return false }
-
-  // If `open` is whole, a line that's no further in begins an entry.
-  is_whole = begun.is_empty() or volume.marks.find(begun) is not none
-  var words: Text = begun
-  for line in below {
-    if starts_with_dash(line.text) or (is_whole and line.indent <= open.indent) { return false }
-    start = first_words(line.text)
-    if start.is_empty() { return false }
-    words = join_text(words, start, volume)
-    if volume.marks.find(words) is not none { return ends_in_pages(cited, volume) }
-    if start != line.text or not volume.marks.has_longer(words) { return false }
-  }
-
-  false
-}
-
-// True if `below` may have the rest of an entry such as "Mills, 14. But see Dams". After the period
-// itself, any word but that one may as well begin an entry.
-fn could_be_words_before_see(open: Str, below: [Line], volume: Volume) -> Bool {
-  if not open.has('.') or find_see(open) is not none { return false }
-  is_begun = if ends_in_pages(open, volume) {
-    open.ends_with(".") and first_words(below[0].text).equals_no_case_ascii("but")
-  } else {
-    entries.has_words_after_page(without_dashes(open), volume)
-  }
-
-  if not is_begun { return false }
-  for line in below {
-    if starts_with_dash(line.text) or find_pages(line.text, volume) is not none { return false }
-    if find_see(line.text) is not none { return true }
-  }
-
-  false
-}
-
-// Returns the text up to its first comma, semicolon or reference.
-fn first_words(text: Str) -> Str {
-  (piece, _) = text.cut_in(entries.piece_ends)
-  see = find_see(piece) else return piece
-  unicode.split_suffix_where(
-    piece[..see.start],
-    c => c is ' ' | '.' | ':' | '(' | '[' or source.is_dash(c),
-  ).0
-}
-
-// True if a comma joins the pages of `open` to a digit that begins `next`. The comma can be on
-// either line.
-fn is_digit_after_pages(open: Str, next: Str, volume: Volume) -> Bool {
-  (open.ends_with(",") or next.starts_with(","))
-    and next.trim_start_chars(loose_punctuation).get(0) is some('0'..='9')
-    and find_pages(without_dashes(open), volume) is not none
-}
-
-fn could_be_more_pages(open: Str, next: Line, volume: Volume) -> Bool {
-  undashed = without_dashes(next.text)
-  text = undashed.trim_start_chars(loose_punctuation)
-  if text.get(0) is not some('0'..='9' | 'i' | 'v' | 'x' | '-') { return false }
-  before_see = text[..find_see(text)?.start else text.size].trim_end_chars(ascii_set(" .("))
-  piece = entries.first_piece(before_see, volume.marks)
-  if piece.is_empty() or not entries.looks_like_page(piece, volume, years_too: true) {
-    return false
-  }
-
-  (cited, _) = volume.marks.split_final(open[(find_pages(open, volume) else open.size)..])
-  has_long_page = cited.split_in(ascii_set(" ,;:-")).any(word => word.skip(0, entries.digits) >= 4)
-  years_too = volume.issues.is_empty() and (has_long_page or ends_with_issue(open))
-  if not entries.looks_like_page(piece, volume, years_too) { return false }
-
-  if not starts_with_dash(next.text) and (is_unfinished(open) or text != undashed) {
-    return not has_word(piece)
-  }
-
-  // A comma may be missing between two pages, or a dash may be the middle of a range.
-  ends_with_digit(cited) and text[0].is_digit() and not piece.has(':') and not has_word(piece)
-}
-
-// True of "100 years ago" and "4-H", but not of "14ff", "14 (photo)" or "viii".
-fn has_word(piece: Str) -> Bool {
-  piece.cut('(').0.chars.any(c => unicode.is_letter(c) and c is not 'f' | 'n' | 'i' | 'v' | 'x')
 }
 
 // Pages and references wrap, but headings don't. So any other indented line is a subentry.
@@ -479,9 +309,9 @@ fn continues(open: Line, next: Line, margin: Int, volume: Volume) -> Bool {
   }
 }
 
-fn join_text(open: Str, next: Str, volume: Volume) -> Text {
+pub fn join_text(open: Str, next: Str, volume: Volume) -> Text {
   // Such a line is refused, and the comma keeps its entry from being refused a second time.
-  if is_page_below_dash(open, next, volume) { return "{open}, {next}" }
+  if doubts.refuses_page_below_dash(open, next, volume) { return "{open}, {next}" }
 
   (stem, dash) = unicode.split_suffix_where(open, source.is_dash)
   is_joining = dash == "—" or (dash is "-" | "–" and runs_on(open, next))

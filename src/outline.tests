@@ -1,3 +1,4 @@
+import ./doubts { mark_or_entry }
 import ./marks
 import ./pages
 

@@ -1,5 +1,6 @@
 // Reads the yearly files, each of which says which volume it indexes.
 import ./citations { Volume }
+import ./doubts
 import ./entries { Entry }
 import ./line_ends
 import ./marks { Marks }
@@ -36,8 +37,8 @@ pub fn Shelf.add_file(edit self, file: Str, contents: [u8], edit mistakes: List<
     ends_in_reference = found.last() is some(last) and not last.references.is_empty()
     if ends_in_reference
         and rest.get(size) is some(next)
-        and seems_wrapped(next, rest[..size], title) {
-      mistakes.push(Mistake { place: next.place, why: outline.title_or_reference })
+        and refuses_title(next, rest[..size], title) {
+      mistakes.push(Mistake { place: next.place, why: doubts.title_or_reference })
     }
 
     @entries.append(found)
@@ -66,8 +67,9 @@ fn has_issue_and_page(text: Str) -> Bool {
   text.words().any(word => entries.starts_with_issue_and_page(word))
 }
 
-// A title that's indented no more than the one before it is only laid out that way.
-fn seems_wrapped(title: Line, above: [Line], earlier_title: Line) -> Bool {
+// Below a reference, a title may be the rest of it. One that's indented no more than the title
+// before it is only laid out that way.
+fn refuses_title(title: Line, above: [Line], earlier_title: Line) -> Bool {
   title.indent > max(earlier_title.indent, outline.margin_of(above))
     or (above.last() is some(line) and line_ends.reference_runs_on(line.text, title.text))
 }

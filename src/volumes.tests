@@ -203,7 +203,7 @@ test "a year isn't blamed for a mistake in its only subentry" {
 
 test "a title at the margin isn't taken for the rest of a reference" {
   start = "Volume 1\nMills, see Dams;\n"
-  expect read_as("{start}Index to Volume 2\nOaks, 1:4") == "f:3: {outline.title_or_reference}"
+  expect read_as("{start}Index to Volume 2\nOaks, 1:4") == "f:3: {doubts.title_or_reference}"
   expect read_as("{start}{each("  ", "see ")}Index to Volume 2")
     == "Mills||see Dams; see Index to Volume 2"
 }
