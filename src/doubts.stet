@@ -11,9 +11,9 @@ import ./line_ends {
   starts_with_see, without_dashes,
 }
 import ./marks
-import ./outline
 import ./source { Line }
 import ./titles { names_volume, starts_like_title }
+import ./wrapping
 
 pub const title_or_reference =
   "this could begin a volume or be the rest of the reference above, so retype the two"
@@ -100,7 +100,7 @@ pub fn refuses_bare_mark(
 
     // Below a hyphen, "ix" is taken for a page, and not for the rest of a word.
     if refuses_page_below_dash(words, start, volume) { return false }
-    words = outline.join_text(words, start, volume)
+    words = wrapping.join_text(words, start, volume)
     if volume.marks.find(words) is not none { return ends_in_pages(cited, volume) }
     if start != line.text or not volume.marks.has_longer(words) { return false }
   }

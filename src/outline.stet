@@ -1,15 +1,15 @@
 // Reads a volume's entries from its lines: which lines wrap, and which entry each one is under.
-import unicode
 import ./citations { Volume }
 import ./doubts
-import ./entries { Entry, find_pages, find_see }
+import ./entries { Entry }
 import ./headings { Heading }
 import ./line_ends {
-  ends_in_pages, ends_with_issue, ends_with_see, is_more_pages, is_unfinished, runs_on,
-  starts_with_dash, starts_with_see, without_dashes,
+  ends_in_pages, ends_with_see, is_more_pages, is_unfinished, starts_with_dash, starts_with_see,
+  without_dashes,
 }
 import ./source { Line, Mistake }
 import ./titles { names_volume, starts_like_title }
+import ./wrapping
 
 // An entry that later lines may be subentries of.
 data Parent { depth: Int?, heading: Heading }
@@ -21,10 +21,10 @@ const level_width = 2
 pub fn read(lines: [Line], volume: Volume, edit mistakes: List<Mistake>) -> List<Entry> {
   claim every entry in result { citations.fit_in(entry.runs, volume) }
 
-  whole = join_marks(join_see_also(lines, volume), volume)
+  whole = wrapping.join_marks(wrapping.join_see_also(lines, volume), volume)
   written = without_alphabet(indent_wrapped(whole, volume), volume)
   margin = margin_of(written)
-  joined = join_wrapped(written, margin, volume, edit mistakes)
+  joined = wrapping.join_wrapped(written, margin, volume, edit mistakes)
   var found = List<Entry>(), parents = List<Parent>(), possible_titles = List<Size>()
   for at, line in joined {
     text = without_dashes(line.text)
@@ -140,8 +140,8 @@ fn indent_wrapped(take lines: List<Line>, volume: Volume) -> List<Line> {
       return lines
     }
 
-    if is_moved or continues(open, placed[at], margin, volume) {
-      open.text = join_text(open.text, line.text, volume)
+    if is_moved or wrapping.joins(open, placed[at], margin, volume) {
+      wrapping.extend_entry(edit open.text, line.text, volume)
     } else {
       open = copy line
     }
@@ -187,8 +187,14 @@ fn may_be_wrapped(open: Line, below: [Line], margin: Int, volume: Volume) -> Boo
   text = below[0].text
   if headings.is_letter(text) or names_volume(text) { return false }
 
-  // Each question is asked as if the lines below were further in than `open`.
-  continues(open, Line { ..below[0], indent: open.indent + level_width }, margin, volume)
+  // The line is joined if indenting it a level below `open` would have joined it.
+  is_joined = match wrapping.where_it_joins(open.text, text, volume) {
+    :anywhere | :past_entry => true
+    :past_margin => open.indent + level_width > margin
+    :nowhere => false
+  }
+
+  is_joined
     or doubts.refuses_bare_mark(open, below, volume, at_any_indent: true)
     or (text.starts_with("(") and ends_in_pages(open.text, volume))
 }
@@ -197,151 +203,4 @@ fn is_under(depth: Int?, parent_depth: Int?) -> Bool {
   own = depth else return false
   above = parent_depth else return true
   own >= above + level_width
-}
-
-// Puts "also see" on one line, since its first word can't be told from a name's by itself.
-fn join_see_also(lines: [Line], volume: Volume) -> List<Line> {
-  var joined = List<Line>()
-  for line in lines {
-    if joined.last() is some(open) and splits_see_also(open.text, line.text, volume) {
-      joined[joined.size - 1].text.add(" {line.text}")
-    } else {
-      joined.push(line)
-    }
-  }
-
-  joined
-}
-
-// True if the break is between "see" and "also", in either order.
-fn splits_see_also(open: Str, next: Str, volume: Volume) -> Bool {
-  if not ["see", "also"].any(word => next.first_bytes(word.size).equals_no_case_ascii(word)) {
-    return false
-  }
-
-  last = open.cut_last(' ').1 else open
-  find_see("{last} {next}") is some(see)
-    and see.kind == :see_also
-    and see.start < last.size < see.end
-    and find_pages(next, volume) is none
-}
-
-// Puts a mark's parentheses back on their page's line. That's done first, so that their indent
-// means nothing, and the other rules see a page with all of its marks.
-fn join_marks(take lines: List<Line>, volume: Volume) -> List<Line> {
-  if volume.marks.is_empty() { return lines }
-  var joined = List<Line>()
-  for line in take lines {
-    if joined.last() is some(open) and continues_mark(open.text, line.text, volume) {
-      joined[joined.size - 1].text = join_text(open.text, line.text, volume)
-    } else {
-      joined.push(line)
-    }
-  }
-
-  joined
-}
-
-// Parentheses that are still open may hold any mark, and are refused later if it isn't listed.
-fn continues_mark(open: Str, next: Str, volume: Volume) -> Bool {
-  if starts_with_dash(next) { return false }
-  if open.cut_last('(') is (before, some(inside)) and not inside.has(')') {
-    return not has_digit(next.cut(')').0)
-      and find_see(open) is none
-      and ends_in_pages(before, volume)
-  }
-
-  if not next.starts_with("(") or starts_with_see(next) { return false }
-  is_left_open = not next.has(')') and not has_digit(next)
-  (is_left_open or entries.starts_with_mark(next, volume.marks)) and ends_in_pages(open, volume)
-}
-
-fn has_digit(text: Str) -> Bool { text.bytes.any(byte => byte.is_digit()) }
-
-// Returns one line for each entry.
-fn join_wrapped(
-  lines: [Line],
-  margin: Int,
-  volume: Volume,
-  edit mistakes: List<Mistake>,
-) -> List<Line> {
-  var joined = List<Line>()
-  for at, line in lines {
-    if at == 0 {
-      joined.push(line)
-      continue
-    }
-
-    open = joined[joined.size - 1]
-    is_wrapped = continues(open, line, margin, volume)
-    refusal = if is_wrapped {
-      doubts.refusal_of_wrap(open.text, lines[at..], margin, volume)
-    } else {
-      doubts.refusal_of_entry(open, lines[at..], margin, volume)
-    }
-
-    if refusal is some(why) { mistakes.push(Mistake { place: line.place, why }) }
-    if is_wrapped {
-      joined[joined.size - 1].text = join_text(open.text, line.text, volume)
-    } else {
-      joined.push(line)
-    }
-  }
-
-  joined
-}
-
-// Pages and references wrap, but headings don't. So any other indented line is a subentry.
-fn continues(open: Line, next: Line, margin: Int, volume: Volume) -> Bool {
-  if starts_with_dash(next.text) { return false }
-  if is_more_pages(next.text, volume) or ends_with_see(open.text) { return true }
-  if starts_with_see(next.text) {
-    return runs_on(open.text, next.text) or next.indent > open.indent
-  }
-
-  if find_see(open.text) is none or find_pages(next.text, volume) is not none { return false }
-
-  is_indented = next.indent > margin
-  if find_see(next.text) is none {
-    is_indented or runs_on(open.text, next.text)
-  } else {
-    is_indented and runs_on(open.text, next.text)
-  }
-}
-
-pub fn join_text(open: Str, next: Str, volume: Volume) -> Text {
-  // Such a line is refused, and the comma keeps its entry from being refused a second time.
-  if doubts.refuses_page_below_dash(open, next, volume) { return "{open}, {next}" }
-
-  (stem, dash) = unicode.split_suffix_where(open, source.is_dash)
-  is_joining = dash == "—" or (dash is "-" | "–" and runs_on(open, next))
-  if is_joining and not stem.ends_with(" ") and not starts_with_see(next) {
-    is_broken_word = dash == "-" and next[0] is 'a'..='z' and stem.bytes.last() is some('a'..='z')
-    return if is_broken_word { "{stem}{next}" } else { "{open}{next}" }
-  }
-
-  if splits_citation(open, next, volume) { return "{open}{next}" }
-  if runs_on(open, next) or ends_with_see(open) or next.starts_with("(") { return "{open} {next}" }
-  if starts_with_see(next) {
-    return "{open}{if open.ends_with(".") { "" } else { ";" }} {next}"
-  }
-
-  // No comma is supplied between two numbers, since the second may be the typed sheet's own
-  // number. The entry is then refused.
-  begins_pages =
-    find_pages(next, volume) == 0 and find_pages(open, volume) is none and find_see(open) is none
-  if begins_pages { "{open}, {next}" } else { "{open} {next}" }
-}
-
-// True if `open` ends with an issue, as "Mills 1:" and "Mills, Spring:" do, and `next` begins with
-// a page that needs it.
-fn splits_citation(open: Str, next: Str, volume: Volume) -> Bool {
-  is_named = open.ends_with(":")
-    and find_see(open) is none
-    and entries.has_named_issue(open + next)
-    and not ends_with_issue(next)
-  (ends_with_issue(open) or is_named)
-    and volume.issues.is_empty()
-    and find_pages(next, volume) == 0
-    and not entries.starts_with_issue_and_page(next)
 }
