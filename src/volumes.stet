@@ -3,6 +3,7 @@ import ./citations { Volume }
 import ./doubts
 import ./entries { Entry }
 import ./line_ends
+import ./margins
 import ./marks { Marks }
 import ./outline
 import ./pages { Issue, Number, Run }
@@ -70,7 +71,7 @@ fn has_issue_and_page(text: Str) -> Bool {
 // Below a reference, a title may be the rest of it. One that's indented no more than the title
 // before it is only laid out that way.
 fn refuses_title(title: Line, above: [Line], earlier_title: Line) -> Bool {
-  title.indent > max(earlier_title.indent, outline.margin_of(above))
+  title.indent > max(earlier_title.indent, margins.margin_of(above))
     or (above.last() is some(line) and line_ends.reference_runs_on(line.text, title.text))
 }
 
