@@ -4,13 +4,14 @@
 // `open` is the entry above, as far as it's been joined.
 import unicode
 import ./citations { Volume }
-import ./entries { ends_with_digit, find_pages, find_see }
+import ./entries { ends_with_digit, find_pages }
 import ./headings { loose_punctuation }
 import ./line_ends {
   ends_in_pages, ends_with_issue, ends_with_see, is_unfinished, runs_on, starts_with_dash,
   starts_with_see, without_dashes,
 }
 import ./marks
+import ./see_words { find_see }
 import ./source { Line }
 import ./titles { names_volume, starts_like_title }
 import ./wrapping

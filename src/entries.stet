@@ -4,9 +4,8 @@ import ./citations { Volume, is_year }
 import ./headings { Heading, hide_braced, loose_punctuation }
 import ./marks { Marks }
 import ./pages { Run }
+import ./see_words { Kind, find_see }
 import ./source { Place, Unreadable }
-
-pub type Kind = see | see_also
 
 pub data Reference { kind: Kind, target: Heading }
 
@@ -177,7 +176,7 @@ pub fn ends_with_digit(text: Str) -> Bool { text.bytes.last() is some('0'..='9')
 // Reads "see A; B", "see A; see also B" or "See A. See also B".
 fn parse_references(text: Str, volume: Volume) -> List<Reference> {
   var references = List<Reference>(), kind = Kind.see
-  for piece in headings.split_unbraced(text, ";").flat_map(part => sentences(part)) {
+  for piece in headings.split_unbraced(text, ";").flat_map(part => see_words.sentences(part)) {
     if piece.is_empty() { continue }
     var target_at = 0
     if find_see(piece) is some(see) and see.start == 0 {
@@ -197,62 +196,6 @@ fn parse_references(text: Str, volume: Volume) -> List<Reference> {
   }
 
   references
-}
-
-// Splits before each "see" or "also see" that follows a period.
-fn sentences(text: Str) -> List<Text> {
-  var found = List<Text>(), start = 0
-  hidden = hide_braced(text).lower_ascii()
-  for at in 0..hidden.size {
-    if hidden.bytes[at..].starts_with(". see ") or skip_word(hidden, at, ". also see") > at {
-      found.push(text[start..at + 1])
-      start = at + 2
-    }
-  }
-
-  found.push(text[start..])
-  found
-}
-
-// Where "see", "see also", "also see" or "see under" is in an entry.
-pub data See { start: Size, end: Size, kind: Kind }
-
-const before_see = ascii_set(" ,;:.([")
-const after_see = ascii_set(" ,:")
-
-// "See, Thomas" and "Holy See" are names.
-pub fn find_see(text: Str) -> See? {
-  hidden = hide_braced(text)
-  lower = hidden.lower_ascii()
-  for start in 0..lower.size {
-    rest = lower.bytes[start..]
-    if not rest.starts_with("see") and not rest.starts_with("also") { continue }
-    see_end = max(skip_word(lower, start, "see"), skip_word(lower, start, "also see"))
-    if see_end == start or ends_in_word(hidden[..start]) { continue }
-    is_word = see_end > start + 3 or match lower.get(see_end) {
-      some(next) => next != ','
-      none => hidden[start] == 's' or not ends_in_word(hidden[..start].trim_end())
-    }
-
-    if not is_word { continue }
-
-    after_also = skip_word(lower, see_end, " also")
-    kind: Kind = if after_also > start + 3 { :see_also } else { :see }
-    return See { start, end: skip_word(lower, after_also, " under"), kind }
-  }
-
-  none
-}
-
-// A hyphen doesn't end a word, as in "Must-see".
-fn ends_in_word(text: Str) -> Bool {
-  (stem, dashes) = unicode.split_suffix_where(text, source.is_dash)
-  dashes is "" | "-" | "–" and stem.bytes.last() is some(last) and not before_see.has(last)
-}
-
-fn skip_word(text: Str, at: Size, word: Str) -> Size {
-  rest = text.bytes[at..].strip_prefix(word) else return at
-  if rest.get(0) is some(next) and not after_see.has(next) { at } else { at + word.size }
 }
 
 pub const piece_ends = ascii_set(",;")

@@ -2,8 +2,9 @@
 // indent, or decides what's done with the line.
 import unicode
 import ./citations { Volume }
-import ./entries { ends_with_digit, find_pages, find_see }
+import ./entries { ends_with_digit, find_pages }
 import ./headings { loose_punctuation }
+import ./see_words { find_see }
 import ./source
 
 pub fn starts_with_dash(text: Str) -> Bool { after_dash(text) is not none }

@@ -1,5 +1,6 @@
 // The editor's list of the marks that volunteers put on pages, as in "14 (photo)" and "31n".
 import unicode
+import ./see_words
 import ./source { Mistake, Unreadable }
 
 // A printed mark ends at a comma or a closing parenthesis.
@@ -58,15 +59,14 @@ pub fn Marks.skip(self, text: Str) -> Str? {
   }
 
   (words, _) = unicode.split_prefix_where(text, is_in_words)
-  size = if text.starts_with("*") { 1 } else { before_see(words).size }
-  if @find(text[..size]) is none { none } else { text[size..] }
-}
+  spelling = if see_words.find_among_words(words) is some(at) {
+    words[..at].trim_suffix(" ")
+  } else {
+    words
+  }
 
-// The first word of "also see" belongs to the reference.
-fn before_see(text: Str) -> Text {
-  words = text.split(' ').list()
-  at = words.find_where(word => is_see(word)) else return text
-  words[..if at > 0 and words[at - 1].equals_no_case_ascii("also") { at - 1 } else { at }].join(" ")
+  size = if text.starts_with("*") { 1 } else { spelling.size }
+  if @find(text[..size]) is none { none } else { text[size..] }
 }
 
 pub fn is_in_words(c: Char) -> Bool { c == ' ' or unicode.is_letter(c) }
@@ -110,9 +110,7 @@ fn check_spelling(spelling: Str) {
     fail Unreadable { why: "\"{spelling}\" isn't * or words of letters, so it can't be a mark" }
   }
 
-  if words.any(word => is_see(word)) {
+  if see_words.find_among_words(spelling.trim_suffix(".")) is not none {
     fail Unreadable { why: "\"{spelling}\" has the word \"see\", which begins a reference" }
   }
 }
-
-fn is_see(word: Str) -> Bool { word.equals_no_case_ascii("see") }

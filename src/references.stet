@@ -2,9 +2,10 @@
 part proofs/references
 
 import graph
-import ./entries { Entry, Kind, Reference }
+import ./entries { Entry, Reference }
 import ./headings { Heading, is_within }
 import ./preferred { Preferred }
+import ./see_words { Kind }
 import ./source { Place }
 
 // `from` and `target` are preferred headings, and `written` is the target as it was typed.

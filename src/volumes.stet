@@ -7,6 +7,7 @@ import ./margins
 import ./marks { Marks }
 import ./outline
 import ./pages { Issue, Number, Run }
+import ./see_words
 import ./source { Line, Mistake, Place, Unreadable }
 import ./titles
 
@@ -126,7 +127,7 @@ fn volume_number(text: Str, list: Marks) -> Number? {
 // as in "(nos. 1, 2)".
 fn cites_anything(text: Str, volume: Volume) -> Bool {
   outside = text.split('(').map(part => part.cut(')').1 else part).join("")
-  entries.find_see(text) is not none
+  see_words.find_see(text) is not none
     or has_issue_and_page(text)
     or entries.find_pages(outside, volume) is not none
 }

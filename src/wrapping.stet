@@ -5,11 +5,12 @@
 import unicode
 import ./citations { Volume }
 import ./doubts
-import ./entries { find_pages, find_see }
+import ./entries { find_pages }
 import ./line_ends {
   ends_in_pages, ends_with_issue, ends_with_see, is_more_pages, runs_on, starts_with_dash,
   starts_with_see,
 }
+import ./see_words { find_see }
 import ./source { Line, Mistake }
 
 // Puts "see also" and "also see" on one line.
@@ -26,17 +27,8 @@ pub fn join_see_also(lines: [Line], volume: Volume) -> List<Line> {
   joined
 }
 
-// True if the break is between "see" and "also", in either order.
 fn joins_see_also(open: Str, next: Str, volume: Volume) -> Bool {
-  if not ["see", "also"].any(word => next.first_bytes(word.size).equals_no_case_ascii(word)) {
-    return false
-  }
-
-  last = open.cut_last(' ').1 else open
-  find_see("{last} {next}") is some(see)
-    and see.kind == :see_also
-    and see.start < last.size < see.end
-    and find_pages(next, volume) is none
+  see_words.splits_see_also(open, next) and find_pages(next, volume) is none
 }
 
 // Puts a mark's parentheses back on their page's line.
