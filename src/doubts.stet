@@ -4,13 +4,14 @@
 // `open` is the entry above, as far as it's been joined.
 import unicode
 import ./citations { Volume }
-import ./entries { ends_with_digit, find_pages }
+import ./entries
 import ./headings { loose_punctuation }
 import ./line_ends {
   ends_in_pages, ends_with_issue, ends_with_see, is_unfinished, runs_on, starts_with_dash,
   starts_with_see, without_dashes,
 }
 import ./marks
+import ./page_search { ends_with_digit, find_pages, has_word }
 import ./see_words { find_see }
 import ./source { Line }
 import ./titles { names_volume, starts_like_title }
@@ -130,7 +131,7 @@ fn refuses_words_before_see(open: Str, below: [Line], volume: Volume) -> Bool {
 
 // Returns the text up to its first comma, semicolon or reference.
 fn first_words(text: Str) -> Str {
-  (piece, _) = text.cut_in(entries.piece_ends)
+  (piece, _) = text.cut_in(page_search.piece_ends)
   see = find_see(piece) else return piece
   unicode.split_suffix_where(
     piece[..see.start],
@@ -161,17 +162,18 @@ fn is_digit_after_pages(open: Str, next: Str, volume: Volume) -> Bool {
 fn starts_like_later_page(open: Str, next: Str, volume: Volume) -> Bool {
   undashed = without_dashes(next)
   text = undashed.trim_start_chars(loose_punctuation)
-  if text.get(0) is not some('0'..='9' | 'i' | 'v' | 'x' | '-') { return false }
+  if not page_search.starts_like_page(text) { return false }
   before_see = text[..find_see(text)?.start else text.size].trim_end_chars(ascii_set(" .("))
-  piece = entries.first_piece(before_see, volume.marks)
-  if piece.is_empty() or not entries.looks_like_page(piece, volume, years_too: true) {
+  piece = page_search.first_piece(before_see, volume.marks)
+  if piece.is_empty() or not page_search.looks_like_page(piece, volume, years_too: true) {
     return false
   }
 
   (cited, _) = volume.marks.split_final(open[(find_pages(open, volume) else open.size)..])
-  has_long_page = cited.split_in(ascii_set(" ,;:-")).any(word => word.skip(0, entries.digits) >= 4)
+  has_long_page =
+    cited.split_in(ascii_set(" ,;:-")).any(word => word.skip(0, page_search.digits) >= 4)
   years_too = volume.issues.is_empty() and (has_long_page or ends_with_issue(open))
-  if not entries.looks_like_page(piece, volume, years_too) { return false }
+  if not page_search.looks_like_page(piece, volume, years_too) { return false }
 
   if not starts_with_dash(next) and (is_unfinished(open) or text != undashed) {
     return not has_word(piece)
@@ -179,11 +181,6 @@ fn starts_like_later_page(open: Str, next: Str, volume: Volume) -> Bool {
 
   // A comma may be missing between two pages, or a dash may be the middle of a range.
   ends_with_digit(cited) and text[0].is_digit() and not piece.has(':') and not has_word(piece)
-}
-
-// True of "100 years ago" and "4-H", but not of "14ff", "14 (photo)" or "viii".
-fn has_word(piece: Str) -> Bool {
-  piece.cut('(').0.chars.any(c => unicode.is_letter(c) and c is not 'f' | 'n' | 'i' | 'v' | 'x')
 }
 
 // Below a reference, the first word of "Brothers. See also Oaks" may end the name above. A subentry

@@ -1,8 +1,11 @@
 // Takes one entry apart into its heading, its pages and its references.
 import unicode
-import ./citations { Volume, is_year }
+import ./citations { Volume }
 import ./headings { Heading, hide_braced, loose_punctuation }
-import ./marks { Marks }
+import ./page_search {
+  digits, ends_with_digit, final_range, find_pages, is_in_range, last_page,
+  starts_with_issue_and_page,
+}
 import ./pages { Run }
 import ./see_words { Kind, find_see }
 import ./source { Place, Unreadable }
@@ -154,24 +157,12 @@ fn may_end_in_page(text: Str, volume: Volume) -> Bool {
   find_pages(text, volume) is not none
 }
 
-fn is_in_range(c: Char) -> Bool { c.is_digit() or source.is_dash(c) }
-
-// Returns the number or range that ends `text`, as in "Mills 14-6ff.", and all that's before it.
-fn final_range(text: Str) -> (Str, Str)? {
-  unmarked = text.trim_end_chars(ascii_set(" )]*.")).trim_end_chars(ascii_set("fn")).trim_end()
-  (_, tail) = unicode.split_suffix_where(unmarked, is_in_range)
-  (_, range) = unicode.split_prefix_where(tail, source.is_dash)
-  if range.is_empty() { none } else { (unmarked[..unmarked.size - range.size], range) }
-}
-
 // False if a number that came next would be part of a name, as in "B-17", "98.5" or "No. 5".
 fn is_set_off(before: Str) -> Bool {
   if before.trim_end().lower_ascii().ends_with("no.") { return false }
   if before.strip_suffix(".") is some(stem) { return not ends_with_digit(stem) }
   [" ", ":", "(", "[", "*", " -", " –", "--", "—"].any(mark => before.ends_with(mark))
 }
-
-pub fn ends_with_digit(text: Str) -> Bool { text.bytes.last() is some('0'..='9') }
 
 // Reads "see A; B", "see A; see also B" or "See A. See also B".
 fn parse_references(text: Str, volume: Volume) -> List<Reference> {
@@ -197,109 +188,3 @@ fn parse_references(text: Str, volume: Volume) -> List<Reference> {
 
   references
 }
-
-pub const piece_ends = ascii_set(",;")
-const word_ends = ascii_set(" ,;")
-
-// Returns where the pages begin. What's doubtful counts as a page, since that's refused if it can't
-// be read, while a page that was taken for part of a heading would be lost.
-pub fn find_pages(text: Str, volume: Volume) -> Size? {
-  hidden = hide_braced(text)
-  for at in 0..hidden.size {
-    if word_ends.has(hidden[at]) or (at > 0 and not word_ends.has(hidden[at - 1])) { continue }
-    rest = hidden[at..]
-    if starts_with_issue_and_page(rest) { return at }
-
-    before = hidden[..at].trim_end().trim_suffix("\"").trim_suffix("”")
-    if at == 0 {
-      // A heading often begins with a number, as "100 years ago" does.
-      piece = first_piece(rest, volume.marks)
-      if looks_like_page(piece, volume) and not piece.chars.any(unicode.is_letter) { return at }
-    } else if before.ends_with(",") or before.ends_with(";") {
-      if looks_like_page(first_piece(rest, volume.marks), volume) { return at }
-    }
-  }
-
-  none
-}
-
-const letters = ascii_set_where(c => c.is_letter())
-
-// Returns the text up to the next comma or semicolon. A number also ends at a "see" that follows
-// it, whatever punctuation is between them, as in "8. See also Dams". One that has a listed mark is
-// returned without it, so that it's a page just where the bare number would be. A Roman numeral is
-// returned without a period that ends the text.
-pub fn first_piece(text: Str, list: Marks) -> Str {
-  if marked_number(text, list) is some(number) { return number }
-  if text.strip_suffix(".") is some(stem) and not stem.is_empty() and roman_start(stem) == stem {
-    return stem
-  }
-
-  piece = text.cut_in(piece_ends).0
-  if piece.get(0) is not some('0'..='9') { return piece }
-  (number, _) = piece.cut_in(letters)
-  if find_see(piece[number.size..])?.start == 0 { number } else { piece }
-}
-
-const mark_starts = ascii_set(" (*")
-
-// Returns the number or range that begins `text`, if a listed mark follows it. A Roman numeral has
-// to be set off from a word, or "in" would be page i with a note.
-fn marked_number(text: Str, list: Marks) -> Str? {
-  if list.is_empty() { return none }
-  (start, _) = unicode.split_prefix_where(
-    text,
-    c => not unicode.is_letter(c) and c is not '(' | '*' | ',' | ';',
-  )
-  arabic = start.trim_end()
-  roman = roman_start(text)
-  is_roman = not roman.is_empty() and text.get(roman.size) is some(next) and mark_starts.has(next)
-  if not is_roman and not (ends_with_digit(arabic) and arabic[0].is_digit()) { return none }
-  number = if is_roman { roman } else { arabic }
-  if starts_with_mark(text[number.size..].trim_start(), list) { number } else { none }
-}
-
-// Returns the Roman numeral or range that begins `text`. A long dash by itself is only punctuation.
-fn roman_start(text: Str) -> Str {
-  has_numeral = text.get(0) is some('i' | 'v' | 'x')
-  unicode.split_prefix_where(
-    text,
-    c => c is 'i' | 'v' | 'x' | '-' or (has_numeral and source.is_dash(c)),
-  ).0
-}
-
-// False of "Photo Row" and "(Map) Room", since no word but "see" can follow a mark.
-pub fn starts_with_mark(text: Str, list: Marks) -> Bool {
-  rest = list.skip(text) else return false
-  (piece, _) = rest.cut_in(ascii_set(",;("))
-  (_, words) =
-    unicode.split_prefix_where(piece, c => not unicode.is_letter(c) and c is not '{' | '_')
-  words.is_empty() or find_see(words)?.start == 0
-}
-
-pub fn starts_with_issue_and_page(text: Str) -> Bool {
-  (word, _) = text.cut_in(word_ends)
-  digit_at = word.bytes.find_in(digits) else return false
-  (_, some(after)) = word[digit_at..].cut(':') else return false
-  after.bytes.any(byte => byte.is_digit())
-}
-
-pub const digits = ascii_set("0123456789")
-
-// True unless the text between two commas is plainly part of a heading, as "1820-1890",
-// "5th Regiment" and "12 Main Street" are. With `years_too`, a year may be a page as well.
-pub fn looks_like_page(piece: Str, volume: Volume, years_too: Bool = false) -> Bool {
-  if piece[roman_start(piece).size..].trim_chars(ascii_set("ivx- ")).is_empty() { return true }
-  rest = piece.trim_start_chars(digits)
-  if rest.size == piece.size { return false }
-
-  is_date = citations.parse_number(piece[..piece.size - rest.size]) is some(number)
-    and is_year(number)
-    and number > last_page(volume)
-  is_ordinal = ["st", "nd", "rd", "th", "d "].any(ending => rest.starts_with(ending))
-  has_name = rest.cut('(').0.words().any(word => word.size > 1 and word[0] is 'A'..='Z')
-  (years_too or not is_date) and not is_ordinal and not has_name
-}
-
-// This is 0 if the volume doesn't list its issues, since it then has no pages without an issue.
-fn last_page(volume: Volume) -> Int { volume.issues.map(run => run.last).max() else 0 }

@@ -1,3 +1,5 @@
+import ./marks
+
 pub fn summary(entry: Entry) -> Text {
   references =
     entry.references.map(each_one => "{each_one.kind.name} {headings.describe(each_one.target)}")

@@ -2,8 +2,8 @@
 // indent, or decides what's done with the line.
 import unicode
 import ./citations { Volume }
-import ./entries { ends_with_digit, find_pages }
 import ./headings { loose_punctuation }
+import ./page_search { ends_with_digit, find_pages }
 import ./see_words { find_see }
 import ./source
 

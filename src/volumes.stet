@@ -6,6 +6,7 @@ import ./line_ends
 import ./margins
 import ./marks { Marks }
 import ./outline
+import ./page_search
 import ./pages { Issue, Number, Run }
 import ./see_words
 import ./source { Line, Mistake, Place, Unreadable }
@@ -61,12 +62,13 @@ pub fn is_yearly_file(contents: [u8]) -> Bool {
 // An index cites "2.1:14", and never "1:14".
 fn is_volunteers(text: Str) -> Bool {
   gives_issues_pages(text) or text.split_in(ascii_set(" ,;")).any(word => {
-    entries.starts_with_issue_and_page(word) and citations.parse_number(word.cut(':').0) is not none
+    page_search.starts_with_issue_and_page(word)
+      and citations.parse_number(word.cut(':').0) is not none
   })
 }
 
 fn has_issue_and_page(text: Str) -> Bool {
-  text.words().any(word => entries.starts_with_issue_and_page(word))
+  text.words().any(word => page_search.starts_with_issue_and_page(word))
 }
 
 // Below a reference, a title may be the rest of it. One that's indented no more than the title
@@ -129,7 +131,7 @@ fn cites_anything(text: Str, volume: Volume) -> Bool {
   outside = text.split('(').map(part => part.cut(')').1 else part).join("")
   see_words.find_see(text) is not none
     or has_issue_and_page(text)
-    or entries.find_pages(outside, volume) is not none
+    or page_search.find_pages(outside, volume) is not none
 }
 
 fn is_issue_line(text: Str) -> Bool {

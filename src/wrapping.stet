@@ -5,11 +5,12 @@
 import unicode
 import ./citations { Volume }
 import ./doubts
-import ./entries { find_pages }
+import ./entries
 import ./line_ends {
   ends_in_pages, ends_with_issue, ends_with_see, is_more_pages, runs_on, starts_with_dash,
   starts_with_see,
 }
+import ./page_search { find_pages }
 import ./see_words { find_see }
 import ./source { Line, Mistake }
 
@@ -57,7 +58,7 @@ fn joins_mark(open: Str, next: Str, volume: Volume) -> Bool {
 
   if not next.starts_with("(") or starts_with_see(next) { return false }
   is_left_open = not next.has(')') and not has_digit(next)
-  (is_left_open or entries.starts_with_mark(next, volume.marks)) and ends_in_pages(open, volume)
+  (is_left_open or page_search.starts_with_mark(next, volume.marks)) and ends_in_pages(open, volume)
 }
 
 fn has_digit(text: Str) -> Bool { text.bytes.any(byte => byte.is_digit()) }
@@ -162,5 +163,5 @@ fn splits_citation(open: Str, next: Str, volume: Volume) -> Bool {
   (ends_with_issue(open) or is_named)
     and volume.issues.is_empty()
     and find_pages(next, volume) == 0
-    and not entries.starts_with_issue_and_page(next)
+    and not page_search.starts_with_issue_and_page(next)
 }
