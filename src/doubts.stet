@@ -14,6 +14,7 @@ import ./marks
 import ./page_search { ends_with_digit, find_pages, has_word }
 import ./see_words { find_see }
 import ./source { Line }
+import ./stray_pages
 import ./titles { names_volume, starts_like_title }
 import ./wrapping
 
@@ -117,7 +118,7 @@ fn refuses_words_before_see(open: Str, below: [Line], volume: Volume) -> Bool {
   is_begun = if ends_in_pages(open, volume) {
     open.ends_with(".") and first_words(below[0].text).equals_no_case_ascii("but")
   } else {
-    entries.has_words_after_page(without_dashes(open), volume)
+    stray_pages.has_words_after_page(without_dashes(open), volume)
   }
 
   if not is_begun { return false }

@@ -1,14 +1,12 @@
 // Takes one entry apart into its heading, its pages and its references.
 import unicode
 import ./citations { Volume }
-import ./headings { Heading, hide_braced, loose_punctuation }
-import ./page_search {
-  digits, ends_with_digit, final_range, find_pages, is_in_range, last_page,
-  starts_with_issue_and_page,
-}
+import ./headings { Heading, loose_punctuation }
+import ./page_search { ends_with_digit, find_pages }
 import ./pages { Run }
 import ./see_words { Kind, find_see }
 import ./source { Place, Unreadable }
+import ./stray_pages
 
 pub data Reference { kind: Kind, target: Heading }
 
@@ -46,9 +44,19 @@ pub fn parse(text: Str, parent: Heading, volume: Volume, place: Place) -> Entry 
   is_past_braces = ends_sentence and typed.ends_with("}.")
   name = without_final_dash(if is_past_braces { typed.trim_suffix(".") } else { typed })
     .trim_chars(loose_punctuation)
-  check_no_split_number(cited[..pages_at], cited[pages_at..])
-  check_no_stray_page(name, cited[pages_at..], volume)
-  if pages_at == cited.size and not referred.is_empty() and has_words_after_page(name, volume) {
+  if stray_pages.find_split_number(cited[..pages_at], cited[pages_at..]) is some(number) {
+    fail Unreadable {
+      why: "\"{number}\" may be one number: put a space before a page, or {braces_hint}",
+    }
+  }
+
+  if stray_pages.find_final_page(name, cited[pages_at..], volume) is some(page) {
+    fail Unreadable { why: "\"{page}\" may be a page: put a comma before it, or {braces_hint}" }
+  }
+
+  if pages_at == cited.size
+      and not referred.is_empty()
+      and stray_pages.has_words_after_page(name, volume) {
     fail Unreadable { why: words_before_see }
   }
 
@@ -77,92 +85,15 @@ fn without_final_dash(text: Str) -> Str {
   if ends_with_digit(stem) and dashes is "-" | "–" { text } else { stem }
 }
 
-// The comma in "Reward of $1,200" looks just like the one that ends the heading of "B-17,200".
-fn check_no_split_number(before: Str, cited: Str) {
-  stem = before.strip_suffix(",") else return
-  thousands = stem[stem.trim_end_chars(digits).size..]
-  group = cited[..cited.skip(0, digits)]
-  if 1 <= thousands.size <= 3 and group.size == 3 {
-    fail Unreadable {
-      why: "\"{thousands},{group}\" may be one number: put a space before a page, or {braces_hint}",
-    }
-  }
-}
-
-// Where pages are cited by number alone, "Mills 14, 15" looks just like "Route 66, 15". In any
-// volume, "Mills 1: 14" may have an issue and a page.
-fn check_no_stray_page(name: Str, cited: Str, volume: Volume) {
-  hidden = hide_braced(name)
-  check_end_is_no_page(volume.marks.split_final(hidden).0, volume)
-
-  // "Volume 2 (reprint), 1:4" is plain, since its pages have their issue.
-  if hidden.ends_with(")") and (not starts_with_issue_and_page(cited) or hidden.has(':')) {
-    check_end_is_no_page(hidden.cut_last('(').0, volume)
-  }
-}
-
-fn check_end_is_no_page(text: Str, volume: Volume) {
-  (before, range) = final_range(text) else return
-  is_page = is_set_off(before)
-    and citations.parse_number(range[..range.skip(0, digits)]) is some(page)
-    and page <= last_page(volume)
-  (lead, _) = unicode.split_suffix_where(before, c => c == ' ' or is_in_range(c))
-  has_issue = lead.strip_suffix(":") is some(issue) and ends_with_digit(issue.trim_end())
-  if is_page or has_issue {
-    fail Unreadable { why: "\"{range}\" may be a page: put a comma before it, or {braces_hint}" }
-  }
-}
-
 fn check_no_named_issue(name: Str) {
-  if has_named_issue(name) {
+  if stray_pages.has_named_issue(name) {
     fail Unreadable {
       why: "\"{name}\" may have an issue and a page: cite the issue by its number, or {braces_hint}",
     }
   }
 }
 
-// True of "Spring:14", "II:14" and "Spr.:14", outside braces.
-pub fn has_named_issue(text: Str) -> Bool {
-  if not text.has(':') { return false }
-  var before = ' ', follows_name = false
-  for c in hide_braced(text).chars {
-    if follows_name and c.is_digit() { return true }
-    follows_name = c == ':' and (before == '.' or unicode.is_letter(before))
-    before = c
-  }
-
-  false
-}
-
 pub const words_before_see = "only \"also\" can come between a page and \"see\": take the words out, or put a heading in braces"
-
-// True of "Mills, 14. But", whose last word makes the page look like part of a heading.
-pub fn has_words_after_page(name: Str, volume: Volume) -> Bool {
-  hidden = hide_braced(name)
-  for at, byte in hidden.bytes {
-    if byte != '.' or hidden.get(at + 1) is some('0'..='9') { continue }
-    if hidden[at..].chars.any(unicode.is_letter) and may_end_in_page(hidden[..at], volume) {
-      return true
-    }
-  }
-
-  false
-}
-
-// An initial that isn't a listed mark is part of a name, as in "Hall, 12 N. Main Street".
-fn may_end_in_page(text: Str, volume: Volume) -> Bool {
-  word = text.cut_last(' ').1 else text
-  if word.size == 1 and word[0] is 'A'..='Z' and volume.marks.find(word) is none { return false }
-  check_no_stray_page(text, "", volume) catch _ { return true }
-  find_pages(text, volume) is not none
-}
-
-// False if a number that came next would be part of a name, as in "B-17", "98.5" or "No. 5".
-fn is_set_off(before: Str) -> Bool {
-  if before.trim_end().lower_ascii().ends_with("no.") { return false }
-  if before.strip_suffix(".") is some(stem) { return not ends_with_digit(stem) }
-  [" ", ":", "(", "[", "*", " -", " –", "--", "—"].any(mark => before.ends_with(mark))
-}
 
 // Reads "see A; B", "see A; see also B" or "See A. See also B".
 fn parse_references(text: Str, volume: Volume) -> List<Reference> {

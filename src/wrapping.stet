@@ -5,7 +5,6 @@
 import unicode
 import ./citations { Volume }
 import ./doubts
-import ./entries
 import ./line_ends {
   ends_in_pages, ends_with_issue, ends_with_see, is_more_pages, runs_on, starts_with_dash,
   starts_with_see,
@@ -13,6 +12,7 @@ import ./line_ends {
 import ./page_search { find_pages }
 import ./see_words { find_see }
 import ./source { Line, Mistake }
+import ./stray_pages
 
 // Puts "see also" and "also see" on one line.
 pub fn join_see_also(lines: [Line], volume: Volume) -> List<Line> {
@@ -158,7 +158,7 @@ pub fn join_text(open: Str, next: Str, volume: Volume) -> Text {
 fn splits_citation(open: Str, next: Str, volume: Volume) -> Bool {
   is_named = open.ends_with(":")
     and find_see(open) is none
-    and entries.has_named_issue(open + next)
+    and stray_pages.has_named_issue(open + next)
     and not ends_with_issue(next)
   (ends_with_issue(open) or is_named)
     and volume.issues.is_empty()
