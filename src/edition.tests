@@ -1,6 +1,6 @@
 // Compares the whole path from files to index with a slow model, which shares no code with it.
+import ./file_kinds
 import ./marks
-import ./outputs
 import ./periods
 import ./source { Mistake }
 import ./volumes { Shelf }
@@ -321,7 +321,7 @@ fn run_on(files: [List<u8>], listed: [u8], listed_marks: Str = "", only: Str = "
 
 // The next run has to be able to save over both.
 fn expect_replaceable(made: Edition) {
-  expect outputs.is_replaceable(made.index) and outputs.is_replaceable(made.report.text)
+  expect file_kinds.is_replaceable(made.index) and file_kinds.is_replaceable(made.report.text)
 }
 
 test "the index is the model's, and each broken reference is reported" (

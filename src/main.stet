@@ -5,8 +5,8 @@ import printf
 import system
 import ./edition
 import ./entries { Entry }
+import ./file_kinds
 import ./marks { Mark }
-import ./outputs
 import ./periods
 import ./preferred { Preferred }
 import ./source { Mistake }
@@ -66,7 +66,7 @@ spec fn is_no_input(output: Path, options: Options) -> Bool {
 spec fn holds_no_year(path: Path) -> Bool {
   (any io.stat(asked) returned found { asked == path and found?.kind != :file })
     or any io.read(asked, _) returned contents {
-      asked == path and not volumes.is_yearly_file(contents)
+      asked == path and not file_kinds.is_yearly_file(contents)
     }
 }
 
@@ -110,7 +110,7 @@ fn check_none_is_yearly(files: [cli.File], option: Str) {
 
 fn read_unless_yearly(file: cli.File, option: Str) -> List<u8> {
   contents = io.read(file.path())
-  if volumes.is_yearly_file(contents) { fail Failure.yearly_after_option(file.text(), option) }
+  if file_kinds.is_yearly_file(contents) { fail Failure.yearly_after_option(file.text(), option) }
   contents
 }
 
@@ -124,7 +124,7 @@ fn is_stream(file: cli.File) -> Bool {
 spec fn holds_nothing_typed(path: Path) -> Bool {
   (any io.stat(asked) returned found { asked == path and found?.kind != :file })
     or any io.read(asked, _) returned contents {
-      asked == path and outputs.is_replaceable(contents)
+      asked == path and file_kinds.is_replaceable(contents)
     }
 }
 
@@ -137,7 +137,7 @@ fn check_replaceable(output: cli.File?) {
 
   file = output else return
   if is_stream(file) or io.stat(file.path())?.kind != :file { return }
-  if not outputs.is_replaceable(io.read(file.path())) { fail Failure.not_an_output(file.text()) }
+  if not file_kinds.is_replaceable(io.read(file.path())) { fail Failure.not_an_output(file.text()) }
 }
 
 // Returns every volume's entries, the preferred list and the mark that --only names, unless any
@@ -208,8 +208,8 @@ fn run(options: Options) -> u8 {
   }
 
   // No yearly file is taken for the preferred list, or for the list of marks.
-  claim before preferred.read(_, contents, _) { not volumes.is_yearly_file(contents) }
-  claim before marks.read(_, contents, _) { not volumes.is_yearly_file(contents) }
+  claim before preferred.read(_, contents, _) { not file_kinds.is_yearly_file(contents) }
+  claim before marks.read(_, contents, _) { not file_kinds.is_yearly_file(contents) }
 
   // Nothing is written but the index and the report of the inputs that were read.
   claim before write(_, text) {

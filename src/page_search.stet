@@ -46,6 +46,10 @@ pub fn starts_with_issue_and_page(text: Str) -> Bool {
   after.bytes.any(byte => byte.is_digit())
 }
 
+pub fn has_issue_and_page(text: Str) -> Bool {
+  text.words().any(word => starts_with_issue_and_page(word))
+}
+
 const letters = ascii_set_where(c => c.is_letter())
 
 // Returns the text up to the next comma or semicolon. A number also ends at a "see" that follows

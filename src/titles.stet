@@ -1,6 +1,33 @@
-// Tells which text may have been meant as a volume's title, though it can't be read as one.
-import ./citations
+// Reads a volume's title, and tells which other text may have been meant as one.
+import ./citations { Volume }
 import ./headings { Word, hide_braced }
+import ./marks { Marks }
+import ./page_search
+import ./pages { Number }
+import ./see_words
+
+// Reads "Volume 12", "Vol. 12 (1985-86)" or "Volume 12, 1985".
+pub fn volume_number(text: Str, list: Marks) -> Number? {
+  lower = text.lower_ascii()
+  numbered = try (lower.strip_prefix("volume ") else lower.strip_prefix("vol."))
+  (number, after) = numbered.trim().cut_in(ascii_set(" ,"))
+  remark = (after else "").trim()
+  is_years =
+    remark.size >= 4 and remark.bytes[..4].all(byte => byte.is_digit()) and not remark.has(':')
+  is_title = remark.is_empty() or is_years or (remark.starts_with("(") and remark.ends_with(")"))
+  if not is_title { return none }
+  volume = Volume { number: try citations.parse_number(number), marks: list }
+  if cites_anything(text, volume) { none } else { volume.number }
+}
+
+// True of an entry about a volume, such as "Volume 2, 1986, 14". A title's remark can have numbers,
+// as in "(nos. 1, 2)".
+fn cites_anything(text: Str, volume: Volume) -> Bool {
+  outside = text.split('(').map(part => part.cut(')').1 else part).join("")
+  see_words.find_see(text) is not none
+    or page_search.has_issue_and_page(text)
+    or page_search.find_pages(outside, volume) is not none
+}
 
 pub fn starts_like_title(text: Str) -> Bool {
   ["volume ", "vol ", "vol."].any(start => text.lower_ascii().starts_with(start))

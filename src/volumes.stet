@@ -6,11 +6,9 @@ import ./line_ends
 import ./margins
 import ./marks { Marks }
 import ./outline
-import ./page_search
 import ./pages { Issue, Number, Run }
-import ./see_words
 import ./source { Line, Mistake, Place, Unreadable }
-import ./titles
+import ./titles { volume_number }
 
 // All that's been read so far. `volumes` has the place where each one begins, and `marks` has
 // those that may follow a page in any of them.
@@ -47,28 +45,6 @@ pub fn Shelf.add_file(edit self, file: Str, contents: [u8], edit mistakes: List<
     @entries.append(found)
     start += 1 + size
   }
-}
-
-// True if the file begins with a volume's title, whatever mistakes it has. A title that has to be
-// retyped, such as "Volume XII", counts if the file cites pages as a volunteer does.
-pub fn is_yearly_file(contents: [u8]) -> Bool {
-  first = source.find_legible_line(contents, _ => true) else return false
-  if volume_number(first, Marks.empty()) is not none { return true }
-  (titles.starts_like_title(first) or titles.names_volume(first))
-    and not has_issue_and_page(first)
-    and source.find_legible_line(contents, text => is_volunteers(text)) is not none
-}
-
-// An index cites "2.1:14", and never "1:14".
-fn is_volunteers(text: Str) -> Bool {
-  gives_issues_pages(text) or text.split_in(ascii_set(" ,;")).any(word => {
-    page_search.starts_with_issue_and_page(word)
-      and citations.parse_number(word.cut(':').0) is not none
-  })
-}
-
-fn has_issue_and_page(text: Str) -> Bool {
-  text.words().any(word => page_search.starts_with_issue_and_page(word))
 }
 
 // Below a reference, a title may be the rest of it. One that's indented no more than the title
@@ -111,35 +87,12 @@ fn Shelf.read_volume(
   outline.read(lines[issue_count..], volume, edit mistakes)
 }
 
-// Reads "Volume 12", "Vol. 12 (1985-86)" or "Volume 12, 1985".
-fn volume_number(text: Str, list: Marks) -> Number? {
-  lower = text.lower_ascii()
-  numbered = try (lower.strip_prefix("volume ") else lower.strip_prefix("vol."))
-  (number, after) = numbered.trim().cut_in(ascii_set(" ,"))
-  remark = (after else "").trim()
-  is_years =
-    remark.size >= 4 and remark.bytes[..4].all(byte => byte.is_digit()) and not remark.has(':')
-  is_title = remark.is_empty() or is_years or (remark.starts_with("(") and remark.ends_with(")"))
-  if not is_title { return none }
-  volume = Volume { number: try citations.parse_number(number), marks: list }
-  if cites_anything(text, volume) { none } else { volume.number }
-}
-
-// True of an entry about a volume, such as "Volume 2, 1986, 14". A title's remark can have numbers,
-// as in "(nos. 1, 2)".
-fn cites_anything(text: Str, volume: Volume) -> Bool {
-  outside = text.split('(').map(part => part.cut(')').1 else part).join("")
-  see_words.find_see(text) is not none
-    or has_issue_and_page(text)
-    or page_search.find_pages(outside, volume) is not none
-}
-
 fn is_issue_line(text: Str) -> Bool {
   text.lower_ascii().strip_prefix("issue ") is some(rest) and rest.get(0) is some('0'..='9')
 }
 
 // False of an entry such as "Issue 2 (school levy), 1:4".
-fn gives_issues_pages(text: Str) -> Bool {
+pub fn gives_issues_pages(text: Str) -> Bool {
   is_issue_line(text) and text.lower_ascii().cut_text("pages ").1?.get(0) is some('0'..='9')
 }
 
