@@ -1,144 +1,24 @@
-// The command line and the files. No other module reaches outside the program.
+// Reads the inputs, and writes the index and the report. The only other module that reaches outside
+// the program is protection.stet.
 import cli
 import io
 import printf
 import system
+import ./command_line { Options }
 import ./edition
 import ./entries { Entry }
 import ./file_kinds
 import ./marks { Mark }
 import ./periods
 import ./preferred { Preferred }
+import ./protection { holds_no_year, is_no_input, may_write, read_unless_yearly }
 import ./source { Mistake }
 import ./volumes { Shelf }
 
-// Combines a newsletter's yearly indexes into one alphabetical index.
-data Options {
-  files: Files,                // the yearly indexes
-  lists: List<cli.File>,       // the last one is the list of preferred headings
-  mark_lists: List<cli.File>,  // the last one is the list of marks on pages
-  outs: List<cli.File>,        // the last one gets the index, in place of standard output
-  reports: List<cli.File>,     // the last one gets the report, in place of standard error
-  only: Text?,                 // print just the pages with this mark
-} where only is none or not mark_lists.is_empty(), "--only needs --marks"
-
-type Files = List<cli.File> where it.size > 0
-
-Options is cli.Cli {
-  files as "FILE",
-  lists as "-p --preferred FILE",
-  mark_lists as "-m --marks FILE",
-  only as "--only MARK",
-  outs as "-o --out FILE",
-  reports as "-r --report FILE"
-}
-
-// A file's option that's repeated has its last value. The others are kept, since one may be a
-// yearly file.
-fn Options.preferred(self) -> cli.File? { @lists.last() }
-fn Options.marks(self) -> cli.File? { @mark_lists.last() }
-fn Options.out(self) -> cli.File? { @outs.last() }
-fn Options.report(self) -> cli.File? { @reports.last() }
-
-type Failure =
-  | mistakes(List<Mistake>)
-  | would_overwrite(Text)
-  | yearly_after_option(file: Text, option: Text)
-  | not_an_output(Text)
-  | unlisted_mark(Text)
-  | unwritten(io.Error)
-  | unshown
+type Failure = mistakes(List<Mistake>) | unlisted_mark(Text) | unwritten(io.Error) | unshown
 
 // `run` has a claim about every call of the one function that can change a file.
 claim never uses files except [files.read, run]
-
-spec fn differs_from(output: Path, file: cli.File) -> Bool {
-  io.is_same_file(output, file.path()) returned false
-}
-
-spec fn is_no_input(output: Path, options: Options) -> Bool {
-  (every file in options.files { differs_from(output, file) })
-    and (if options.preferred() is some(file) { differs_from(output, file) })
-    and if options.marks() is some(file) { differs_from(output, file) }
-}
-
-// True if the path was found to have no regular file, or one that isn't a yearly file.
-spec fn holds_no_year(path: Path) -> Bool {
-  (any io.stat(asked) returned found { asked == path and found?.kind != :file })
-    or any io.read(asked, _) returned contents {
-      asked == path and not file_kinds.is_yearly_file(contents)
-    }
-}
-
-fn check_outputs(options: Options) {
-  claim if succeeds and options.report() is some(file) { is_no_input(file.path(), options) }
-  claim if succeeds and options.out() is some(file) { is_no_input(file.path(), options) }
-
-  var kept = options.files.map(file => file)
-  if options.preferred() is some(file) { kept.push(file) }
-  if options.marks() is some(file) { kept.push(file) }
-  if options.report() is some(file) {
-    check_is_none_of(file.path(), kept)
-    kept.push(file)
-  }
-
-  if options.out() is some(file) { check_is_none_of(file.path(), kept) }
-}
-
-fn check_is_none_of(output: Path, kept: [cli.File]) {
-  claim if succeeds {
-    every file in kept { differs_from(output, file) }
-  }
-
-  for file in kept {
-    if io.is_same_file(output, file.path()) { fail Failure.would_overwrite(file.text()) }
-  }
-}
-
-const other_options = "--out, --report or --preferred"
-
-// Reading a pipe or a device could wait forever, or take what was meant for another program.
-fn check_none_is_yearly(files: [cli.File], option: Str) {
-  claim if succeeds {
-    every file in files { holds_no_year(file.path()) }
-  }
-
-  for file in files {
-    if io.stat(file.path())?.kind == :file { _ = read_unless_yearly(file, option) }
-  }
-}
-
-fn read_unless_yearly(file: cli.File, option: Str) -> List<u8> {
-  contents = io.read(file.path())
-  if file_kinds.is_yearly_file(contents) { fail Failure.yearly_after_option(file.text(), option) }
-  contents
-}
-
-// A standard stream is only added to, even if it leads to a regular file.
-fn is_stream(file: cli.File) -> Bool {
-  file.text() is "/dev/stdout" | "/dev/stderr" | "/dev/fd/1" | "/dev/fd/2"
-}
-
-// True if the path was found to have no regular file, or one that an earlier run could have
-// written.
-spec fn holds_nothing_typed(path: Path) -> Bool {
-  (any io.stat(asked) returned found { asked == path and found?.kind != :file })
-    or any io.read(asked, _) returned contents {
-      asked == path and file_kinds.is_replaceable(contents)
-    }
-}
-
-spec fn may_write(output: cli.File?) -> Bool {
-  if output is some(file) { is_stream(file) or holds_nothing_typed(file.path()) }
-}
-
-fn check_replaceable(output: cli.File?) {
-  claim if succeeds { may_write(output) }
-
-  file = output else return
-  if is_stream(file) or io.stat(file.path())?.kind != :file { return }
-  if not file_kinds.is_replaceable(io.read(file.path())) { fail Failure.not_an_output(file.text()) }
-}
 
 // Returns every volume's entries, the preferred list and the mark that --only names, unless any
 // line has a mistake.
@@ -147,14 +27,14 @@ fn read_inputs(options: Options) -> (List<Entry>, Preferred, Mark?) {
 
   var shelf = Shelf {}, mistakes = List<Mistake>()
   list = if options.preferred() is some(file) {
-    preferred.read(file.text(), read_unless_yearly(file, other_options), edit mistakes)
+    preferred.read(file.text(), read_unless_yearly(file, :preferred), edit mistakes)
   } else {
     Preferred.empty()
   }
 
   if options.marks() is some(file) {
     earlier = mistakes.size
-    shelf.marks = marks.read(file.text(), read_unless_yearly(file, "--marks"), edit mistakes)
+    shelf.marks = marks.read(file.text(), read_unless_yearly(file, :marks), edit mistakes)
 
     // Without one spelling, every page that has it would be reported too.
     if mistakes.size > earlier { fail Failure.mistakes(mistakes) }
@@ -236,13 +116,7 @@ fn run(options: Options) -> u8 {
     }
   }
 
-  check_outputs(options)
-  check_none_is_yearly(options.outs, other_options)
-  check_none_is_yearly(options.reports, other_options)
-  check_none_is_yearly(options.lists, other_options)
-  check_none_is_yearly(options.mark_lists, "--marks")
-  check_replaceable(options.out())
-  check_replaceable(options.report())
+  protection.check_files(options)
   (all, list, only) = read_inputs(options)
   made = edition.make(all, list, only)
   findings = made.report
@@ -250,7 +124,9 @@ fn run(options: Options) -> u8 {
   // The report goes first, so that there's never an index that leaves something out unreported.
   if options.report() is some(file) {
     write(file.path(), findings.text)
-    check_outputs(options)  // Two names for a new file can only be compared once it exists.
+
+    // Two names for a new file can only be compared once it exists.
+    protection.check_outputs_are_separate(options)
   } else if not findings.text.is_empty() {
     if Stderr.write(safe_to_show(findings.text)) is not :done { fail Failure.unshown }
   }
@@ -283,13 +159,7 @@ fn main() -> u8 {
   run(options) catch e {
     match e {
       io.Error(reason) => stop(2, "{reason}")
-      Failure(:would_overwrite(file)) => stop(2, "won't overwrite {file}")
-      Failure(:yearly_after_option(file, option)) => {
-        stop(2, "{file} begins like a yearly file, so it can't follow {option}")
-      }
-      Failure(:not_an_output(file)) => {
-        stop(2, "{file} doesn't look like an index or a report, so it won't be replaced")
-      }
+      protection.Refusal(refusal) => stop(2, refusal.describe())
       Failure(:unlisted_mark(spelling)) => stop(2, "\"{spelling}\" isn't in the list of marks")
       Failure(:unwritten(reason)) => stop(3, "couldn't write the output: {reason}")
       Failure(:unshown) => stop(3, "couldn't write the report")

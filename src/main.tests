@@ -1320,3 +1320,13 @@ test "a name that ends in See needs braces before a reference in parentheses" wi
     expect ran.exit_code == 1 and ran.stdout == "Holy\n  - envoys, 1.1:3\n\nRome, 1.1:2\n"
   })
 }
+
+test "an input's name is refused first, then a yearly file, and then any other output"
+    with scenarios {
+  with_tool(() => {
+    write_file("list", "Mills = Gristmills\n")
+    expect run_command("v1 -o list -p v2 -r v1") == refusal(2, "won't overwrite v1")
+    expect run_command("v1 -o list -p v2") == yearly_refusal("v2")
+    expect run_command("v1 -o list -p missing") == replacing_refusal("list")
+  })
+}
