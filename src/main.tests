@@ -35,8 +35,14 @@ const combined = """
 
 const old_index = "Mills, 1.1:3\n"
 
+// Runs `scene` on a machine that has two volumes, an earlier index and the sample list of marks.
 fn with_tool(scene: fn()) {
-  files = [("v1", first_volume), ("v2", second_volume), ("old", old_index)]
+  files = [
+    ("v1", first_volume),
+    ("v2", second_volume),
+    ("old", old_index),
+    ("marks.txt", marks.sample),
+  ]
   scenarios.run(main, autostart: false, files: files.map(x => (x.0, x.1.bytes)), scene)
 }
 
@@ -574,10 +580,9 @@ test "the forms that are close to a refused one are still read" with scenarios {
 }
 
 // Runs the command on a single file, with the sample list of marks.
-fn run_with_marks(file: Str) -> CommandResult {
-  write_file("marks.txt", marks.sample)
+fn run_with_marks(file: Str, options: Str = "") -> CommandResult {
   write_file("year", file)
-  run_command("year --marks marks.txt")
+  run_command("year --marks marks.txt {options}".trim_end())
 }
 
 test "marks are printed after their pages" with scenarios {
@@ -632,7 +637,6 @@ test "marks move with a renamed heading, and a reference can end at marked pages
 
     """
   with_tool(() => {
-    write_file("marks.txt", marks.sample)
     write_file("list", "Mills = Gristmills\n")
     write_file("v1", first)
     write_file("v2", "Volume 2\nGristmills\n  - owners, 1:7 Obituary\nSmith, Ann, 1:2*\n")
@@ -698,7 +702,6 @@ test "a mistake in the list of marks is named, and no page is blamed for it" wit
 
 test "the list of marks is never overwritten" with scenarios {
   with_tool(() => {
-    write_file("marks.txt", marks.sample)
     expect run_command("v1 -m marks.txt {each("-o", "-r")} ./marks.txt")
       == refusal(2, "won't overwrite marks.txt")
     expect read_file("marks.txt") == marks.sample
@@ -708,7 +711,6 @@ test "the list of marks is never overwritten" with scenarios {
 test "a yearly file isn't taken for the list of marks, even if another list follows"
     with scenarios {
   with_tool(() => {
-    write_file("marks.txt", marks.sample)
     expect run_command("-m v1 v2{each("", " -m marks.txt")} -o old")
       == refusal(2, "v1 begins like a yearly file, so it can't follow --marks")
     expect read_file("old") == old_index
@@ -749,13 +751,6 @@ test "a wrapped mark doesn't become a subentry" with scenarios {
   })
 }
 
-// Runs the command on a single file, for just this mark of the sample list.
-fn run_only(spelling: Str, file: Str) -> CommandResult {
-  write_file("marks.txt", marks.sample)
-  write_file("1996.txt", file)
-  run_command("1996.txt --marks marks.txt --only {spelling}")
-}
-
 test "--only prints the pages with that mark, by any of its spellings" with scenarios {
   spelling = each("obit", "Obit.", "OBITUARY", "obituary.")
   file = """
@@ -776,7 +771,9 @@ test "--only prints the pages with that mark, by any of its spellings" with scen
     Curtis, Amos, 12.2:40 (obit.)
 
     """
-  with_tool(() => { expect run_only(spelling, file) == CommandResult { stdout } })
+  with_tool(() => {
+    expect run_with_marks(file, "--only {spelling}") == CommandResult { stdout }
+  })
 }
 
 test "--only keeps a heading above a subentry that has the mark" with scenarios {
@@ -803,7 +800,6 @@ test "--only keeps a heading above a subentry that has the mark" with scenarios 
 
     """
   with_tool(() => {
-    write_file("marks.txt", marks.sample)
     write_file("v1", first)
     write_file("v2", "Volume 2\nMills\n  - grist\n    - owners, 3:1 (map, photo), 2 photo\n")
     expect run_command("--only {spelling} v1 v2 -m marks.txt") == CommandResult { stdout }
@@ -829,7 +825,6 @@ test "--only carries references over, and renames as usual" with scenarios {
 
     """
   with_tool(() => {
-    write_file("marks.txt", marks.sample)
     write_file("list", "Smith, Ann = Smyth, Ann\n")
     write_file("v1", first)
     write_file("v2", "Volume 2\nSmith, Ann, 1:2, 9 (obit.)\n")
@@ -848,12 +843,12 @@ test "--only still reports on the headings that it leaves out" with scenarios {
 
     """
   with_tool(() => {
-    expect run_only("map", "Volume 12\nAbbot, John, 1:2\nAbbott, John, 1:3 (obit.)\n")
+    expect run_with_marks("Volume 12\nAbbot, John, 1:2\nAbbott, John, 1:3 (obit.)\n", "--only map")
       == CommandResult { stderr }
 
-    broken = run_only("map", "Volume 12\nMills, 1:2; see also Dams\n")
+    broken = run_with_marks("Volume 12\nMills, 1:2; see also Dams\n", "--only map")
     expect broken.exit_code == 1
-    expect broken == CommandResult { ..run_command("1996.txt"), stdout: "" }
+    expect broken == CommandResult { ..run_command("year"), stdout: "" }
   })
 }
 
@@ -861,12 +856,13 @@ test "a reference to a heading that --only leaves out is reported, with exit cod
     with scenarios {
   stderr = """
     References to entries without the mark (1):
-      1996.txt:3: Miller, Ann, see Smith, Ann (left out)
+      year:3: Miller, Ann, see Smith, Ann (left out)
 
     """
   file = "Volume 12\nCole, 1:2 obit.\nMiller, Ann, see Smith, Ann\nSmith, Ann, 1:3*\n"
   with_tool(() => {
-    expect run_only("obit", file) == CommandResult { stdout: "Cole, 12.1:2 (obit.)\n", stderr }
+    expect run_with_marks(file, "--only obit")
+      == CommandResult { stdout: "Cole, 12.1:2 (obit.)\n", stderr }
   })
 }
 
@@ -880,7 +876,6 @@ test "--only needs one listed mark, or nothing is written" with scenarios {
     ("-m marks.txt --only obit --only obit", "--only was given twice (see --help)"),
   )
   with_tool(() => {
-    write_file("marks.txt", marks.sample)
     expect run_command("v1 {options}{each("", " -o old -r new")}") == refusal(2, message)
     expect read_file("old") == old_index and read_file("new") is none
   })
@@ -899,8 +894,8 @@ test "--only finds a mark however its accent was typed" with scenarios {
 
 test "a mistake on a line without the mark still stops the run" with scenarios {
   with_tool(() => {
-    expect run_only("obit", "Volume 12\nAbbott, John, 1:3 (obit.)\nBridges, 1:198-2\n")
-      == one_mistake("1996.txt:3: the range \"198-2\" doesn't run forward, so write it in full")
+    expect run_with_marks("Volume 12\nAbbott, John, 1:3 (obit.)\nBridges, 1:198-2\n", "--only obit")
+      == one_mistake("year:3: the range \"198-2\" doesn't run forward, so write it in full")
   })
 }
 
