@@ -1,16 +1,14 @@
 // These tests run the real main on a simulated machine.
-import server/scenarios {
-  CommandResult, check_all_or_nothing, read_file, read_file_bytes, run_command, write_file,
-}
+import server/scenarios { CommandResult, read_file, run_command, write_file }
 
-const first_volume = """
+pub const first_volume = """
   Volume 1 (1985)
   Mills, 1:3, 4; 2:5
     - grist, 1:12-4
   Abbott, John, 2:7
   """
 
-const second_volume = """
+pub const second_volume = """
   Volume 2 (1986)
   Issue 1: pages 1-24
   Issue 2: pages 25-48
@@ -21,7 +19,7 @@ const second_volume = """
     - grist, 30
   """
 
-const combined = """
+pub const combined = """
   1936 flood, 2.1:2
 
   Abbott, John, 1.2:7
@@ -33,10 +31,10 @@ const combined = """
 
   """
 
-const old_index = "Mills, 1.1:3\n"
+pub const old_index = "Mills, 1.1:3\n"
 
 // Runs `scene` on a machine that has two volumes, an earlier index and the sample list of marks.
-fn with_tool(scene: fn()) {
+pub fn with_tool(scene: fn()) {
   files = [
     ("v1", first_volume),
     ("v2", second_volume),
@@ -46,7 +44,7 @@ fn with_tool(scene: fn()) {
   scenarios.run(main, autostart: false, files: files.map(x => (x.0, x.1.bytes)), scene)
 }
 
-fn refusal(exit_code: u8, message: Str) -> CommandResult {
+pub fn refusal(exit_code: u8, message: Str) -> CommandResult {
   CommandResult { exit_code, stderr: "cumindex: {message}\n" }
 }
 
@@ -229,48 +227,25 @@ test "every unreadable line is listed, and the old index is kept" with scenarios
   })
 }
 
-test "an input is never overwritten" with scenarios {
-  with_tool(() => {
-    expect run_command("v1 v2 -o ./v2") == refusal(2, "won't overwrite v2")
-    expect run_command("v1 -p old -o old") == refusal(2, "won't overwrite old")
-    expect run_command("v1 v2 -r v2") == refusal(2, "won't overwrite v2")
-    expect run_command("v1 -r new -o ./new") == refusal(2, "won't overwrite new")
-    expect read_file("v2") == second_volume
-  })
-}
-
-test "files that can't be read or written" with scenarios {
-  with_tool(() => {
-    expect run_command("v1 v9") == refusal(2, "\"v9\": no such file or folder")
-    expect run_command("v1 -o no/index")
-      == refusal(3, "couldn't write the output: \"no/index\": no such file or folder")
-    expect run_command("").exit_code == 2
-  })
-}
-
-test "whatever fails, the saved index is the old one or the new one" with scenarios {
-  with_tool(() => check_all_or_nothing("v1 v2 -o old"))
-}
-
 // Each of these is read the same wherever it stands. `~` stands for a byte that isn't UTF-8.
-table EntryLine   | text: Str                      | is_bad: Bool {
-  heading         | "Oaks, 1:2"                    | false
-  subentry        | "  - saw, 1:4-6"               | false
-  wrapped         | "Dams, 1:5,\n  7"              | false
-  reference       | "Elms, 1:8. See also\n  Mills" | false
-  comment         | "# Typed by Ann"               | false
-  blank           | ""                             | false
-  ruled           | "-----"                        | false
-  not_utf8        | "L~ger, 1:2"                   | true
-  control         | "Pines, 1:\u{7}2"              | true
-  backward        | "Pines, 1:9-2"                 | true
-  in_subentry     | "  - white, 1:14ff"            | true
-  in_wrapped_part | "Pines, 1:5,\n  0"             | true
-  no_issue        | "Pines, 14"                    | true
-  open_brace      | "\{Pines, 1:3"                 | true
-  pages_after_see | "Pines, 1:2; see Mills, 1:4"   | true
-  no_name         | "Pines -- \{}, 1:2"            | true
-  volume_again    | "Volume 1\nPines, 1:2"         | true
+pub table EntryLine | text: Str                      | is_bad: Bool {
+  heading           | "Oaks, 1:2"                    | false
+  subentry          | "  - saw, 1:4-6"               | false
+  wrapped           | "Dams, 1:5,\n  7"              | false
+  reference         | "Elms, 1:8. See also\n  Mills" | false
+  comment           | "# Typed by Ann"               | false
+  blank             | ""                             | false
+  ruled             | "-----"                        | false
+  not_utf8          | "L~ger, 1:2"                   | true
+  control           | "Pines, 1:\u{7}2"              | true
+  backward          | "Pines, 1:9-2"                 | true
+  in_subentry       | "  - white, 1:14ff"            | true
+  in_wrapped_part   | "Pines, 1:5,\n  0"             | true
+  no_issue          | "Pines, 14"                    | true
+  open_brace        | "\{Pines, 1:3"                 | true
+  pages_after_see   | "Pines, 1:2; see Mills, 1:4"   | true
+  no_name           | "Pines -- \{}, 1:2"            | true
+  volume_again      | "Volume 1\nPines, 1:2"         | true
 }
 
 table ListLine | text: Str        | is_bad: Bool {
@@ -282,14 +257,14 @@ table ListLine | text: Str        | is_bad: Bool {
   open_brace   | "Mills = \{Mls"  | true
 }
 
-table LineEnd | text: Str {
-  unix        | "\n"
-  windows     | "\r\n"
-  old_mac     | "\r"
+pub table LineEnd | text: Str {
+  unix            | "\n"
+  windows         | "\r\n"
+  old_mac         | "\r"
 }
 
 // Writes the file, and returns the place where each of its bad lines begins.
-fn plant(name: Str, top: Str, lines: [(Str, Bool)], end: LineEnd) -> List<Text> {
+pub fn plant(name: Str, top: Str, lines: [(Str, Bool)], end: LineEnd) -> List<Text> {
   var text = "{top}\n", places = List<Text>()
   for (line, is_bad) in lines {
     if is_bad { places.push("{name}:{text.count("\n") + 1}") }
@@ -301,7 +276,8 @@ fn plant(name: Str, top: Str, lines: [(Str, Bool)], end: LineEnd) -> List<Text> 
   places
 }
 
-type EntryLines = List<EntryLine> where it.size <= 8
+pub type EntryLines = List<EntryLine> where it.size <= 8
+
 type ListLines = List<ListLine> where it.size <= 3
 
 test "just the bad lines are named, wherever they are, and nothing is written" (
@@ -375,134 +351,6 @@ test "a period before a comma or in braces ends no sentence" with scenarios {
       Dover, Del., see Dams
 
       """
-  })
-}
-
-test "forgetting the name after an option doesn't cost a year" with scenarios {
-  option = each("-o", "-r", "-p")
-  year = "# Indexed in the winter of 1986\n\nVolume 1 (1985)\nMills, 1:3\nOaks, 1:4\n"
-  with_tool(() => {
-    write_file("1985.txt", year)
-    write_file("1986.txt", "Volume 2 (1986)\nDams, 1:5\nMills, 2:7\n")
-    expect run_command("{option} 1985.txt 1986.txt") == yearly_refusal("1985.txt")
-    expect read_file("1985.txt") == year
-    expect run_command("1985.txt 1986.txt")
-      == CommandResult { stdout: "Dams, 2.1:5\n\nMills, 1.1:3; 2.2:7\n\nOaks, 1.1:4\n" }
-  })
-}
-
-fn yearly_refusal(file: Str) -> CommandResult {
-  refusal(2, "{file} begins like a yearly file, so it can't follow --out, --report or --preferred")
-}
-
-table Preamble | text: Str {
-  nothing      | ""
-  marked       | "\u{feff}"
-  comment      | "# Typed by Ann\n\n"
-  not_utf8     | "# Typed by L~ger\n"
-  ruled        | "\u{c}-----\n"
-}
-
-table Title | text: Str            | is_readable: Bool {
-  plain     | "Volume 3"           | true
-  centered  | "    VOL. 3 (1987)"  | true
-  dated     | "Volume 3, 1987-88"  | true
-  not_utf8  | "Volume 3 (1987~88)" | true
-  control   | "Volume 3\u{7}"      | true
-  roman     | "Volume III"         | false
-  worded    | "Index to Volume 3"  | false
-  no_period | "Vol 3: 1987"        | false
-}
-
-test "a yearly file after any option stops the run, whatever mistakes it has" (
-  preamble: Preamble,
-  title: Title,
-  lines: EntryLines,
-  end: LineEnd,
-  is_utf16: Bool,
-) with scenarios {
-  with_tool(() => {
-    top = "{preamble.text}{title.text}{if title.is_readable { "" } else { "\nMills, 1:1" }}"
-    _ = plant("year", top, lines.map(line => (line.text, line.is_bad)), end)
-    var year = read_file_bytes("year") else panic("it was just written")
-    if is_utf16 {
-      year = concat([[u8(0xff), 0xfe], year.flat_map(byte => copy [byte, 0][..])])
-    }
-
-    write_file("year", year)
-
-    for options in ["-o year -r old", "-o old -r year", "-p year -o old -r new"] {
-      expect run_command("v1 {options}") == yearly_refusal("year")
-      expect read_file_bytes("year") == year
-      expect read_file("old") == old_index and read_file("new") is none
-    }
-  })
-}
-
-test "an earlier index or report is replaced, even if it's about a volume" with scenarios {
-  first = each(
-    "Volume 1 reprinted, 1:2\n\{Waltzes in 3:4 time}, 1:3",
-    "Volume 1, 1985, 1:2",
-    "Volume II\n- errata, 1:2",
-    "Volume 1, 1985, see Zinc",
-    "\{Index to Volume 2}\n- errors, 1:7",
-  )
-  with_tool(() => {
-    write_file("v3", "Volume 3\n{first}\nZinc, 1:5\nZinc., 1:6")
-    expect run_command("v3 -o index -r report") == CommandResult {}
-    expect run_command("v1 v2 -o index -r report") == CommandResult {}
-    expect read_file("index") == combined and read_file("report") == ""
-  })
-}
-
-test "a preferred list can be about a volume" with scenarios {
-  with_tool(() => {
-    write_file("list", each("\{Volume 2}", "Volume II", "Volume control", "Mills\nVolume 2"))
-    expect run_command("v1 v2 -p list") == CommandResult { stdout: combined }
-  })
-}
-
-test "a yearly file isn't left out because its option is given again" with scenarios {
-  option = each("-o", "-r", "-p")
-  with_tool(() => {
-    expect run_command("{option} v1 v2 {option} old") == yearly_refusal("v1")
-    expect read_file("old") == old_index
-  })
-}
-
-table Naming | option: Str {
-  as_input   | ""
-  as_out     | "-o "
-  as_report  | "--report="
-  as_list    | "-p "
-  as_marks   | "-m "
-}
-
-test "each yearly file that's named is in the index, or nothing is written" with scenarios {
-  (first, second) = (each(Naming.all), each(Naming.all))
-  later = each("", " -o old", " -r old", " -p old", " -o index -r new -p old")
-  with_tool(() => {
-    write_file("v3", "Volume 3\nZinc, 1:2")
-    ran = run_command("{first.option}v1 {second.option}v2 v3{later}")
-    if first == :as_input and second == :as_input {
-      expect ran.exit_code == 0
-      expect [ran.stdout, read_file("old") else "", read_file("index") else ""].has(
-        "{combined}\nZinc, 3.1:2\n"
-      )
-    } else {
-      expect ran.exit_code == 2 and ran.stdout == ""
-      expect read_file("old") == old_index
-      expect read_file("index") is none and read_file("new") is none
-    }
-
-    expect read_file("v1") == first_volume and read_file("v2") == second_volume
-  })
-}
-
-test "a repeated option has its last value" with scenarios {
-  with_tool(() => {
-    expect run_command("v1 v2 -o old -o new -p missing -p old") == CommandResult {}
-    expect read_file("old") == old_index and read_file("new") == combined
   })
 }
 
@@ -700,23 +548,6 @@ test "a mistake in the list of marks is named, and no page is blamed for it" wit
   })
 }
 
-test "the list of marks is never overwritten" with scenarios {
-  with_tool(() => {
-    expect run_command("v1 -m marks.txt {each("-o", "-r")} ./marks.txt")
-      == refusal(2, "won't overwrite marks.txt")
-    expect read_file("marks.txt") == marks.sample
-  })
-}
-
-test "a yearly file isn't taken for the list of marks, even if another list follows"
-    with scenarios {
-  with_tool(() => {
-    expect run_command("-m v1 v2{each("", " -m marks.txt")} -o old")
-      == refusal(2, "v1 begins like a yearly file, so it can't follow --marks")
-    expect read_file("old") == old_index
-  })
-}
-
 test "marks can wrap" with scenarios {
   file = """
     Volume 4
@@ -896,96 +727,6 @@ test "a mistake on a line without the mark still stops the run" with scenarios {
   with_tool(() => {
     expect run_with_marks("Volume 12\nAbbott, John, 1:3 (obit.)\nBridges, 1:198-2\n", "--only obit")
       == one_mistake("year:3: the range \"198-2\" doesn't run forward, so write it in full")
-  })
-}
-
-test "typing -o for -p doesn't cost the preferred list" with scenarios {
-  list = "# Decided at the spring meeting\nMills = Gristmills\nSmith, Anne = Smyth, Anne\n"
-  stdout = """
-    Gristmills, see Mills
-
-    Mills, 1.1:3-4
-
-    Smith, Anne, 1.2:7
-    Smyth, Anne, see Smith, Anne
-
-    """
-  with_tool(() => {
-    write_file("preferred.txt", list)
-    write_file("1985.txt", "Volume 1 (1985)\nGristmills, 1:3\nMills, 1:4\nSmyth, Anne, 2:7\n")
-    expect run_command("-o preferred.txt 1985.txt") == replacing_refusal("preferred.txt")
-    expect run_command("-p preferred.txt 1985.txt") == CommandResult { stdout }
-  })
-}
-
-fn replacing_refusal(file: Str) -> CommandResult {
-  refusal(2, "{file} doesn't look like an index or a report, so it won't be replaced")
-}
-
-// What the editor or a volunteer may have typed, including lines that were copied from a run.
-table KeptLine | text: Str {
-  joining      | "Mills = Gristmills"
-  more         | "  = Grist mills"
-  preferred    | "Hill, John"
-  marks        | "photo = illus = *"
-  page_comment | "# Mills, 1.1:3 is the gristmill"
-  comment      | "# Possible variants, kept separate: they differ by one letter (1):"
-  own_title    | "Decided in the spring (1):"
-  above_title  | "Newsletter index"
-  entry        | "Mills, 1:3"
-  reference    | "Gristmills, see Mills"
-  not_utf8     | "L~ger = Leger"
-}
-
-type KeptLines = List<KeptLine> where it.size <= 4
-
-test "no list or yearly file is replaced, whichever output it follows" (
-  lines: KeptLines,
-  last: KeptLine,
-  end: LineEnd,
-) with scenarios {
-  copied = "Possible variants, kept separate: they differ by one letter (1):\n  Smith = Smyth"
-  with_tool(() => {
-    for top in ["# Decisions", "Mills", "Newsletter index\nVolume 3", copied, "Mills, 1.1:3"] {
-      typed = (lines + [last]).map(line => line.text) + ["Oaks = Oakes"]
-      _ = plant("kept", top, typed.map(text => (text, false)), end)
-      before = read_file_bytes("kept")
-      for options in ["-o kept -r new", "-o old -r kept", "-p kept -p old -o kept"] {
-        expect run_command("v1 {options}") == replacing_refusal("kept")
-        expect read_file_bytes("kept") == before
-        expect read_file("old") == old_index and read_file("new") is none
-      }
-    }
-  })
-}
-
-test "nor is a file with just a comment and one such line" with scenarios {
-  line = each(KeptLine.all)
-  with_tool(() => {
-    _ = plant("kept", "# Decisions", [(line.text, false)], :unix)
-    expect run_command("v1 {each("-o", "-r")} kept") == replacing_refusal("kept")
-  })
-}
-
-test "either output replaces an empty file, or any index or report that a run wrote"
-    with scenarios {
-  entries = each(
-    "",
-    "\{# 1 Engine}, 1:2",
-    "\{- saw}, 1:2\n\{--}, 1:3",
-    "\{A = B}\n- old\n-- older, see Zinc\nZinc, 1:2",
-    "Dams, see Oaks\nElms\nSmith, 1:2\nSmyth, 1:3; see Flour\nFlour, see Smith",
-  )
-  with_tool(() => {
-    write_file("v3", "Volume 3\n{entries}")
-    ran = run_command("v3 -r report")
-    for earlier in [ran.stdout, read_file("report") else "", run_command("v3").stderr] {
-      for end in ["\n", "\r\n"] {
-        for name in ["index", "report"] { write_file(name, earlier.replace("\n", end)) }
-        expect run_command("v1 v2 -o index -r report") == CommandResult {}
-        expect read_file("index") == combined and read_file("report") == ""
-      }
-    }
   })
 }
 
@@ -1276,16 +1017,6 @@ test "--only keeps those of a reference's targets that have the mark" with scena
   })
 }
 
-test "an index and a report that are out of date are replaced" with scenarios {
-  with_tool(() => {
-    write_file("year.txt", "Volume 1\nMills, 1:3, 4\n")
-    write_file("index", "Flour, see Mills\n\nMills\n  - saw, 1.1:3\n")
-    write_file("report", "Headings with nothing under them (1):\n  year.txt:6: Orchards\n")
-    expect run_command("year.txt -o index -r report") == CommandResult {}
-    expect read_file("index") == "Mills, 1.1:3-4\n" and read_file("report") == ""
-  })
-}
-
 test "mistakes in the editor's list and in the yearly files are listed together" with scenarios {
   stderr = """
     1986.txt:1: volume 1 also begins at 1985.txt:1
@@ -1313,15 +1044,5 @@ test "a name that ends in See needs braces before a reference in parentheses" wi
     write_file("year", "Volume 1\nHoly See{rest}")
     ran = run_command("year")
     expect ran.exit_code == 1 and ran.stdout == "Holy\n  - envoys, 1.1:3\n\nRome, 1.1:2\n"
-  })
-}
-
-test "an input's name is refused first, then a yearly file, and then any other output"
-    with scenarios {
-  with_tool(() => {
-    write_file("list", "Mills = Gristmills\n")
-    expect run_command("v1 -o list -p v2 -r v1") == refusal(2, "won't overwrite v1")
-    expect run_command("v1 -o list -p v2") == yearly_refusal("v2")
-    expect run_command("v1 -o list -p missing") == replacing_refusal("list")
   })
 }
