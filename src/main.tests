@@ -74,125 +74,10 @@ test "only a heading without pages has a plain see" with scenarios {
 }
 
 // Expects this index of a single file, and no report.
-fn expect_index(file: Str, index: Str) {
+pub fn expect_index(file: Str, index: Str) {
   with_tool(() => {
     write_file("year", file)
     expect run_command("year") == CommandResult { stdout: index }
-  })
-}
-
-test "a wrapped page before a see stays with its subentry" with scenarios {
-  see = each(". See also Dams", "; see also Dams", " (see also Dams)")
-  expect_index(
-    "Volume 1\nIssue 1: pages 1-40\nDams, 2\nMills, 3\n  - saw, 5,\n  8{see}\n  - grist, 9\n",
-    "Dams, 1.1:2\n\nMills, 1.1:3\n  - grist, 1.1:9\n  - saw, 1.1:5, 8; see also Dams\n",
-  )
-}
-
-test "a wrapped page before a see stays in its issue" with scenarios {
-  expect_index(
-    "Volume 1\nDams, 1:2\nMills, 1:3; 2:5,\n    8. See also Dams\n",
-    "Dams, 1.1:2\n\nMills, 1.1:3; 1.2:5, 8; see also Dams\n",
-  )
-}
-
-test "a range before a see can wrap after its dash" with scenarios {
-  issues = "Issue 1: pages 1-24\nIssue 2: pages 25-48"
-  expect_index(
-    "Volume 3\n{issues}\nDams, 2\nMills, 5, 23-\n    6. See also Dams\n",
-    "Dams, 3.1:2\n\nMills, 3.1:5, 23-24; 3.2:25-26; see also Dams\n",
-  )
-}
-
-test "a page can wrap to the margin, and a heading there can begin with a number" with scenarios {
-  file = """
-    Volume 1
-    Issue 1: pages 1-40
-    Dams, 2
-    Mills,
-        12-4. See also Dams;
-        Oaks
-    Oaks, 3, 5,
-    8. See also Dams
-    100 years ago. See also Mills
-
-    """
-  index = """
-    100 years ago, see Mills
-
-    Dams, 1.1:2
-
-    Mills, 1.1:12-14; see also Dams; Oaks
-
-    Oaks, 1.1:3, 5, 8; see also Dams
-
-    """
-  expect_index(file, index)
-}
-
-test "the period before a see doesn't stay on a short last word" with scenarios {
-  file = """
-    Volume 1
-    Mills, 1:3
-      - history of. See Dams
-    Dams, 1:2
-    Roads, 1:6
-    Route 66. See Roads
-    Wars, 2:4
-    World War II. See Wars
-
-    """
-  index = """
-    Dams, 1.1:2
-
-    Mills, 1.1:3
-      - history of, see Dams
-
-    Roads, 1.1:6
-    Route 66, see Roads
-
-    Wars, 1.2:4
-    World War II, see Wars
-
-    """
-  expect_index(file, index)
-}
-
-test "an abbreviation before a see keeps its period" with scenarios {
-  file = """
-    Volume 1
-    Acme Co. See Mills
-    Adams Bros. See Mills
-    Lancaster, Pa. See Mills
-    Mills, 1:3
-    Smith, John A. See Mills
-    Smith, Peter, Jr. See Mills
-    Washington, D.C. See Mills
-
-    """
-  index = """
-    Acme Co., see Mills
-    Adams Bros., see Mills
-
-    Lancaster, Pa., see Mills
-
-    Mills, 1.1:3
-
-    Smith, John A., see Mills
-    Smith, Peter, Jr., see Mills
-
-    Washington, D.C., see Mills
-
-    """
-  expect_index(file, index)
-}
-
-test "the editor's list settles a period" with scenarios {
-  with_tool(() => {
-    write_file("v3", "Volume 3\nWars, 1:2\nWorld War I. See Wars")
-    write_file("list", "World War I")
-    expect run_command("v3 -p list")
-      == CommandResult { stdout: "Wars, 3.1:2\nWorld War I, see Wars\n" }
   })
 }
 
@@ -305,126 +190,14 @@ test "just the bad lines are named, wherever they are, and nothing is written" (
   })
 }
 
-test "files that were joined end to end keep their volumes" with scenarios {
-  expect_index(
-    "\u{feff}Volume 1\nMills, 1:3\n\u{feff}Volume 2\nOaks, 1:4\n",
-    "Mills, 1.1:3\n\nOaks, 2.1:4\n",
-  )
-}
-
-test "a word processor's hyphen or line break still begins a subentry" with scenarios {
-  start = each("\n\u{2010}", "\n\u{200b}-", "\u{b}-", "\u{c}-")
-  expect_index("Volume 1\nMills, 1:3{start} saw, 1:4", "Mills, 1.1:3\n  - saw, 1.1:4\n")
-}
-
-test "a ruled line doesn't hide the issues below it" with scenarios {
-  expect_index(
-    "Volume 1\n--------\nIssue 1: pages 1-24\nIssue 2: pages 25-48\nMills, 1:23-6",
-    "Mills, 1.1:23-24; 1.2:25-26\n",
-  )
-}
-
-test "entries can be indented below the letters of the alphabet" with scenarios {
-  expect_index(
-    "Volume 1\nA\n  Abbott, 1:2\nM\n  Mills, 1:3\n    - saw, 1:4",
-    "Abbott, 1.1:2\n\nMills, 1.1:3\n  - saw, 1.1:4\n",
-  )
-}
-
-test "a dash can come before a see, or before the pages" with scenarios {
-  expect_index(
-    "Volume 1\nDams - 1:2\nMills -- see also Dams\n- saw, 1:3\nOaks—see also Dams\n- white, 1:4",
-    "Dams, 1.1:2\n\nMills, see also Dams\n  - saw, 1.1:3\n\nOaks, see also Dams\n  - white, 1.1:4\n",
-  )
-}
-
-test "a period before a comma or in braces ends no sentence" with scenarios {
-  with_tool(() => {
-    acme = "Acme Ltd, 1:5\nAcme Ltd., see also Dams\n- mill, 1:1"
-    write_file("v3", "Volume 3\n{acme}\nDams, 1:2\n\{Dover, Del.}. See Dams")
-    expect run_command("v3").stdout == """
-      Acme Ltd, 3.1:5
-      Acme Ltd., see also Dams
-        - mill, 3.1:1
-
-      Dams, 3.1:2
-      Dover, Del., see Dams
-
-      """
-  })
-}
-
 // Expects that just this line of a single file is named, and that nothing is written.
-fn expect_refused(file: Str, line: Int) {
+pub fn expect_refused(file: Str, line: Int) {
   with_tool(() => {
     write_file("year", file)
     ran = run_command("year")
     expect ran.exit_code == 2 and ran.stdout == ""
     expect ran.stderr.lines().map(text => "{text.cut_text(": ").0}") == ["year:{line}", "cumindex"]
   })
-}
-
-test "one stray space doesn't hide a heading" with scenarios {
-  expect_refused("Volume 1\nMills, 1:3\n Oaks, 1:4\nPines, 1:5\n", 3)
-}
-
-test "a later title doesn't leave its pages in the volume above" with scenarios {
-  expect_refused("Volume 1\nMills, 1:3\n\nIndex to Volume 2\n  Oaks, 1:4\n  Pines, 1:5\n", 4)
-  expect_refused("Volume 1\nMills, 1:3\n{each("Index to Volume 2", "1986")}\nOaks, 1:4\n", 3)
-}
-
-test "a sum of money doesn't become a page" with scenarios {
-  issues = "Issue 1: pages 1-120\nIssue 2: pages 121-240"
-  expect_refused("Volume 1\n{issues}\nOaks, 3\nReward of $1,200, 14\n", 5)
-}
-
-test "wrapped pages don't make a heading at the margin" with scenarios {
-  expect_refused("Volume 1\nMills, 1:3,\n14 photo, 1:20\n", 3)
-}
-
-test "the forms that are close to a refused one are still read" with scenarios {
-  file = """
-    Volume 1
-    Issue 1: pages 1-120
-    Issue 2: pages 121-240
-    1936
-      - flood, 5
-    Gristmills, see Water
-     mills
-    \{Index to Volume 2}
-      - errors, 7
-    Mills, 3,125,
-     8
-     - saw, 4,
-    \{100 years ago}, 20
-    Oaks, 5
-      white, 6
-    \{Reward of $1,200}, 14
-    Water mills, 9
-
-    """
-  index = """
-    100 years ago, 1.1:20
-    1936
-      - flood, 1.1:5
-
-    Gristmills, see Water mills
-
-    Index to Volume 2
-      - errors, 1.1:7
-
-    Mills, 1.1:3, 8; 1.2:125
-      - saw, 1.1:4
-
-    Oaks, 1.1:5
-      - white, 1.1:6
-
-    Reward of $1,200, 1.1:14
-
-    Water mills, 1.1:9
-
-    """
-  expect_index(file, index)
 }
 
 // Runs the command on a single file, with the sample list of marks.
@@ -440,151 +213,7 @@ pub fn one_mistake(message: Str) -> CommandResult {
   }
 }
 
-test "marks can wrap" with scenarios {
-  file = """
-    Volume 4
-    Bridges, 1:9-11
-          (photo), 14,
-    15 map, 2:3 (photo,
-          map). See also Dams
-    Dams, 1:19
-      - photos, 1:20
-    Maps, 1:2
-
-    """
-  stdout = """
-    Bridges, 4.1:9-11 (photo), 14, 15 (map); 4.2:3 (photo, map); see also Dams
-
-    Dams, 4.1:19
-      - photos, 4.1:20
-
-    Maps, 4.1:2
-
-    """
-  with_tool(() => {
-    ran = run_with_marks(file)
-    expect ran.exit_code == 0 and ran.stdout == stdout
-  })
-}
-
-test "a wrapped mark doesn't become a subentry" with scenarios {
-  why = "this could be a mark on the page above: join the lines, or add a dash for a subentry"
-  with_tool(() => {
-    expect run_with_marks("Volume 4\nDams, 1:19\n    photo, 1:20\n") == one_mistake("year:3: {why}")
-  })
-}
-
-const two_issues = "Volume 1 (1985)\nIssue 1: pages 1-24\nIssue 2: pages 25-48"
-
-test "a page before \"Also see\" is kept" with scenarios {
-  file = """
-    {two_issues}
-    Dams, 2; also see Oaks
-    Mills, 14. Also see Dams
-      - saw, 30
-          Also see Oaks
-    Oaks, 15
-    ALSO SEE Mills
-      - white, 16
-    Weirs. Also see Dams
-
-    """
-  index = """
-    Dams, 1.1:2; see also Oaks
-
-    Mills, 1.1:14; see also Dams
-      - saw, 1.2:30; see also Oaks
-
-    Oaks, 1.1:15; see also Mills
-      - white, 1.1:16
-
-    Weirs, see Dams
-
-    """
-  expect_index(file, index)
-}
-
-test "a page before \"But see\" isn't taken into a heading" with scenarios {
-  expect_refused("{two_issues}\nDams, 2\nMills, 14. But see Dams\n", 5)
-}
-
-test "a page below open dates isn't taken for the rest of them" with scenarios {
-  expect_refused("{two_issues}\nDams, 2\nHall, John, 1920-\n    14, 15\n", 6)
-}
-
-test "a reference that ends in open dates doesn't swallow the next line" with scenarios {
-  file = """
-    Volume 1
-    H
-    Hall family
-      Jack, see Hall, John, 1920-
-      Jim, see also Mills
-        farm, 1:14
-    Hall, John, 1820-1890, 1:2
-    Hall, John, 1920-,
-        1:3, 4
-    J
-    Jack, see Hall, John, 1820-
-        1890
-    Junior, see Hall, John, 1920-
-    M
-    Mills, 1:4
-
-    """
-  stdout = """
-    Hall, John, 1820-1890, 1.1:2
-    Hall, John, 1920-, 1.1:3-4
-    Hall family
-      - Jack, see Hall, John, 1920-
-      - Jim, see also Mills
-        - farm, 1.1:14
-
-    Jack, see Hall, John, 1820-1890
-    Junior, see Hall, John, 1920-
-
-    Mills, 1.1:4
-
-    """
-  with_tool(() => {
-    write_file("year", file)
-    expect run_command("year -r report") == CommandResult { stdout }
-  })
-}
-
-test "a page that wraps to the alphabet's margin doesn't file entries under letters"
-    with scenarios {
-  file = """
-    Volume 1
-    A
-      Abbott, 1:3,
-    4
-      Adams, 1:5;
-    see also Bridges
-        - farm, 1:7
-    B
-      Bridges, 1:6
-    (photo), 9
-
-    """
-  stdout = """
-    Abbott, 1.1:3-4
-    Adams, 1.1:5; see also Bridges
-      - farm, 1.1:7
-
-    Bridges, 1.1:6 (photo), 9
-
-    """
-  with_tool(() => { expect run_with_marks(file) == CommandResult { stdout } })
-}
-
-test "a page in an issue called Spring doesn't become a heading" with scenarios {
-  expect_refused("Volume 1\nDams, 1:2\nMills, 2:3;\n    Spring:14; 3:4\n", 4)
-  expect_refused("Volume 1\nMills, II:14; 3:3\n", 2)
-}
-
-test "a year isn't taken for an issue" with scenarios {
-  expect_refused("Volume 1\nMills, Spring 1985:14\n", 2)
-}
+pub const two_issues = "Volume 1 (1985)\nIssue 1: pages 1-24\nIssue 2: pages 25-48"
 
 test "headings are filed word by word, with numbers first" with scenarios {
   file = """
@@ -710,30 +339,6 @@ test "the editor's list can make a heading a subentry, and keep similar names ap
   })
 }
 
-test "a file can hold volumes in any order, each typed in its own way" with scenarios {
-  file = """
-    Vol. 10 (1994)
-    ----------
-    Issue 1: pages 1-100
-    Issue 2: pages 101-120
-    Issue 3: pages 121-140
-    Mills, 99–123
-    \tsaw, 118-9, 120, 121
-    Volume 9, 1993
-    Mills, 2:1; 1:24
-    -saw
-    --owners, 3:12-4
-
-    """
-  index = """
-    Mills, 9.1:24; 9.2:1; 10.1:99-100; 10.2:101-120; 10.3:121-123
-      - saw, 10.2:118-120; 10.3:121
-        - owners, 9.3:12-14
-
-    """
-  expect_index(file.replace("\n", "\r\n"), index)
-}
-
 test "mistakes in the editor's list and in the yearly files are listed together" with scenarios {
   stderr = """
     1986.txt:1: volume 1 also begins at 1985.txt:1
@@ -746,20 +351,5 @@ test "mistakes in the editor's list and in the yearly files are listed together"
     write_file("1985.txt", "Volume 1 (1985)\nMills, 1:3\n")
     write_file("1986.txt", "Volume 1 (1986)\nOaks, 1:4\n")
     expect run_command("1985.txt 1986.txt -p list.txt") == CommandResult { exit_code: 2, stderr }
-  })
-}
-
-test "a name that ends in See needs braces before a reference in parentheses" with scenarios {
-  rest = " (see also Rome)\n  - envoys, 1:3\nRome, 1:2\n"
-  expect_index(
-    "Volume 1\n\{Holy See}{rest}",
-    "Holy See, see also Rome\n  - envoys, 1.1:3\n\nRome, 1.1:2\n",
-  )
-
-  // README.md lists this among the misreadings.
-  with_tool(() => {
-    write_file("year", "Volume 1\nHoly See{rest}")
-    ran = run_command("year")
-    expect ran.exit_code == 1 and ran.stdout == "Holy\n  - envoys, 1.1:3\n\nRome, 1.1:2\n"
   })
 }
