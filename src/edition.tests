@@ -427,7 +427,7 @@ test "jumbled input is read or refused, and never crashes" (picks: List<u8>, has
 }
 
 // A drawn line is a lead, a start and an ending. Each W in it becomes a word that's used nowhere
-// else, and each N a number, so that whatever goes missing is noticed.
+// else, and each N a number, so that whatever goes missing is noticed. Those are its tracers.
 table Lead | text: Str {
   margin   | ""
   indent   | "  "
@@ -473,13 +473,13 @@ table Ending     | text: Str {
 }
 
 type DrawnLines = List<(Lead, Start, Ending)> where it.size <= 16
-data MarkedLine { text: Text, marks: List<Text> }
+data TracedLine { text: Text, tracers: List<Text> }
 
 // Numbers go up in twos, so that no two pages are joined.
-fn marked(drawn: DrawnLines) -> List<MarkedLine> {
-  var lines = List<MarkedLine>(), number = 100
+fn with_tracers(drawn: DrawnLines) -> List<TracedLine> {
+  var lines = List<TracedLine>(), number = 100
   for (lead, start, ending) in drawn {
-    var line = MarkedLine { text: "", marks: [] }
+    var line = TracedLine { text: "", tracers: [] }
     for c in "{lead.text}{start.text}{ending.text}".chars {
       if c is not 'W' | 'N' {
         line.text.push_char(c)
@@ -487,9 +487,9 @@ fn marked(drawn: DrawnLines) -> List<MarkedLine> {
       }
 
       number += 2
-      mark = if c == 'W' { "Name{number}x" } else { "{number}" }
-      line.text.add(mark)
-      line.marks.push(mark)
+      tracer = if c == 'W' { "Name{number}x" } else { "{number}" }
+      line.text.add(tracer)
+      line.tracers.push(tracer)
     }
 
     lines.push(line)
@@ -499,14 +499,14 @@ fn marked(drawn: DrawnLines) -> List<MarkedLine> {
 }
 
 // An issue that's listed below a volume's title cites nothing, so its numbers aren't printed.
-fn owed_marks(lines: [MarkedLine]) -> List<Text> {
+fn owed_tracers(lines: [TracedLine]) -> List<Text> {
   var owed = List<Text>(), is_below_title = true
   for line in lines {
     text = line.text.trim()
-    is_listed_issue = is_below_title and text == "Issue 2: pages {line.marks.join("-")}"
+    is_listed_issue = is_below_title and text == "Issue 2: pages {line.tracers.join("-")}"
     if text.is_empty() or is_listed_issue { continue }
-    is_below_title = text.starts_with("Vol") and line.marks.is_empty()
-    owed.append(line.marks)
+    is_below_title = text.starts_with("Vol") and line.tracers.is_empty()
+    owed.append(line.tracers)
   }
 
   owed
@@ -518,7 +518,7 @@ test "all that an accepted file says is in the index or the report" (
 ) {
   listed_marks = each("", marks.sample)
   top = if has_issues { "Volume 1\nIssue 1: pages 1-999\n" } else { "Volume 1\n" }
-  var lines = marked(drawn)
+  var lines = with_tracers(drawn)
   loop {
     file = top + lines.map(line => line.text).join("\n")
     made = run_on([copy file.bytes], "", listed_marks) catch mistake {
@@ -529,7 +529,7 @@ test "all that an accepted file says is in the index or the report" (
 
     expect_replaceable(made)
     shown = made.index + made.report.text
-    expect owed_marks(lines).filter(mark => not shown.contains(mark)) == []
+    expect owed_tracers(lines).filter(tracer => not shown.contains(tracer)) == []
     return
   }
 }

@@ -2,13 +2,14 @@ import ./doubts { mark_or_entry }
 import ./marks
 import ./pages
 
-// This volume's pages need no issue.
-fn paged_volume() -> Volume {
+// This volume lists one long issue, so its pages can be cited by number alone.
+fn one_issue() -> Volume {
   issue = pages.Issue { volume: 7, number: 1 }
   Volume { number: 7, issues: [pages.Run { issue, first: 1, last: 999 }] }
 }
 
-fn read_as(text: Str, volume: Volume = Volume { number: 7 }) -> Text {
+// Returns a summary of each entry in a volume's lines, or else their mistakes.
+fn read_lines(text: Str, volume: Volume = Volume { number: 7 }) -> Text {
   var mistakes = List<Mistake>()
   lines = source.lines("f", text, edit mistakes)
   found = read(lines, volume, edit mistakes)
@@ -27,12 +28,12 @@ test "subentries nest by their indents or their dashes" {
     "Mills\n\tgrist\n\t\towners, 1:2\n\tsaw\nOaks",
     "    Mills\n      - grist\n        - owners, 1:2\n      - saw\n    Oaks",
   )
-  expect read_as(text)
+  expect read_lines(text)
     == "Mills||\nMills -- grist||\nMills -- grist -- owners|7.1:2|\nMills -- saw||\nOaks||"
 }
 
 test "one stray space doesn't nest a subentry" {
-  expect read_as("Mills\n - grist\n  - saw") == "Mills||\nMills -- grist||\nMills -- saw||"
+  expect read_lines("Mills\n - grist\n  - saw") == "Mills||\nMills -- grist||\nMills -- saw||"
 }
 
 test "a reference can wrap anywhere" {
@@ -48,19 +49,19 @@ test "a reference can wrap anywhere" {
     "Mills, see also Great Dams\n  see also Flour",
     "Mills, see also Great Dams; see\n  also Flour",
   )
-  expect read_as("{text}\nOaks") == "Mills||see_also Great Dams; see_also Flour\nOaks||"
+  expect read_lines("{text}\nOaks") == "Mills||see_also Great Dams; see_also Flour\nOaks||"
 }
 
 test "a second see can end a line, after a period as after a semicolon" {
   mark = each(";", ".")
   rest = each("See also\nOaks", "See\nalso Oaks", "See also\n  Oaks")
-  expect read_as("Mills, 1:8. See also Dams{mark} {rest}")
+  expect read_lines("Mills, 1:8. See also Dams{mark} {rest}")
     == "Mills|7.1:8|see_also Dams{mark.trim_suffix(";")}; see_also Oaks"
 }
 
-expect read_as("Coal, see Wilkes-\n  Barre --\n  mines") == "Coal||see Wilkes-Barre -- mines"
+expect read_lines("Coal, see Wilkes-\n  Barre --\n  mines") == "Coal||see Wilkes-Barre -- mines"
 
-expect read_as("-----\nMills, 1:2\n— — —") == "Mills|7.1:2|"
+expect read_lines("-----\nMills, 1:2\n— — —") == "Mills|7.1:2|"
 
 test "pages can wrap" {
   text = each(
@@ -69,18 +70,18 @@ test "pages can wrap" {
     "Mills, 1:2, 12-\n  4",
     "Mills, 1:\n 2, 12–\n 4",
   )
-  expect read_as(text) == "Mills|7.1:2, 12-14|"
+  expect read_lines(text) == "Mills|7.1:2, 12-14|"
 }
 
 test "pages can wrap before a comma" {
-  expect read_as("Mills\n  - saw, 5\n  , 8", paged_volume()) == "Mills||\nMills -- saw|7.1:5, 8|"
+  expect read_lines("Mills\n  - saw, 5\n  , 8", one_issue()) == "Mills||\nMills -- saw|7.1:5, 8|"
 }
 
 test "a first page can wrap after its issue, with no comma after the heading" {
-  expect read_as("Mills 1:\n  3; 2:5") == "Mills|7.1:3; 7.2:5|"
-  expect read_as("Mills:\n  1:\n  3") == "Mills|7.1:3|"
-  expect read_as("Route 66:\n  1:3") == "Route 66|7.1:3|"
-  expect read_as("School No. 1:\n  3", paged_volume()).starts_with("f:1: \"3\" may be a page")
+  expect read_lines("Mills 1:\n  3; 2:5") == "Mills|7.1:3; 7.2:5|"
+  expect read_lines("Mills:\n  1:\n  3") == "Mills|7.1:3|"
+  expect read_lines("Route 66:\n  1:3") == "Route 66|7.1:3|"
+  expect read_lines("School No. 1:\n  3", one_issue()).starts_with("f:1: \"3\" may be a page")
 }
 
 // Whether a line ends at some point, and where the next one then begins.
@@ -143,7 +144,7 @@ test "however pages wrap, they keep their heading and their issue" (
   has_comma: Bool,
 ) {
   (text, runs) = typed(cited, is_paged, has_comma)
-  volume = if is_paged { paged_volume() } else { Volume { number: 7 } }
+  volume = if is_paged { one_issue() } else { Volume { number: 7 } }
   for (start, heading) in [
     ("Oaks", "Oaks"),
     ("  - saw", "Mills -- saw"),
@@ -152,64 +153,65 @@ test "however pages wrap, they keep their heading and their issue" (
     file = "Mills\n{start}{text}"
     owned = "Mills||\n{heading}|{pages.describe(runs)}|"
     for mark in ["", ".", ",", ";"] {
-      expect read_as("{file}{mark}\nPines", volume) == "{owned}\nPines||"
+      expect read_lines("{file}{mark}\nPines", volume) == "{owned}\nPines||"
       for see in [" See also Dams", " see also\nDams", " (see also Dams)"] {
-        expect read_as("{file}{mark}{see}\nPines", volume) == "{owned}see_also Dams\nPines||"
+        expect read_lines("{file}{mark}{see}\nPines", volume) == "{owned}see_also Dams\nPines||"
       }
     }
 
-    expect read_as("{file}.See\n also Dams", volume) == "{owned}see_also Dams"
+    expect read_lines("{file}.See\n also Dams", volume) == "{owned}see_also Dams"
 
     // These can't be read on one line either, and wrapping mustn't turn the page into a heading.
     for mark in [": ", ":", " — ", "—", " [", "! ", " / "] {
-      expect read_as("{file}{mark}see also Dams", volume).starts_with("f:2: ")
+      expect read_lines("{file}{mark}see also Dams", volume).starts_with("f:2: ")
     }
   }
 }
 
 test "a reference below the subentries belongs to the heading that it's indented under" {
-  expect read_as("Mills\n  - saw\n    see Oaks") == "Mills||\nMills -- saw||see Oaks"
-  expect read_as("Mills\n  - saw\n{each("", "  ", "  - ")}see Oaks")
+  expect read_lines("Mills\n  - saw\n    see Oaks") == "Mills||\nMills -- saw||see Oaks"
+  expect read_lines("Mills\n  - saw\n{each("", "  ", "  - ")}see Oaks")
     == "Mills||\nMills -- saw||\nMills||see Oaks"
 }
 
 test "an entry after a reference isn't taken for more of it" {
-  expect read_as("Mills, see Dams;\nOaks, 1:2") == "Mills||see Dams\nOaks|7.1:2|"
-  expect read_as("Mills, see Dams\n  saw, 1:2") == "Mills||see Dams\nMills -- saw|7.1:2|"
-  expect read_as("Pope, see Holy See\nQuakers") == "Pope||see Holy See\nQuakers||"
+  expect read_lines("Mills, see Dams;\nOaks, 1:2") == "Mills||see Dams\nOaks|7.1:2|"
+  expect read_lines("Mills, see Dams\n  saw, 1:2") == "Mills||see Dams\nMills -- saw|7.1:2|"
+  expect read_lines("Pope, see Holy See\nQuakers") == "Pope||see Holy See\nQuakers||"
 }
 
 test "a line's only page is noticed, whatever comes before its see" {
   page = "8{each(";", ".")} See also Oaks"
-  expect read_as("Mills, see Dams;\n  saw, {page}", paged_volume())
+  expect read_lines("Mills, see Dams;\n  saw, {page}", one_issue())
     == "Mills||see Dams\nMills -- saw|7.1:8|see_also Oaks"
-  expect read_as("Mills, see Dams\n  saw\n    owners, {page}", paged_volume())
+  expect read_lines("Mills, see Dams\n  saw\n    owners, {page}", one_issue())
     .starts_with("f:2: this could be a heading")
-  expect read_as("Mills, {page}, Route\n  66", paged_volume())
+  expect read_lines("Mills, {page}, Route\n  66", one_issue())
     == "Mills|7.1:8|see_also Oaks, Route 66"
 }
 
 test "a heading that begins with a number isn't more of the pages above" {
   name = each("100 years ago", "1936", "4-H", "20 seeds", "10 see-saws", "\{66}")
   above = if name == "\{66}" { "Mills, 3," } else { each("Mills, 3", "Mills, 3;", "Mills, 3.") }
-  expect read_as("{above}\n{name}. See Oaks", paged_volume())
+  expect read_lines("{above}\n{name}. See Oaks", one_issue())
     == "Mills|7.1:3|\n{if name == "\{66}" { "66" } else { "{name}." }}||see Oaks"
 }
 
-test "nor is one below a comma that follows no pages" {
-  expect read_as("Mills,\n100 years ago, 1:4") == "Mills||\n100 years ago|7.1:4|"
+test "a heading can begin with a number below a comma that follows no pages" {
+  expect read_lines("Mills,\n100 years ago, 1:4") == "Mills||\n100 years ago|7.1:4|"
 }
 
 test "a line that could put pages under the wrong heading is refused" {
-  expect read_as("Mills, see Dams;\nOaks\n- white, 1:2").starts_with("f:2: this could be a heading")
-  expect read_as("Mills, see Dams\n  saw\n    owners, 1:2")
+  expect read_lines("Mills, see Dams;\nOaks\n- white, 1:2")
     .starts_with("f:2: this could be a heading")
-  expect read_as("Mills, 1:2\n      17") == "f:1: \"2 17\" isn't a page or a range of pages"
-  expect read_as("- saw, 1:2\nMills") == "f:1: there's no main heading above this line"
+  expect read_lines("Mills, see Dams\n  saw\n    owners, 1:2")
+    .starts_with("f:2: this could be a heading")
+  expect read_lines("Mills, 1:2\n      17") == "f:1: \"2 17\" isn't a page or a range of pages"
+  expect read_lines("- saw, 1:2\nMills") == "f:1: there's no main heading above this line"
 }
 
 test "every bad entry is reported" {
-  expect read_as("Mills, 1:0\n- saw, 1:x\nOaks, 1:2").lines().map(line => line.first_bytes(4))
+  expect read_lines("Mills, 1:0\n- saw, 1:x\nOaks, 1:2").lines().map(line => line.first_bytes(4))
     == ["f:1:", "f:2:"]
 }
 
@@ -228,11 +230,11 @@ test "a wrapped page doesn't become a heading" {
     "Mills, 1:3;\n  iv. See Oaks",
     "Mills, 1:3;\n  14ff. See Oaks",
   )
-  expect read_as(text) == "f:2: {pages_or_heading}"
+  expect read_lines(text) == "f:2: {pages_or_heading}"
 }
 
 test "the end of a range that wraps before its dash doesn't become a page" {
-  expect read_as("Mills, 23\n  -6", paged_volume()) == "f:2: {pages_or_heading}"
+  expect read_lines("Mills, 23\n  -6", one_issue()) == "f:2: {pages_or_heading}"
 }
 
 // A `|` is a place where a line might end. N stands for a page, and L for a later one.
@@ -267,8 +269,8 @@ test "a wrapped entry is read as it is on one line, or is refused" (
 
     var wrapped = ""
     for at, piece in text.split('|').list() { wrapped.add(piece + wraps[at % 12].typed("")) }
-    found = read_as(wrapped, volume)
-    expect found.starts_with("f:") or found == read_as(text.replace("|", ""), volume)
+    found = read_lines(wrapped, volume)
+    expect found.starts_with("f:") or found == read_lines(text.replace("|", ""), volume)
   }
 }
 
@@ -276,17 +278,17 @@ test "a subentry that begins with a number isn't doubted without a reason" {
   name = each("1850", "1850s", "100 years", "4-H", "5th Street", "\{66}")
   above =
     each("Fairs\n  ", "Fairs, 1:3\n  ", "Fairs, 1:3;\n  ", "Fairs, 1:3,\n  - ", "Fairs, 1:3\n-")
-  expect read_as("{above}{name}, 1:9", each(paged_volume(), Volume { number: 7 }))
+  expect read_lines("{above}{name}, 1:9", each(one_issue(), Volume { number: 7 }))
     .ends_with("\nFairs -- {name.trim_chars(ascii_set("\{}"))}|7.1:9|")
 }
 
 test "a reference can wrap before a number, or inside its dates" {
-  expect read_as("Roads, see Route\n  66") == "Roads||see Route 66"
-  expect read_as("Mayors, see Hall, 1820–\n  1890") == "Mayors||see Hall, 1820–1890"
+  expect read_lines("Roads, see Route\n  66") == "Roads||see Route 66"
+  expect read_lines("Mayors, see Hall, 1820–\n  1890") == "Mayors||see Hall, 1820–1890"
 }
 
 test "the rest of a reference doesn't become a subentry because of a second see" {
-  expect read_as("Shops, see Smith\n  Brothers{each(".", ";")} See also Oaks")
+  expect read_lines("Shops, see Smith\n  Brothers{each(".", ";")} See also Oaks")
     .starts_with("f:2: this could be a heading or the rest of the reference")
 }
 
@@ -317,8 +319,9 @@ test "a reference that wraps anywhere is read as it is on one line" (
         if is_gap { gaps += 1 }
       }
 
-      [whole, found] = [text, wrapped].map(form => read_as(form.replace("|", "").replace("_", " ")))
-        else panic("there are two forms")
+      [whole, found] = [text, wrapped].map(
+        form => read_lines(form.replace("|", "").replace("_", " "))
+      ) else panic("there are two forms")
       expect whole.starts_with("Mills") and whole.lines().size == 1
 
       // Only a second see, after the end of a name on its line, may leave a doubt.
@@ -330,12 +333,12 @@ test "a reference that wraps anywhere is read as it is on one line" (
 }
 
 test "a subentry with a see of its own can follow a reference" {
-  expect read_as("Mills, see also Dams\n  saw{each(", see", " see", ". See")} Lumber")
+  expect read_lines("Mills, see also Dams\n  saw{each(", see", " see", ". See")} Lumber")
     .starts_with("Mills||see_also Dams\nMills -- saw")
 }
 
 test "a heading that's a number isn't taken for the end of a reference" {
-  expect read_as("Flour, see Mills\n911\n  - calls, 1:3").starts_with("f:")
+  expect read_lines("Flour, see Mills\n911\n  - calls, 1:3").starts_with("f:")
 }
 
 test "a stray space before any line changes nothing, or that line is refused" {
@@ -358,13 +361,13 @@ test "a stray space before any line changes nothing, or that line is refused" {
     ("\{66}, 1:8", true),
   ]
   tidy = lines.map(line => " ".repeat(margin) + line.0)
-  meant = read_as(tidy.join("\n"))
+  meant = read_lines(tidy.join("\n"))
   expect meant.lines().size == 11
 
   for at, (_, is_main) in lines {
     var slipped = copy tidy
     slipped[at] = space + tidy[at]
-    found = read_as(slipped.join("\n"))
+    found = read_lines(slipped.join("\n"))
     if is_main {
       expect found.starts_with("f:{at + 1}: ") and found.lines().size == 1
     } else {
@@ -374,7 +377,7 @@ test "a stray space before any line changes nothing, or that line is refused" {
 }
 
 test "after pages and a comma, a digit begins more pages or is refused" {
-  volume = each(paged_volume(), Volume { number: 7 })
+  volume = each(one_issue(), Volume { number: 7 })
   first = if volume.issues.is_empty() { "1:3" } else { "3" }
   for above in ["Mills, ", "Mills\n  - saw, ", "Mills\n  - ", "Mills,\n"] {
     entry = "{above}{first}"
@@ -384,9 +387,10 @@ test "after pages and a comma, a digit begins more pages or is refused" {
           "14", "14 photo", "14 Photo", "14th", "4-H", "100 years ago", "1936", "1850s",
         ] {
           for rest in ["", ", 1:20", ". See Oaks"] {
-            found = read_as("{entry}{wrap}{start}{rest}", volume)
+            found = read_lines("{entry}{wrap}{start}{rest}", volume)
             if start == "14" {
-              expect found == read_as("{entry}, 14{rest}", volume) and found.contains("|7.1:3, 14")
+              expect found == read_lines("{entry}, 14{rest}", volume)
+                and found.contains("|7.1:3, 14")
             } else {
               expect found.starts_with("f:{entry.lines().size + 1}: {pages_or_heading}")
             }
@@ -397,7 +401,8 @@ test "after pages and a comma, a digit begins more pages or is refused" {
   }
 }
 
-fn with_marks(volume: Volume = paged_volume()) -> Volume {
+// Gives the volume the sample marks, and also some of several words.
+fn with_long_marks(volume: Volume = one_issue()) -> Volume {
   Volume {
     ..volume,
     marks: marks.list_of("{marks.sample}front cover = full page view\nphoto essay"),
@@ -408,12 +413,12 @@ test "a line can break before a mark's parentheses or inside them, at any indent
   text =
     each("19\n(photo, map)", "19 (photo,\nmap)", "19 (photo\n, map)", "19\n(\nillus.,\nMaps\n)")
   indent = each("", " ", "  ", "      ")
-  expect read_as("Dams, {text.replace("\n", "\n{indent}")}, 20", with_marks())
+  expect read_lines("Dams, {text.replace("\n", "\n{indent}")}, 20", with_long_marks())
     == "Dams|7.1:19 (photo, map), 20|"
 }
 
 test "a wrapped mark doesn't move the margin" {
-  expect read_as("{each("", "D\n")}  Dams, 19\n(photo), 20\n  Docks, 3", with_marks())
+  expect read_lines("{each("", "D\n")}  Dams, 19\n(photo), 20\n  Docks, 3", with_long_marks())
     == "Dams|7.1:19 (photo), 20|\nDocks|7.1:3|"
 }
 
@@ -429,7 +434,7 @@ test "parentheses that can't be a page's mark begin an entry" {
     ("Dams, 19", "(see also\n  Oaks)"),
   )
   text = "{above}\n{each("", "  ")}{line}"
-  expect read_as(text, with_marks()) == read_as(text, paged_volume())
+  expect read_lines(text, with_long_marks()) == read_lines(text, one_issue())
 }
 
 test "wrapped parentheses that can't be read are refused as they are on one line" {
@@ -441,13 +446,13 @@ test "wrapped parentheses that can't be read are refused as they are on one line
     "19|(map) 3",
     "19|(map",
   )
-  found = read_as("Dams, {text.replace("|", "\n  ")}, 20", with_marks())
+  found = read_lines("Dams, {text.replace("|", "\n  ")}, 20", with_long_marks())
   expect found.starts_with("f:1: ")
-  expect found == read_as("Dams, {text.replace("|", " ")}, 20", with_marks())
+  expect found == read_lines("Dams, {text.replace("|", " ")}, 20", with_long_marks())
 }
 
 test "a parenthesis that's left open doesn't hide the mistakes below it" {
-  expect read_as("Dams, 19 (photo,\nOaks, 9-2", with_marks())
+  expect read_lines("Dams, 19 (photo,\nOaks, 9-2", with_long_marks())
       .lines()
       .map(line => line.first_bytes(4))
     == ["f:1:", "f:2:"]
@@ -455,18 +460,20 @@ test "a parenthesis that's left open doesn't hide the mistakes below it" {
 
 test "a doubtful page is as doubtful with a mark before or after the break" {
   (before, after) = (each("", " (map)", "n"), each("", " Photo", "*"))
-  expect read_as("Mills, 23{before}\n  -6{after}", with_marks()) == "f:2: {pages_or_heading}"
-  expect read_as("Mills, 1:1399{before}\n1400{after}; 2:1600", with_marks(Volume { number: 7 }))
+  expect read_lines("Mills, 23{before}\n  -6{after}", with_long_marks())
     == "f:2: {pages_or_heading}"
+  expect read_lines("Mills, 1:1399{before}\n1400{after}; 2:1600", with_long_marks(Volume {
+    number: 7,
+  })) == "f:2: {pages_or_heading}"
 }
 
 test "a bare mark that's further in than an unmarked page is refused" {
   above = each("Dams, 19", "Dams, 3 (map), 17-9", "Dams\n  - old, 19", "Dams, 3,\n      19")
   for mark in ["photo", "Obit.", "*", "front cover"] {
     for rest in ["", ", 20", "; 20", ". See also Oaks", " see Oaks", " (see Oaks)", " — see Oaks"] {
-      expect read_as(
+      expect read_lines(
         "{above}\n    {mark}{rest.trim_prefix(if mark == "Obit." { "." } else { "" })}",
-        with_marks(),
+        with_long_marks(),
       ) == "f:{above.lines().size + 1}: {mark_or_entry}"
     }
   }
@@ -486,12 +493,12 @@ test "any other line with a mark's word begins an entry" {
     ("Flood, 1936", "  photo, 20"),
     ("Dams, 19; see Route 66", "  maps, 20"),
   )
-  found = read_as("{above}\n{line}", with_marks())
-  expect found.ends_with("|7.1:20|") and found == read_as("{above}\n{line}", paged_volume())
+  found = read_lines("{above}\n{line}", with_long_marks())
+  expect found.ends_with("|7.1:20|") and found == read_lines("{above}\n{line}", one_issue())
 }
 
 test "a bare mark below a marked page begins a subentry" {
-  expect read_as("Dams, 19{each(" (map)", " map")}\n  photo, 20", with_marks())
+  expect read_lines("Dams, 19{each(" (map)", " map")}\n  photo, 20", with_long_marks())
     == "Dams|7.1:19 (map)|\nDams -- photo|7.1:20|"
 }
 
@@ -503,7 +510,7 @@ test "a bare mark that may have wrapped in its middle is refused" {
     "19 Pho-\n  to",
     "19\n  full\n  page\n  view",
   )
-  expect read_as("Dams, {text}, 20", with_marks()) == "f:2: {mark_or_entry}"
+  expect read_lines("Dams, {text}, 20", with_long_marks()) == "f:2: {mark_or_entry}"
 }
 
 // A line can end at a `|`, and at a `_`, which is otherwise a space. At a `~` it may end too, but
@@ -549,7 +556,7 @@ test "however marked pages wrap, they keep their marks, their heading and their 
     }
   }
 
-  volume = with_marks(if is_paged { paged_volume() } else { Volume { number: 7 } })
+  volume = with_long_marks(if is_paged { one_issue() } else { Volume { number: 7 } })
   for (start, heading) in [
     ("Oaks", "Oaks"),
     ("  - saw", "Mills -- saw"),
@@ -562,7 +569,7 @@ test "however marked pages wrap, they keep their marks, their heading and their 
       " (see also Dams)",
       "\n      see also Dams",
     ] {
-      found = read_as("Mills\n{start}{wrapped}{see}\nPines", volume)
+      found = read_lines("Mills\n{start}{wrapped}{see}\nPines", volume)
       if is_doubtful {
         expect found.starts_with("f:") and found.contains(mark_or_entry)
       } else {
@@ -592,13 +599,13 @@ fn broken(text: Str, wraps: [Wrap]) -> Text {
 
 // Mistakes are compared by their places, since they quote what was typed.
 fn outcome_of(text: Str, volume: Volume) -> Text {
-  found = read_as(text, volume)
+  found = read_lines(text, volume)
   if not found.starts_with("f:") { return found }
   found.lines().map(line => "{line.cut_text(": ").0}").join("\n")
 }
 
 test "\"also see\" is read just as \"see also\" is" (wraps: [Wrap; 5], is_paged: Bool) {
-  volume = with_marks(if is_paged { paged_volume() } else { Volume { number: 7 } })
+  volume = with_long_marks(if is_paged { one_issue() } else { Volume { number: 7 } })
   for before in [
     "Oaks",
     "Route 66",
@@ -638,7 +645,7 @@ test "whatever comes between a page's period and a see, the page is kept or the 
       for words in ["But", "but", "For_the_rest,", "N.B.", "Voir_à", "Also,", "In_1936,", "Also"] {
         for space in [" ", ""] {
           text = broken("{start}{page}.{space}{words}_see Dams", wraps)
-          found = read_as(text, with_marks())
+          found = read_lines(text, with_long_marks())
           expect found.starts_with("f:")
             or (words == "Also"
               and found.contains(if start.has('3') { "|7.1:3, 14" } else { "|7.1:14" }))
@@ -650,21 +657,24 @@ test "whatever comes between a page's period and a see, the page is kept or the 
 
 test "below a page's period, \"But see\" is refused, and an entry with a see isn't" {
   indent = each("", "  ")
-  expect read_as("Mills, 14.\n{indent}But{each(" ", "\n")}see Dams", paged_volume())
+  expect read_lines("Mills, 14.\n{indent}But{each(" ", "\n")}see Dams", one_issue())
     .starts_with("f:2: only \"also\"")
-  expect read_as("Mills, 14.\n{indent}Saw{each("", ",", ".")} see Dams", paged_volume())
+  expect read_lines("Mills, 14.\n{indent}Saw{each("", ",", ".")} see Dams", one_issue())
     .ends_with("||see Dams")
 }
 
 test "however a heading ends, the pages that wrap below it are its own, or are refused at a dash" {
-  (volume, first) =
-    each((with_marks(), "14"), (with_marks(), "1:14"), (with_marks(Volume { number: 7 }), "1:14"))
+  (volume, first) = each(
+    (with_long_marks(), "14"),
+    (with_long_marks(), "1:14"),
+    (with_long_marks(Volume { number: 7 }), "1:14"),
+  )
   (mark, printed) = each(("", ""), ("*", " (photo)"), ("\n(map)", " (map)"))
   for start in ["", "Top\n  - ", "Top\n  "] {
     for name in ["Mills", "Hall, John, 1920", "Hall (b. 1920", "Plan B"] {
       for end in ["", ",", ";", ".", "-", "–", "—", " -", " --", "-,", " -,"] {
         for indent in ["", "  ", "      "] {
-          found = read_as("{start}{name}{end}\n{indent}{first}{mark}, 1:20\nPines", volume)
+          found = read_lines("{start}{name}{end}\n{indent}{first}{mark}, 1:20\nPines", volume)
           if end.chars.any(source.is_dash) and not end.ends_with(",") {
             expect found.starts_with("f:{start.count("\n") + 2}: this could be a page or the rest")
             expect found.lines().size == 1
@@ -678,10 +688,10 @@ test "however a heading ends, the pages that wrap below it are its own, or are r
 }
 
 test "a reference can still wrap after a dash that ends no dates" {
-  expect read_as("Clubs, see 4-\n  H Club") == "Clubs||see 4-H Club"
-  expect read_as("Ruin, see Flood, 1936 {each("--", "—")}\ndamage")
+  expect read_lines("Clubs, see 4-\n  H Club") == "Clubs||see 4-H Club"
+  expect read_lines("Ruin, see Flood, 1936 {each("--", "—")}\ndamage")
     == "Ruin||see Flood, 1936 -- damage"
-  expect read_as("Ruin, see Flood of 1936—\n  A History") == "Ruin||see Flood of 1936—A History"
+  expect read_lines("Ruin, see Flood of 1936—\n  A History") == "Ruin||see Flood of 1936—A History"
 }
 
 // A line can end at a `|` or a `_`. The last few can't be read if they wrap.
@@ -716,36 +726,38 @@ test "below the alphabet's letters, a line that wraps to the left is read as if 
 
   wraps = is_wrapped.map(is_broken => if is_broken { Wrap.deeper } else { Wrap.unbroken })
   typed = broken(text.replace("\n      ", "\n\t"), wraps)
-  volume = with_marks(Volume { number: 7 })
-  meant = read_as(typed.replace("\n      ", "\n\t\t"), volume)
+  volume = with_long_marks(Volume { number: 7 })
+  meant = read_lines(typed.replace("\n      ", "\n\t\t"), volume)
   expect not meant.contains("A -- ") and not meant.contains("N -- ")
   for indent in ["", " "] {
-    expect read_as(typed.replace("\n      ", "\n{indent}"), volume) == meant
+    expect read_lines(typed.replace("\n      ", "\n{indent}"), volume) == meant
   }
 }
 
 test "a letter that has pages or a dash below it, or stands among other headings, is a heading" {
-  expect read_as("A\n  vitamin, 1:2,\nX\n{each("", "  ")}1:5")
+  expect read_lines("A\n  vitamin, 1:2,\nX\n{each("", "  ")}1:5")
     == "A||\nA -- vitamin|7.1:2|\nX|7.1:5|"
-  expect read_as("X\n  - rays, 1:2\nsee also Oaks") == "X||\nX -- rays|7.1:2|\nX||see_also Oaks"
-  expect read_as("A\n  vitamin, see Oaks\nMills\n  saw, 1:2\nOaks, 1:3")
+  expect read_lines("X\n  - rays, 1:2\nsee also Oaks") == "X||\nX -- rays|7.1:2|\nX||see_also Oaks"
+  expect read_lines("A\n  vitamin, see Oaks\nMills\n  saw, 1:2\nOaks, 1:3")
     == "A||\nA -- vitamin||see Oaks\nMills||\nMills -- saw|7.1:2|\nOaks|7.1:3|"
 }
 
 test "a wrapped page or see doesn't move the margin of entries that have no letters" {
-  expect read_as("  Dams, 1:2,\n4;\nsee\nOaks\n  Oaks, 1:3")
+  expect read_lines("  Dams, 1:2,\n4;\nsee\nOaks\n  Oaks, 1:3")
     == "Dams|7.1:2, 4|see Oaks\nOaks|7.1:3|"
 }
 
 test "a heading or a title that's left of the entries isn't taken for the rest of a reference" {
-  expect read_as("  Dams, see Oaks\nMills\n  saw, 1:3").starts_with("f:1: there's no main heading")
-  expect read_as("D\n  Dams, see Oaks\nIndex to Volume 2\n  Oaks, 1:3") == "f:3: {title_or_heading}"
+  expect read_lines("  Dams, see Oaks\nMills\n  saw, 1:3")
+    .starts_with("f:1: there's no main heading")
+  expect read_lines("D\n  Dams, see Oaks\nIndex to Volume 2\n  Oaks, 1:3")
+    == "f:3: {title_or_heading}"
 }
 
 test "a page that can't be read is refused, wherever it stands and however the entry wraps" (
   wraps: [Wrap; 5],
 ) {
-  volume = each(with_marks(), with_marks(Volume { number: 7 }))
+  volume = each(with_long_marks(), with_long_marks(Volume { number: 7 }))
   for start in ["Mills", "Top\n  - saw", "Top, see also Oaks\n  saw"] {
     for before in ["", ",_1:3", ",_1:3 (map)"] {
       for page in [
@@ -757,7 +769,7 @@ test "a page that can't be read is refused, wherever it stands and however the e
         for after in ["", ";_1:20", "._See Oaks"] {
           text =
             broken("{start}{before}{if before == "" { "," } else { ";" }}_{cited}{after}", wraps)
-          expect read_as(text, volume).starts_with("f:")
+          expect read_lines(text, volume).starts_with("f:")
         }
       }
     }

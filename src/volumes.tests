@@ -6,7 +6,8 @@ pub fn entries_of(text: Str) -> List<Entry> {
   shelf.entries
 }
 
-fn read_as(text: Str) -> Text {
+// Returns a summary of each entry in a yearly file, or else its mistakes.
+fn read_year(text: Str) -> Text {
   var shelf = Shelf {}, mistakes = List<Mistake>()
   shelf.add_file("f", text, edit mistakes)
   if not mistakes.is_empty() {
@@ -27,43 +28,44 @@ test "a file begins with its volume" {
     "Volume 12 (nos. 1, 2)",
     "Volume 12, 1985-86, indexed by Ann",
   )
-  expect read_as("{title}\nMills, 1:2") == "Mills|12.1:2|"
-  expect read_as(each("", "Mills, 1:2", "Volume XII", "Volume 0"))
+  expect read_year("{title}\nMills, 1:2") == "Mills|12.1:2|"
+  expect read_year(each("", "Mills, 1:2", "Volume XII", "Volume 0"))
     == "f:1: the file has to begin with its volume, as in \"Volume 12\""
 }
 
 test "each volume in a file has its own issues" {
   text = "Volume 1\nIssue 1: pages 1-8\nIssue 2: pages 9-16\nMills, 8-9\nVolume 2\nMills, 3:8-9"
-  expect read_as(text) == "Mills|1.1:8; 1.2:9|\nMills|2.3:8-9|"
+  expect read_year(text) == "Mills|1.1:8; 1.2:9|\nMills|2.3:8-9|"
 }
 
 test "an entry about a volume doesn't begin one" {
-  expect read_as("Volume 2\nVolume 1 reprinted, 1:2\nVolume 1, 1985, 1:3")
+  expect read_year("Volume 2\nVolume 1 reprinted, 1:2\nVolume 1, 1985, 1:3")
     == "Volume 1 reprinted|2.1:2|\nVolume 1, 1985|2.1:3|"
 }
 
-test "nor does one that ends in parentheses, or has a year and no issue" {
+test "an entry about a volume can end in parentheses, or have a year and no issue" {
   start = "Volume 3\nIssue 1: pages 1-40\n"
-  expect read_as("{start}Volume 2 (reprint), 1:4 (see also Mills)\nOaks, 5")
+  expect read_year("{start}Volume 2 (reprint), 1:4 (see also Mills)\nOaks, 5")
     == "Volume 2 (reprint)|3.1:4|see_also Mills\nOaks|3.1:5|"
-  expect read_as("{start}Volume 2, 1986, 14") == "Volume 2, 1986|3.1:14|"
-  expect read_as("{start}Volume 2, 1986, see Mills") == "Volume 2, 1986||see Mills"
-  expect read_as("{start}Volume 2 {each("(reprint), 4 (photo)", "(1:4)")}").starts_with("f:3: ")
+  expect read_year("{start}Volume 2, 1986, 14") == "Volume 2, 1986|3.1:14|"
+  expect read_year("{start}Volume 2, 1986, see Mills") == "Volume 2, 1986||see Mills"
+  expect read_year("{start}Volume 2 {each("(reprint), 4 (photo)", "(1:4)")}").starts_with("f:3: ")
 }
 
 test "a later title that can't be read is refused, though a heading can look like one" {
   title = each("Volume II", "Vol 2", "VOL. 2, 1986: Index", "Volume 2 -- 1986")
-  expect read_as("Volume 1\nMills, 1:4\n{title}\nOaks, 1:4") == title_on_line_3
-  expect read_as("Volume 3\nVolume II\n- errata, 1:4") == "Volume II||\nVolume II -- errata|3.1:4|"
+  expect read_year("Volume 1\nMills, 1:4\n{title}\nOaks, 1:4") == title_on_line_3
+  expect read_year("Volume 3\nVolume II\n- errata, 1:4")
+    == "Volume II||\nVolume II -- errata|3.1:4|"
 }
 
-expect read_as("Volume 1\nVolume 1") == "f:2: volume 1 also begins at f:1"
+expect read_year("Volume 1\nVolume 1") == "f:2: volume 1 also begins at f:1"
 
 test "a list of issues can't be ambiguous" {
   start = "Volume 1\nIssue 1: pages 1-8\n"
-  expect read_as("{start}Issue 1: pages 9-16") == "f:3: issue 1 is listed twice"
-  expect read_as("{start}Issue 2: pages 8-16").starts_with("f:3: issue 1 has some of these pages")
-  expect read_as("{start}Issue 2, 9-16").starts_with("f:3: expected an issue's pages")
+  expect read_year("{start}Issue 1: pages 9-16") == "f:3: issue 1 is listed twice"
+  expect read_year("{start}Issue 2: pages 8-16").starts_with("f:3: issue 1 has some of these pages")
+  expect read_year("{start}Issue 2, 9-16").starts_with("f:3: expected an issue's pages")
 }
 
 test "every bad issue is named, and no entry is blamed for it" (are_bad: [Bool; 4]) {
@@ -74,7 +76,7 @@ test "every bad issue is named, and no entry is blamed for it" (are_bad: [Bool; 
     if is_bad { places.push("f:{at + 2}") }
   }
 
-  found = read_as("{text}Mills, {cited.join(", ")}")
+  found = read_year("{text}Mills, {cited.join(", ")}")
   if places.is_empty() {
     expect found == "Mills|1.1:15; 1.2:25; 1.3:35; 1.4:45|"
   } else {
@@ -83,16 +85,16 @@ test "every bad issue is named, and no entry is blamed for it" (are_bad: [Bool; 
 }
 
 test "an issue that's listed among the entries is refused" {
-  expect read_as("Volume 1\nMills, 1:23-6\nIssue 2: pages 25-48")
+  expect read_year("Volume 1\nMills, 1:23-6\nIssue 2: pages 25-48")
     == "f:3: a volume's issues have to be listed just below its title"
 }
 
 test "a centered title that can't be read is refused" {
-  expect read_as("Volume 1\nMills, 1:4\n        Volume II\nOaks, 1:4") == title_on_line_3
+  expect read_year("Volume 1\nMills, 1:4\n        Volume II\nOaks, 1:4") == title_on_line_3
 }
 
 test "the rest of a reference doesn't begin a volume" {
-  expect read_as("Volume 1\nMisprints, see Errata,\n  Volume 2\nOaks, 1:3")
+  expect read_year("Volume 1\nMisprints, see Errata,\n  Volume 2\nOaks, 1:3")
     == "f:3: this could begin a volume or be the rest of the reference above, so retype the two"
 }
 
@@ -117,7 +119,7 @@ test "a line about a volume or an issue takes effect or is refused, wherever it 
     ("ISSUE 2, PAGES 25 TO 48", false),
   ] {
     start = "{" ".repeat(first_indent)}Volume 1\n{above.text}\n"
-    found = read_as("{start}{" ".repeat(indent)}{line}\nOaks, 1:3")
+    found = read_year("{start}{" ".repeat(indent)}{line}\nOaks, 1:3")
     could_be_wrapped = above.has_reference and (above.is_open or indent > first_indent)
     if is_title and not could_be_wrapped {
       expect found.ends_with("\nOaks|2.1:3|")
@@ -127,7 +129,7 @@ test "a line about a volume or an issue takes effect or is refused, wherever it 
   }
 }
 
-expect read_as("Volume 1\nMills, 1:2\nIssue 2 (school levy), 1:4")
+expect read_year("Volume 1\nMills, 1:2\nIssue 2 (school levy), 1:4")
   == "Mills|1.1:2|\nIssue 2 (school levy)|1.1:4|"
 
 // `is_cited` says that the line above has pages or a reference of its own.
@@ -145,7 +147,7 @@ table Below   | text: Str                            | is_under: Bool | is_cited
 
 // Says whether a main heading is refused. If it isn't, every page has to stay in volume 1.
 fn is_refused(heading: Str, below: Below) -> Bool {
-  found = read_as("Volume 1\nMills, 1:3\n{heading}{below.text}")
+  found = read_year("Volume 1\nMills, 1:3\n{heading}{below.text}")
   is_named = found.starts_with("f:3: if this begins a volume") and found.lines().size == 1
   expect is_named or (found.starts_with("Mills|1.1:3|\n") and not found.contains("|2."))
   is_named
@@ -197,14 +199,14 @@ test "other headings aren't taken for titles" {
 }
 
 test "a year isn't blamed for a mistake in its only subentry" {
-  found = read_as("Volume 1\n1936\n{each("- flood, 1:9-2", " flood, 1:9")}")
+  found = read_year("Volume 1\n1936\n{each("- flood, 1:9-2", " flood, 1:9")}")
   expect found.starts_with("f:3: ") and found.lines().size == 1
 }
 
 test "a title at the margin isn't taken for the rest of a reference" {
   start = "Volume 1\nMills, see Dams;\n"
-  expect read_as("{start}Index to Volume 2\nOaks, 1:4") == "f:3: {doubts.title_or_reference}"
-  expect read_as("{start}{each("  ", "see ")}Index to Volume 2")
+  expect read_year("{start}Index to Volume 2\nOaks, 1:4") == "f:3: {doubts.title_or_reference}"
+  expect read_year("{start}{each("  ", "see ")}Index to Volume 2")
     == "Mills||see Dams; see Index to Volume 2"
 }
 
@@ -230,8 +232,8 @@ test "below a reference, open dates are read just as closed ones are" (below: Ne
   rest = below.map(((columns, line)) => " ".repeat(columns) + line.text).join("\n")
   for above in ["Jack, see ", "Halls\n  Jack, 1:2; see also Oaks; ", "Halls\n- Jack, see\n    "] {
     for dates in ["1920-", "1920–", "1920 -"] {
-      closed = read_as("Volume 1\n{above}Hall, John, {dates}1990\n{rest}")
-      expect read_as("Volume 1\n{above}Hall, John, {dates}\n{rest}") == closed.replace("1990", "")
+      closed = read_year("Volume 1\n{above}Hall, John, {dates}1990\n{rest}")
+      expect read_year("Volume 1\n{above}Hall, John, {dates}\n{rest}") == closed.replace("1990", "")
     }
   }
 }
