@@ -87,13 +87,41 @@ test "a first page can wrap after its issue, with no comma after the heading" {
 // Whether a line ends at some point, and where the next one then begins.
 type Wrap = unbroken | at_margin | level | deeper
 
-fn Wrap.typed(self, unbroken: Str) -> Text {
+fn Wrap.typed(self, gap: Str) -> Text {
   match self {
-    :unbroken => unbroken
+    :unbroken => gap
     :at_margin => "\n"
     :level => "\n  "
     :deeper => "\n      "
   }
+}
+
+// Types `text` with its gaps broken as `wraps` says, in turn. A gap is one of these:
+// - `|` is nothing, if the line doesn't end there.
+// - `_` is a space.
+// - `~` is a space too, but the line only ends there if the next one goes deeper.
+fn broken(text: Str, wraps: [Wrap]) -> Text {
+  var wrapped = "", gaps = 0
+  for c in text.chars {
+    if c is not '|' | '_' | '~' {
+      wrapped.push_char(c)
+      continue
+    }
+
+    drawn = wraps[gaps % wraps.size]
+    wrap: Wrap = if c == '~' and drawn != :deeper { :unbroken } else { drawn }
+    wrapped.add(wrap.typed(if c == '|' { "" } else { " " }))
+    gaps += 1
+  }
+
+  wrapped
+}
+
+fn unbroken(text: Str) -> Text { broken(text, [:unbroken]) }
+
+// Returns wraps for a text whose later lines all go deeper.
+fn deeper_where(is_wrapped: [Bool]) -> List<Wrap> {
+  is_wrapped.map(is_broken => if is_broken { Wrap.deeper } else { Wrap.unbroken })
 }
 
 type Small = Int where 1 <= it <= 120
@@ -237,7 +265,7 @@ test "the end of a range that wraps before its dash doesn't become a page" {
   expect read_lines("Mills, 23\n  -6", one_issue()) == "f:2: {pages_or_heading}"
 }
 
-// A `|` is a place where a line might end. N stands for a page, and L for a later one.
+// The gaps are those of `broken`. N stands for a page, and L for a later one.
 table PageForm | text: Str {
   plain        | "N"
   range        | "N|-|L"
@@ -267,10 +295,8 @@ test "a wrapped entry is read as it is on one line, or is refused" (
       text.add("|, |{form.text.replace("N", "{page}").replace("L", "{page + 1}")}")
     }
 
-    var wrapped = ""
-    for at, piece in text.split('|').list() { wrapped.add(piece + wraps[at % 12].typed("")) }
-    found = read_lines(wrapped, volume)
-    expect found.starts_with("f:") or found == read_lines(text.replace("|", ""), volume)
+    found = read_lines(broken(text, wraps), volume)
+    expect found.starts_with("f:") or found == read_lines(unbroken(text), volume)
   }
 }
 
@@ -292,36 +318,28 @@ test "the rest of a reference doesn't become a subentry because of a second see"
     .starts_with("f:2: this could be a heading or the rest of the reference")
 }
 
-// A `|` is a place, other than a space, where a line might end.
+// The gaps are those of `broken`.
 table Target | text: Str {
-  words      | "Smith Brothers"
-  inverted   | "Hall, John"
-  numbered   | "Route 66"
-  dated      | "Flood of March 17 1936"
-  life       | "Hall, 1820–|1890"
+  words      | "Smith_Brothers"
+  inverted   | "Hall,_John"
+  numbered   | "Route_66"
+  dated      | "Flood_of_March_17_1936"
+  life       | "Hall,_1820–|1890"
   hyphenated | "Wilkes-|Barre"
-  titled     | "Our Town—|A History"
-  subentry   | "Mills_-- grist"  // A line that begins with a dash is a subentry.
-  braced     | "\{John 3:16}"
+  titled     | "Our_Town—|A_History"
+  subentry   | "Mills --_grist"  // A line that begins with a dash is a subentry.
+  braced     | "\{John_3:16}"
 }
 
 test "a reference that wraps anywhere is read as it is on one line" (
   targets: [Target; 2],
   is_wrapped: [Bool; 16],
 ) {
-  for start in [", see", ". See also", "_-- see", "_- see", ", 1:8; see also"] {
-    for between in [";", "; see also", ". See also"] {
-      text = "Mills{start} {targets[0].text}{between} {targets[1].text}"
-      var wrapped = "", gaps = 0
-      for c in text.chars {
-        is_gap = c is ' ' | '|'
-        wrapped.add(if is_gap and is_wrapped[gaps % 16] { "\n    " } else { "{c}" })
-        if is_gap { gaps += 1 }
-      }
-
-      [whole, found] = [text, wrapped].map(
-        form => read_lines(form.replace("|", "").replace("_", " "))
-      ) else panic("there are two forms")
+  for start in [",_see", "._See_also", " --_see", " -_see", ",_1:8;_see_also"] {
+    for between in [";", ";_see_also", "._See_also"] {
+      text = "Mills{start}_{targets[0].text}{between}_{targets[1].text}"
+      wrapped = broken(text, deeper_where(is_wrapped))
+      (whole, found) = (read_lines(unbroken(text)), read_lines(wrapped))
       expect whole.starts_with("Mills") and whole.lines().size == 1
 
       // Only a second see, after the end of a name on its line, may leave a doubt.
@@ -439,16 +457,16 @@ test "parentheses that can't be a page's mark begin an entry" {
 
 test "wrapped parentheses that can't be read are refused as they are on one line" {
   text = each(
-    "19|(photo, sketch)",
-    "19|(sketch,|photo)",
-    "19n|(photo)",
-    "19,|(photo)",
-    "19|(map) 3",
-    "19|(map",
+    "19_(photo, sketch)",
+    "19_(sketch,_photo)",
+    "19n_(photo)",
+    "19,_(photo)",
+    "19_(map) 3",
+    "19_(map",
   )
-  found = read_lines("Dams, {text.replace("|", "\n  ")}, 20", with_long_marks())
+  found = read_lines("Dams, {broken(text, [:level])}, 20", with_long_marks())
   expect found.starts_with("f:1: ")
-  expect found == read_lines("Dams, {text.replace("|", " ")}, 20", with_long_marks())
+  expect found == read_lines("Dams, {unbroken(text)}, 20", with_long_marks())
 }
 
 test "a parenthesis that's left open doesn't hide the mistakes below it" {
@@ -513,8 +531,7 @@ test "a bare mark that may have wrapped in its middle is refused" {
   expect read_lines("Dams, {text}, 20", with_long_marks()) == "f:2: {mark_or_entry}"
 }
 
-// A line can end at a `|`, and at a `_`, which is otherwise a space. At a `~` it may end too, but
-// the entry is then refused.
+// The gaps are those of `broken`. If a line ends at a `~`, the entry is refused.
 table MarkForm | typed: Str                | printed: Str {
   plain        | ""                        | ""
   starred      | "*"                       | " (photo)"
@@ -540,21 +557,9 @@ test "however marked pages wrap, they keep their marks, their heading and their 
     printed.add("{first}{if is_range { "-{first + 2}" } else { "" }}{form.printed}")
   }
 
-  var wrapped = "", gaps = 0, is_doubtful = false
-  for c in text.chars {
-    wrap = wraps[gaps % 24]
-    if c is '|' | '_' | '~' { gaps += 1 }
-    match c {
-      '|' => wrapped.add(wrap.typed(""))
-      '_' => wrapped.add(wrap.typed(" "))
-      '~' if wraps_bare_marks and wrap == :deeper => {
-        wrapped.add(wrap.typed(" "))
-        is_doubtful = true
-      }
-      '~' => wrapped.add(" ")
-      else => wrapped.push_char(c)
-    }
-  }
+  wrapped = broken(if wraps_bare_marks { text } else { text.replace("~", " ") }, wraps)
+  is_doubtful =
+    ["Obit", "Front", "Cover"].any(word => wrapped.contains(broken("~{word}", [:deeper])))
 
   volume = with_long_marks(if is_paged { one_issue() } else { Volume { number: 7 } })
   for (start, heading) in [
@@ -578,23 +583,6 @@ test "however marked pages wrap, they keep their marks, their heading and their 
       }
     }
   }
-}
-
-// Types `text` with a break at each `|` or `_`, as `wraps` says. A `_` is otherwise a space.
-fn broken(text: Str, wraps: [Wrap]) -> Text {
-  var wrapped = "", gaps = 0
-  for c in text.chars {
-    wrapped.add(
-      if c is '|' | '_' {
-        wraps[gaps % wraps.size].typed(if c == '_' { " " } else { "" })
-      } else {
-        "{c}"
-      }
-    )
-    if c is '|' | '_' { gaps += 1 }
-  }
-
-  wrapped
 }
 
 // Mistakes are compared by their places, since they quote what was typed.
@@ -694,7 +682,7 @@ test "a reference can still wrap after a dash that ends no dates" {
   expect read_lines("Ruin, see Flood of 1936—\n  A History") == "Ruin||see Flood of 1936—A History"
 }
 
-// A line can end at a `|` or a `_`. The last few can't be read if they wrap.
+// The gaps are those of `broken`. The last few can't be read if they wrap.
 table LongEntry | text: Str {
   pages         | "Oaks,_1:3|,_14-|6;_2:|5"
   first_page    | "Oaks_1:3"
@@ -724,8 +712,7 @@ test "below the alphabet's letters, a line that wraps to the left is read as if 
     text.add("{if has_letter and at > 0 { "\nN" } else { "" }}\n  {entry.text}")
   }
 
-  wraps = is_wrapped.map(is_broken => if is_broken { Wrap.deeper } else { Wrap.unbroken })
-  typed = broken(text.replace("\n      ", "\n\t"), wraps)
+  typed = broken(text.replace("\n      ", "\n\t"), deeper_where(is_wrapped))
   volume = with_long_marks(Volume { number: 7 })
   meant = read_lines(typed.replace("\n      ", "\n\t\t"), volume)
   expect not meant.contains("A -- ") and not meant.contains("N -- ")
