@@ -88,7 +88,7 @@ fn is_under(depth: Int?, parent_depth: Int?) -> Bool {
   own >= above + level_width
 }
 
-const title_or_heading =
+pub const title_or_heading =
   "if this begins a volume, write it as in \"Volume 12\", and if it's a heading, put it in braces"
 
 fn is_bare(entry: Entry) -> Bool { entry.runs.is_empty() and entry.references.is_empty() }
