@@ -13,7 +13,8 @@ code=0
 test "$code" = 2
 echo "cumindex: won't overwrite v1" | diff - err
 
-# The example prints the index that README.md shows, and exits with 1 for its broken reference.
+# The example prints the index and the report that README.md shows, and exits with 1 for its broken
+# reference.
 project=$(dirname "$0")/..
 code=0
 "$PROGRAM" "$project"/example/19*.txt --preferred "$project/example/preferred.txt" \
@@ -22,6 +23,13 @@ test "$code" = 1
 sed -n '/^That prints/,/^The report/s/^    //p' "$project/README.md" > shown
 grep . out | diff shown -
 grep -qF 'Mills, see also Dams ("Dams" isn'"'"'t a heading)' err
+sed -n '/^The report goes/,/^The example exits/s/^    //p' "$project/README.md" > shown
+echo 'cumindex: the index leaves out 1 item, as the report says' >> shown
+grep . err | sed 's|^  .*/example/|  example/|' | diff shown -
+
+# README.md shows the first of its yearly files too.
+sed -n '/^The folder `example`/,/^From the top/s/^    //p' "$project/README.md" > shown
+grep . "$project/example/1985.txt" | diff shown -
 
 # So does its index of obituaries.
 code=0
